@@ -1,0 +1,21 @@
+# Notes
+
+## Open questions
+SPEC.md leaves these open. Each says what the package does for now.
+
+- **Does "explain the most" mean amount or records?** Amount. Counting records would make 100 = 60 + 40 certain even when a bill for 100 is there too.
+- **What is "equally good"?** The same amount unexplained, the same number of matches and the same sum of differences, compared in that order. So with a tolerance, an exact match can be certain although a near one exists.
+- **Is the test about pairs or whole groups?** Pairs. Each left record of a match has to pass it with each right record. Two records of the same list are never tested.
+- **How small is a small group?** Up to five records a side and seven in all, which covers the spec's two payments for five bills. The caller can change that.
+
+## Rules that must always hold
+1. No record is lost or used twice: each is in exactly one match, or among the leftovers.
+2. A match's two totals never differ by more than my tolerance, however large the amounts are.
+3. Records that my test keeps apart are never in one match.
+4. A match is only called certain if the search finished and there's no equally good reading without it.
+5. Where the search finished, no other reading explains more. Where it didn't, I'm told.
+6. A contested match comes with a rival that I could really use instead, and that's just as good.
+
+## Other rules
+- A match of more than two records has no part that balances exactly by itself, and can't be split into two matches. Otherwise two unrelated matches could be passed off as one, and a bill and its credit note could be attached to any match.
+- So a record of zero is only ever matched one to one, and records that cancel out within one list aren't matched with each other.
