@@ -1,0 +1,61 @@
+// The caller's two lists as the search sees them: numbered records, their amounts, and which of
+// them may belong together.
+import graph { UnionFind }
+
+import ./sparse_set { SparseSet }
+
+// A record's number. The left list's records come first, and then the right list's.
+pub type Record = Size
+
+pub type Ledger {
+  pub readonly left_count: Size,
+  // The right list's amounts are negated, so a group's sum is the difference between its totals.
+  // An i128 holds the sum of any list of Ints.
+  pub readonly amounts: List<i128>,
+  // For each record, those of the other list that it may belong with.
+  pub readonly links: List<SparseSet>,
+}
+
+// Records that are linked, directly or through others. No match reaches outside its cluster, so
+// each can be searched alone. Both lists are in order.
+pub data Cluster { left: List<Record> = [], right: List<Record> = [] }
+
+// Calls may_match once for each pair of positions.
+pub fn Ledger.new(left: [Int], right: [Int], may_match: fn(Size, Size) -> Bool) -> Ledger {
+  var links = List.filled(left.size + right.size, SparseSet.new())
+  for l in 0..left.size {
+    for r in 0..right.size {
+      if may_match(l, r) {
+        links[l].push(left.size + r)
+        links[left.size + r].push(l)
+      }
+    }
+  }
+
+  amounts = left.map(amount => i128(amount)) + right.map(amount => -i128(amount))
+  Ledger { left_count: left.size, amounts, links }
+}
+
+pub fn Ledger.is_left(self, record: Record) -> Bool { record < @left_count }
+
+// Whether each left record may belong with each right one.
+pub fn Ledger.are_linked(self, records: [Record]) -> Bool {
+  records.all(a => not @is_left(a) or records.all(b => @is_left(b) or @links[a].has(b)))
+}
+
+// Leaves out the records that have no links.
+pub fn Ledger.clusters(self) -> List<Cluster> {
+  var sets = UnionFind.new()
+  for record in 0..@left_count {
+    for other in @links[record].list() { _ = sets.union(record, other) }
+  }
+
+  var clusters = Map<Size, Cluster>()
+  for record, links in @links {
+    if links.count() == 0 { continue }
+    edit cluster = clusters.get_or_insert(sets.find(record), Cluster {})
+    if @is_left(record) { cluster.left.push(record) } else { cluster.right.push(record) }
+  }
+
+  clusters.values()
+}
