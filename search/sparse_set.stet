@@ -26,6 +26,9 @@ pub fn SparseSet.has(self, number: Size) -> Bool {
 
 pub fn SparseSet.count(self) -> Int { @words.sum(word => word.bits.count_ones()) }
 
+// A union takes time in proportion to this.
+pub fn SparseSet.word_count(self) -> Size { @words.size }
+
 // Returns the numbers, smallest first.
 pub fn SparseSet.list(self) -> List<Size> {
   var numbers = List<Size>()

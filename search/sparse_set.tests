@@ -18,5 +18,5 @@ test "a union holds the numbers of both sets" (a: List<u8>, b: List<u8>) {
 }
 
 test "a large number takes no more room than a small one" {
-  expect set_of([3, 1_000_000_000]).words.size == 2
+  expect set_of([3, 1_000_000_000]).word_count() == 2
 }

@@ -1,0 +1,95 @@
+// A slow, plain version of the package, written from SPEC.md and NOTES.md. It tries everything, and
+// calls none of the package's code.
+import random
+
+pub data Puzzle {
+  left: List<Int>,
+  right: List<Int>,
+  apart: List<(Size, Size)> = [],  // The pairs of positions that may not belong together.
+  tolerance: Size = 0,
+  max_left: Size = 5,
+  max_right: Size = 5,
+  max_records: Size = 7,
+}
+
+// Positions in the two lists, in order.
+pub data Groups { left: List<Size>, right: List<Size> }
+
+// A small puzzle whose amounts are close enough together to give many ties.
+pub fn random_puzzle(edit rng: random.Rng) -> Puzzle {
+  lowest = [1, 1, 0, -6][rng.below(4)]
+  highest = [3, 9, 25][rng.below(3)]
+  left = List.filled_by(rng.below(6), _ => rng.between(lowest, highest))
+  right = List.filled_by(rng.below(6), _ => rng.between(lowest, highest))
+
+  var apart = List<(Size, Size)>()
+  chance_apart = [0.0, 0.1, 0.5][rng.below(3)]
+  for l in 0..left.size {
+    for r in 0..right.size {
+      if rng.chance(chance_apart) { apart.push((l, r)) }
+    }
+  }
+
+  Puzzle {
+    left,
+    right,
+    apart,
+    tolerance: [0, 0, 1, 3][rng.below(4)],
+    max_left: [1, 2, 5][rng.below(3)],
+    max_right: [1, 3, 5][rng.below(3)],
+    max_records: [2, 3, 4, 7, 7, 10][rng.below(6)],
+  }
+}
+
+pub fn Puzzle.difference(self, groups: Groups) -> i128 {
+  groups.left.sum(l => i128(@left[l])) - groups.right.sum(r => i128(@right[r]))
+}
+
+pub fn Puzzle.everything(self) -> Groups {
+  Groups {
+    left: List.filled_by(@left.size, l => Size(l)),
+    right: List.filled_by(@right.size, r => Size(r)),
+  }
+}
+
+pub fn Puzzle.possible_matches(self) -> List<Groups> {
+  parts(@everything()).filter(groups => @is_match(groups))
+}
+
+pub fn Puzzle.is_match(self, groups: Groups) -> Bool {
+  size = groups.left.size + groups.right.size
+  @adds_up(groups)
+    and groups.left.size <= @max_left
+    and groups.right.size <= @max_right
+    and size <= @max_records
+    and not @apart.any(((l, r)) => groups.left.has(l) and groups.right.has(r))
+    and (size == 2 or not parts(groups).any(part => @comes_apart_at(groups, part)))
+}
+
+fn Puzzle.adds_up(self, groups: Groups) -> Bool {
+  groups.left.size > 0 and groups.right.size > 0 and @difference(groups).abs() <= @tolerance
+}
+
+fn Puzzle.comes_apart_at(self, whole: Groups, part: Groups) -> Bool {
+  rest = whole.without(part)
+  if part == whole or rest == whole { return false }
+  @difference(part) == 0 or (@adds_up(part) and @adds_up(rest))
+}
+
+pub fn Groups.without(self, other: Groups) -> Groups {
+  Groups {
+    left: @left.filter(l => not other.left.has(l)),
+    right: @right.filter(r => not other.right.has(r)),
+  }
+}
+
+fn parts(groups: Groups) -> List<Groups> {
+  rights = subsets(groups.right)
+  subsets(groups.left).flat_map(left => rights.map(right => Groups { left, right }))
+}
+
+fn subsets(positions: [Size]) -> List<List<Size>> {
+  var all: List<List<Size>> = [[]]
+  for position in positions { all += all.map(subset => subset + [position]) }
+  all
+}
