@@ -1,0 +1,218 @@
+// Picks the disjoint candidates of a tangle that explain the most.
+//
+// The records take turns. Each is left over, or starts a match, unless an earlier match has it. Two
+// partial readings that have used the same later records can be finished in the same ways, so only
+// the better one is kept. A pass keeps a limited number of them, and if it never had to drop one
+// that could still be best, the search is finished. Otherwise a wider pass follows.
+import bitset { BitSet }
+
+import ./budget { Budget, OutOfSteps }
+import ./candidates { Candidate }
+import ./ledger { Record }
+import ./tangles
+
+// Says how good a reading is. Less is better, and the first field counts most.
+pub data Cost {
+  unexplained: i128 = 0,  // The leftovers' amounts and the matches' differences, without signs.
+  negated_match_count: Int = 0,
+  differences: i128 = 0,
+}
+
+Cost is Ordered
+
+// One turn's decision, which leads from one partial reading to another. Those are numbered afresh
+// after each turn. `candidate` is the match that the turn's record starts, if it starts one.
+pub data Edge { from: Size, to: Size, candidate: Size? }
+
+pub data Choice {
+  chosen: List<Size>,  // Positions in the tangle.
+  // The edges of each turn, if the search finished. The paths through them from 0 to 0 are exactly
+  // the best readings.
+  paths: List<List<Edge>>?,
+}
+
+const first_width = 32
+const steps_to_offer_a_reading = 60
+
+// `amounts` is the ledger's.
+pub fn choose(amounts: [i128], tangle: [Candidate], max_steps: Int) -> Choice {
+  stages = plan(amounts, tangle)
+  var (best, chosen) = smallest_first(amounts, tangle, stages)
+  var budget = Budget.new(max_steps), width = first_width
+  loop {
+    pass = run_pass(stages, best.unexplained, width, edit budget) catch OutOfSteps {
+      return Choice { chosen, paths: none }
+    }
+
+    if pass.cost is some(cost) and cost <= best { (best, chosen) = (cost, first_path(pass.edges)) }
+    if pass.is_exhaustive { return Choice { chosen, paths: pass.edges } }
+    width *= 8
+  }
+}
+
+// A turn, as a pass needs it. Each record has a bit from when a candidate first reaches it until
+// its turn. Bits are then reused, so a long tangle needs no more of them than a short one.
+type Stage { amount: i128, bit: Size, moves: List<Move> }
+type Move { candidate: Size, later_bits: BitSet, difference: Int }
+
+fn plan(amounts: [i128], tangle: [Candidate]) -> List<Stage> {
+  var stages = List<Stage>(), bits = Bits {}
+  for turn in tangles.turns(tangle) {
+    moves = turn.candidates.map(at => {
+      later = tangle[at].records.filter(record => record != turn.record)
+      later_bits = BitSet.of(later.map(record => bits.bit_of(record)))
+      Move { candidate: at, later_bits, difference: tangle[at].difference }
+    })
+
+    stages.push(Stage { amount: amounts[turn.record], bit: bits.release(turn.record), moves })
+  }
+
+  stages
+}
+
+type Bits { in_use: Map<Record, Size> = Map(), free: List<Size> = [] }
+
+fn Bits.bit_of(edit self, record: Record) -> Size {
+  if @in_use.get(record) is some(bit) { return bit }
+  bit = @free.pop() else @in_use.size
+  @in_use[record] = bit
+  bit
+}
+
+fn Bits.release(edit self, record: Record) -> Size {
+  bit = @bit_of(record)
+  _ = @in_use.swap_remove(record)
+  @free.push(bit)
+  bit
+}
+
+// A quick reading for the passes to beat.
+fn smallest_first(amounts: [i128], tangle: [Candidate], stages: [Stage]) -> (Cost, List<Size>) {
+  var order = List.filled_by(tangle.size, at => Size(at))
+  order.sort_by(at => (tangle[at].records.size, tangle[at].difference.abs()))
+
+  var cost = Cost { unexplained: stages.sum(stage => stage.amount.abs()) }
+  var chosen = List<Size>(), used = Set<Record>()
+  for at in order {
+    records = tangle[at].records
+    if records.any(record => used.has(record)) { continue }
+    used.extend(records)
+    chosen.push(at)
+    cost = cost.with_match(tangle[at].difference)
+    cost.unexplained -= records.sum(record => amounts[record].abs())
+  }
+
+  (cost, chosen)
+}
+
+fn Cost.with_match(self, difference: Int) -> Cost {
+  Cost {
+    unexplained: @unexplained + difference.abs(),
+    negated_match_count: @negated_match_count - 1,
+    differences: @differences + difference.abs(),
+  }
+}
+
+// The decisions so far. `balance` is the left total less the right, of the undecided records.
+type Partial { cost: Cost, balance: i128 }
+
+// Whatever the lists' totals still differ by will end up in leftovers or differences.
+fn Partial.least_unexplained(self) -> i128 { @cost.unexplained + @balance.abs() }
+
+fn Partial.with_leftover(self, amount: i128) -> Partial {
+  Partial {
+    cost: Cost { ..@cost, unexplained: @cost.unexplained + amount.abs() },
+    balance: @balance - amount,
+  }
+}
+
+fn Partial.with_match(self, difference: Int) -> Partial {
+  Partial { cost: @cost.with_match(difference), balance: @balance - difference }
+}
+
+// The best partial readings after some turn, by the bits of the later records that they've used.
+type Layer { nodes: Map<List<u64>, Node> = Map(), most_unexplained: i128 }
+type Node { partial: Partial, ways_in: List<Way> }
+data Way { from: Size, candidate: Size? }
+
+// Keeps ties, since they're what makes a match uncertain.
+fn Layer.offer(edit self, used: BitSet, partial: Partial, way: Way, edit budget: Budget) {
+  if partial.least_unexplained() > @most_unexplained { return }
+  budget.spend(steps_to_offer_a_reading + used.key().size)
+  edit node = @nodes.get_or_insert(used.key(), Node { partial, ways_in: [] })
+  if partial.cost < node.partial.cost { node = Node { partial, ways_in: [] } }
+  if partial.cost == node.partial.cost { node.ways_in.push(way) }
+}
+
+// `cost` is none if the pass kept no reading to the end.
+type Pass { cost: Cost?, edges: List<List<Edge>>, is_exhaustive: Bool }
+
+fn run_pass(stages: [Stage], most_unexplained: i128, width: Int, edit budget: Budget) -> Pass {
+  start = Partial { cost: Cost {}, balance: stages.sum(stage => stage.amount) }
+  var kept: List<(BitSet, Partial)> = [(BitSet.new(), start)]
+  var edges = List<List<Edge>>(), is_exhaustive = true
+  for stage in stages {
+    var nodes = take_turn(stage, kept, most_unexplained, edit budget).nodes.entry_list()
+    if nodes.size > width {
+      nodes.sort_by(node => (node.value.partial.least_unexplained(), node.value.partial.cost))
+      nodes.truncate(width)
+      is_exhaustive = false
+    }
+
+    var into = List<Edge>()
+    for to, node in nodes {
+      for way in node.value.ways_in {
+        into.push(Edge { from: way.from, to, candidate: way.candidate })
+      }
+    }
+
+    edges.push(into)
+    kept = nodes.map(node => (BitSet.of_words(node.key), node.value.partial))
+  }
+
+  // No record is later than the last, so there's one reading at most.
+  Pass { cost: kept.first().map(((_, partial)) => partial.cost), edges, is_exhaustive }
+}
+
+fn take_turn(
+  stage: Stage,
+  kept: [(BitSet, Partial)],
+  most_unexplained: i128,
+  edit budget: Budget,
+) -> Layer {
+  var layer = Layer { most_unexplained }, after = BitSet.new()
+  for from, (used, partial) in kept {
+    no_match = Way { from, candidate: none }
+    after.clear()
+    after.add_all(used)
+    if after.remove(stage.bit) {
+      layer.offer(after, partial, no_match, edit budget)
+      continue
+    }
+
+    budget.spend(stage.moves.size)
+    for move in stage.moves {
+      if used.has_any(move.later_bits) { continue }
+      way = Way { from, candidate: move.candidate }
+      after.add_all(move.later_bits)
+      layer.offer(after, partial.with_match(move.difference), way, edit budget)
+      after.remove_all(move.later_bits)
+    }
+
+    layer.offer(used, partial.with_leftover(stage.amount), no_match, edit budget)
+  }
+
+  layer
+}
+
+// The candidates on the path that takes the first edge into each partial reading.
+fn first_path(edges: [List<Edge>]) -> List<Size> {
+  var chosen = List<Size>(), node = 0
+  for turn in reverse edges {
+    edge = turn.first_where(edge => edge.to == node) else panic("each kept reading has a way in")
+    if edge.candidate is some(at) { chosen.push(at) }
+    node = edge.from
+  }
+
+  chosen
+}

@@ -1,0 +1,50 @@
+fn tangle_of(amounts: [i128], groups: [List<Record>]) -> List<Candidate> {
+  groups.map(records => Candidate { records, difference: Int(records.sum(at => amounts[at])) })
+}
+
+fn best(amounts: [i128], groups: [List<Record>]) -> List<Size> {
+  choice = choose(amounts, tangle_of(amounts, groups), 1_000_000)
+  expect choice.paths is not none
+  choice.chosen.sorted()
+}
+
+test "a small match gives way to one that explains more" {
+  expect best([10, 25, -10, -15], [[0, 2], [1, 2, 3]]) == [1]
+}
+
+test "of two readings that explain as much, the one with more matches wins" {
+  groups: List<List<Record>> = [[0, 1, 5], [2, 3, 4], [0, 3], [1, 4], [2, 5]]
+  expect best([10, 20, 30, -10, -20, -30], groups) == [2, 3, 4]
+}
+
+test "and then the one with the smaller differences" {
+  expect best([100, -101, -100], [[0, 1], [0, 2]]) == [1]
+}
+
+// Each of n left records can pair with each of n right ones.
+fn all_pairs(n: Size) -> (List<i128>, List<Candidate>) {
+  amounts = List.filled_by(2 * n, at => if at < n { i128(100 + at) } else { i128(n - at - 100) })
+  groups: List<List<Record>> = List.filled_by(n * n, at => [Record(at / n), Record(n + at % n)])
+  (amounts, tangle_of(amounts, groups))
+}
+
+test "a search that runs out of steps says so, and still gives a reading" {
+  (amounts, tangle) = all_pairs(6)
+  choice = choose(amounts, tangle, 100)
+  expect choice.paths is none and choice.chosen.size == 6
+}
+
+test "a pass that drops a reading isn't exhaustive" {
+  (amounts, tangle) = all_pairs(8)
+  var budget = Budget.new(10_000_000)
+  expect not run_pass(plan(amounts, tangle), 1000, 2, edit budget).is_exhaustive
+  expect run_pass(plan(amounts, tangle), 1000, 1 << 16, edit budget).is_exhaustive
+}
+
+test "a long chain takes steps in proportion to its length, and few bits" {
+  amounts = List.filled_by(2000, at => if at % 2 == 0 { i128(7) } else { i128(-7) })
+  tangle = tangle_of(amounts, List.filled_by(1999, at => [Record(at), Record(at + 1)]))
+  choice = choose(amounts, tangle, 500_000)
+  expect choice.paths is not none and choice.chosen.size == 1000
+  expect plan(amounts, tangle).all(stage => stage.bit < 2)
+}
