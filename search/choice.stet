@@ -9,6 +9,7 @@ import bitset { BitSet }
 import ./budget { Budget, OutOfSteps }
 import ./candidates { Candidate }
 import ./ledger { Record }
+import ./readings { Edge, Swap }
 import ./tangles
 
 // Says how good a reading is. Less is better, and the first field counts most.
@@ -20,15 +21,9 @@ pub data Cost {
 
 Cost is Ordered
 
-// One turn's decision, which leads from one partial reading to another. Those are numbered afresh
-// after each turn. `candidate` is the match that the turn's record starts, if it starts one.
-pub data Edge { from: Size, to: Size, candidate: Size? }
-
 pub data Choice {
-  chosen: List<Size>,  // Positions in the tangle.
-  // The edges of each turn, if the search finished. The paths through them from 0 to 0 are exactly
-  // the best readings.
-  paths: List<List<Edge>>?,
+  chosen: List<Size>,   // Positions in the tangle.
+  rivals: List<Swap>?,  // None if the search didn't finish.
 }
 
 const first_width = 32
@@ -41,11 +36,17 @@ pub fn choose(amounts: [i128], tangle: [Candidate], max_steps: Int) -> Choice {
   var budget = Budget.new(max_steps), width = first_width
   loop {
     pass = run_pass(stages, best.unexplained, width, edit budget) catch OutOfSteps {
-      return Choice { chosen, paths: none }
+      return Choice { chosen, rivals: none }
     }
 
-    if pass.cost is some(cost) and cost <= best { (best, chosen) = (cost, first_path(pass.edges)) }
-    if pass.is_exhaustive { return Choice { chosen, paths: pass.edges } }
+    if pass.cost is some(cost) and cost <= best {
+      (best, chosen) = (cost, readings.first(pass.edges))
+    }
+
+    if pass.is_exhaustive {
+      return Choice { chosen, rivals: readings.rivals(tangle, pass.edges) }
+    }
+
     width *= 8
   }
 }
@@ -203,16 +204,4 @@ fn take_turn(
   }
 
   layer
-}
-
-// The candidates on the path that takes the first edge into each partial reading.
-fn first_path(edges: [List<Edge>]) -> List<Size> {
-  var chosen = List<Size>(), node = 0
-  for turn in reverse edges {
-    edge = turn.first_where(edge => edge.to == node) else panic("each kept reading has a way in")
-    if edge.candidate is some(at) { chosen.push(at) }
-    node = edge.from
-  }
-
-  chosen
 }

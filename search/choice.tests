@@ -4,7 +4,7 @@ fn tangle_of(amounts: [i128], groups: [List<Record>]) -> List<Candidate> {
 
 fn best(amounts: [i128], groups: [List<Record>]) -> List<Size> {
   choice = choose(amounts, tangle_of(amounts, groups), 1_000_000)
-  expect choice.paths is not none
+  expect choice.rivals is not none
   choice.chosen.sorted()
 }
 
@@ -31,7 +31,7 @@ fn all_pairs(n: Size) -> (List<i128>, List<Candidate>) {
 test "a search that runs out of steps says so, and still gives a reading" {
   (amounts, tangle) = all_pairs(6)
   choice = choose(amounts, tangle, 100)
-  expect choice.paths is none and choice.chosen.size == 6
+  expect choice.rivals is none and choice.chosen.size == 6
 }
 
 test "a pass that drops a reading isn't exhaustive" {
@@ -45,6 +45,38 @@ test "a long chain takes steps in proportion to its length, and few bits" {
   amounts = List.filled_by(2000, at => if at % 2 == 0 { i128(7) } else { i128(-7) })
   tangle = tangle_of(amounts, List.filled_by(1999, at => [Record(at), Record(at + 1)]))
   choice = choose(amounts, tangle, 500_000)
-  expect choice.paths is not none and choice.chosen.size == 1000
+  expect choice.rivals is not none and choice.chosen.size == 1000
   expect plan(amounts, tangle).all(stage => stage.bit < 2)
+}
+
+// The chosen candidates, and then each rival reading in full.
+fn all_readings(amounts: [i128], groups: [List<Record>]) -> List<List<Size>> {
+  choice = choose(amounts, tangle_of(amounts, groups), 1_000_000)
+  swaps = choice.rivals else panic("a small search finishes")
+  var all: List<List<Size>> = [choice.chosen.sorted()]
+  for swap in swaps {
+    all.push((choice.chosen.filter(at => not swap.removed.has(at)) + swap.added).sorted())
+  }
+
+  all.sorted()
+}
+
+test "a reading that's worse isn't a rival" {
+  expect all_readings([100, -101, -100], [[0, 1], [0, 2]]) == [[1]]
+}
+
+test "each other way to explain a record is a rival" {
+  amounts: List<i128> = [100, -100, -60, -40, -70, -30]
+  expect all_readings(amounts, [[0, 1], [0, 2, 3], [0, 4, 5]]) == [[0], [1], [2]]
+}
+
+test "a rival can replace several matches at once" {
+  expect all_readings([5, 5, -5, -5], [[0, 2], [0, 3], [1, 2], [1, 3]]) == [[0, 3], [1, 2]]
+}
+
+test "a rival leaves alone a doubt that's only in the same tangle" {
+  amounts: List<i128> = [10, 30, -10, -10, -30, -30, -10]
+  groups: List<List<Record>> = [[0, 2], [0, 3], [1, 4], [1, 5], [1, 2, 3, 6]]
+  swaps = choose(amounts, tangle_of(amounts, groups), 1_000_000).rivals else []
+  expect swaps.size == 2 and swaps.all(swap => swap.removed.size == 1 and swap.added.size == 1)
 }
