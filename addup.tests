@@ -1,0 +1,81 @@
+fn of_amounts(left: [Int], right: [Int], options: Options = Options {}) -> Outcome {
+  reconcile(left, right, amount => amount, amount => amount, (_, _) => true, options)
+}
+
+test "one delivery covers three orders" {
+  expect of_amounts([60], [10, 7, 20, 30]) == Outcome {
+    certain: [Match { left: [0], right: [0, 2, 3] }],
+    leftovers: Positions { right: [1] },
+  }
+}
+
+test "two payments settle five bills, and five settle two" {
+  (two, five) = ([1500, 1607], [101, 202, 401, 801, 1602])
+  expect of_amounts(two, five).certain == [Match { left: [0, 1], right: [0, 1, 2, 3, 4] }]
+  expect of_amounts(five, two).certain == [Match { left: [0, 1, 2, 3, 4], right: [0, 1] }]
+  expect of_amounts(two, five, Options { max_records: 6 }).matches().is_empty()
+}
+
+test "empty lists give an empty outcome, or only leftovers" {
+  expect of_amounts([], []) == Outcome {}
+  expect of_amounts([4, 0], []) == Outcome { leftovers: Positions { left: [0, 1] } }
+}
+
+test "totals may differ by the tolerance, and no more" {
+  options = Options { tolerance: 2 }
+  expect of_amounts([100], [98], options).certain
+    == [Match { left: [0], right: [0], difference: 2 }]
+  expect of_amounts([100], [60, 42], options).certain[0].difference == -2
+  expect of_amounts([100], [97, 103], options).matches().is_empty()
+}
+
+test "an exact match is certain beside near ones" {
+  outcome = of_amounts([100], [99, 101, 100], Options { tolerance: 1 })
+  expect outcome.certain == [Match { left: [0], right: [2] }]
+}
+
+test "a credit note counts against the bills that it's grouped with" {
+  expect of_amounts([70], [100, -30]).certain == [Match { left: [0], right: [0, 1] }]
+}
+
+test "a payment that fits one bill or two others is contested" {
+  outcome = of_amounts([100, 7], [100, 60, 40, 7])
+  (one, two) = (Match { left: [0], right: [0] }, Match { left: [0], right: [1, 2] })
+  expect outcome.certain == [Match { left: [1], right: [3] }]
+  expect outcome.contested.size == 1 and outcome.rivals.size == 1
+  expect outcome.rivals[0].instead_of == outcome.contested
+  expect Set.of(outcome.contested + outcome.rivals[0].matches) == Set.of([one, two])
+}
+
+test "a match is certain if its alternative would leave another record unexplained" {
+  expect of_amounts([100, 60], [100, 60, 40]).certain
+    == [Match { left: [0], right: [0] }, Match { left: [1], right: [1] }]
+}
+
+data Entry { customer: Text, cents: Int }
+
+test "the caller's test keeps records apart" {
+  payments: List<Entry> = [Entry { customer: "Ann", cents: 50 }]
+  bills: List<(Text, Int)> = [("Bo", 50), ("Ann", 20), ("Bo", 30), ("Ann", 30)]
+  outcome = reconcile(
+    payments,
+    bills,
+    payment => payment.cents,
+    bill => bill.1,
+    (payment, bill) => payment.customer == bill.0,
+  )
+
+  expect outcome.certain == [Match { left: [0], right: [1, 3] }]
+}
+
+test "the largest amounts and limits neither overflow nor wrap around" {
+  (most, least) = (Int.max_value(), Int.min_value())
+  expect of_amounts([most, most], [-2]).matches().is_empty()
+  expect of_amounts([most, most - 3], [most - 1, most - 2]).certain.size == 1
+  expect of_amounts([least], [least]).certain.size == 1
+  expect of_amounts([least], [0], Options { tolerance: most }).matches().is_empty()
+
+  options = Options { tolerance: most, max_left: most, max_right: most, max_records: most }
+  expect of_amounts([most], [0], options).certain[0].difference == most
+  expect of_amounts([most, least, 1], [least, most, -1], options).is_finished()
+}

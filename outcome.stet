@@ -1,0 +1,36 @@
+// What a reconciliation returns.
+
+// Some records, by their positions in the caller's two lists, in order.
+pub data Positions { left: List<Size> = [], right: List<Size> = [] }
+
+// A group from each list, by their positions, in order. `difference` is the left group's total less
+// the right's.
+pub data Match { left: List<Size>, right: List<Size>, difference: Int = 0 }
+
+// A competing reading. Using `matches` in place of `instead_of` would be exactly as good. It may
+// take up leftovers, and leave others. Two rivals may overlap, so each is an alternative by itself.
+pub data Rival { instead_of: List<Match>, matches: List<Match> }
+
+// Each record is in exactly one of the three lists of matches, or among the leftovers. Each list of
+// matches is in order of their first left records.
+pub data Outcome {
+  // The search finished, and every best reading has these.
+  certain: List<Match> = [],
+  // The search finished, and found an equally good reading without each of these.
+  contested: List<Match> = [],
+  // These add up, but the search ran out of steps, so there may be better readings.
+  unconfirmed: List<Match> = [],
+  leftovers: Positions = Positions {},
+  // At least one for each contested match.
+  rivals: List<Rival> = [],
+  // The records, matched or left over, whose search ran out of steps.
+  unfinished: Positions = Positions {},
+}
+
+// The whole reading, whether certain or not.
+pub fn Outcome.matches(self) -> List<Match> { @certain + @contested + @unconfirmed }
+
+// Whether every search finished, so that no reading is better than this one.
+pub fn Outcome.is_finished(self) -> Bool {
+  @unfinished.left.is_empty() and @unfinished.right.is_empty()
+}

@@ -1,0 +1,80 @@
+// Runs the search's stages on each cluster, and gathers what they find in the caller's terms.
+import ../outcome { Match, Outcome, Positions, Rival }
+import ./budget { OutOfSteps }
+import ./candidates { Candidate }
+import ./choice
+import ./ledger { Cluster, Ledger, Record }
+import ./options { Options }
+import ./tangles
+
+pub fn run(ledger: Ledger, options: Options) -> Outcome {
+  var outcome = Outcome {}
+  for cluster in ledger.clusters() { add_cluster(edit outcome, ledger, cluster, options) }
+
+  var is_matched = List.filled(ledger.amounts.size, false)
+  for each in outcome.matches() {
+    for l in each.left { is_matched[l] = true }
+    for r in each.right { is_matched[ledger.left_count + r] = true }
+  }
+
+  for record, matched in is_matched {
+    if not matched { add_positions(edit outcome.leftovers, ledger, [record]) }
+  }
+
+  outcome.certain.sort_by(each => each.left[0])
+  outcome.contested.sort_by(each => each.left[0])
+  outcome.unconfirmed.sort_by(each => each.left[0])
+  outcome.rivals.sort_by(rival => rival.instead_of[0].left[0])
+  outcome.unfinished.left.sort()
+  outcome.unfinished.right.sort()
+  outcome
+}
+
+fn add_cluster(edit outcome: Outcome, ledger: Ledger, cluster: Cluster, options: Options) {
+  all = candidates.find_all(ledger, cluster, options) catch OutOfSteps {
+    add_positions(edit outcome.unfinished, ledger, cluster.left + cluster.right)
+    return
+  }
+
+  for positions in tangles.split(all) {
+    add_tangle(edit outcome, ledger, positions.map(at => all[at]), options)
+  }
+}
+
+fn add_tangle(edit outcome: Outcome, ledger: Ledger, tangle: [Candidate], options: Options) {
+  best = choice.choose(ledger.amounts, tangle, options.max_steps)
+  swaps = best.rivals else {
+    outcome.unconfirmed += matches_at(ledger, tangle, best.chosen)
+    records = Set.of(tangle.flat_map(candidate => candidate.records))
+    add_positions(edit outcome.unfinished, ledger, records.keys())
+    return
+  }
+
+  in_doubt = Set.of(swaps.flat_map(swap => swap.removed))
+  outcome.certain += matches_at(ledger, tangle, best.chosen.filter(at => not in_doubt.has(at)))
+  outcome.contested += matches_at(ledger, tangle, in_doubt.keys())
+  outcome.rivals += swaps.map(swap => Rival {
+    instead_of: matches_at(ledger, tangle, swap.removed),
+    matches: matches_at(ledger, tangle, swap.added),
+  })
+}
+
+fn matches_at(ledger: Ledger, tangle: [Candidate], positions: [Size]) -> List<Match> {
+  positions.map(at => to_match(ledger, tangle[at])).sorted_by(each => each.left[0])
+}
+
+fn to_match(ledger: Ledger, candidate: Candidate) -> Match {
+  var groups = Positions {}
+  add_positions(edit groups, ledger, candidate.records)
+  Match { left: groups.left, right: groups.right, difference: candidate.difference }
+}
+
+fn add_positions(edit positions: Positions, ledger: Ledger, records: [Record]) {
+  for record in records {
+    if ledger.is_left(record) {
+      positions.left.push(record)
+    } else {
+      positions.right.push(record - ledger.left_count)
+    }
+  }
+}
