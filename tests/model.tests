@@ -93,3 +93,41 @@ fn subsets(positions: [Size]) -> List<List<Size>> {
   for position in positions { all += all.map(subset => subset + [position]) }
   all
 }
+
+// Every set of disjoint matches that no other is better than.
+pub fn Puzzle.best_readings(self) -> List<List<Groups>> {
+  var readings: List<List<Groups>> = [[]]
+  for next in @possible_matches() {
+    with_room = readings.filter(reading => reading.all(groups => groups.without(next) == groups))
+    readings += with_room.map(reading => reading + [next])
+  }
+
+  ranks = readings.map(reading => @rank(reading))
+  best = ranks.min()
+  List.filled_by(readings.size, at => at).filter(at => ranks[at] == best).map(at => readings[at])
+}
+
+// Less is better: the amount unexplained, then more matches, then smaller differences.
+pub fn Puzzle.rank(self, reading: [Groups]) -> (i128, Int, i128) {
+  leftovers = @leftovers(reading)
+  differences = reading.sum(groups => @difference(groups).abs())
+  unexplained = differences
+    + leftovers.left.sum(l => i128(@left[l]).abs())
+    + leftovers.right.sum(r => i128(@right[r]).abs())
+  (unexplained, -reading.size, differences)
+}
+
+pub fn Puzzle.leftovers(self, reading: [Groups]) -> Groups {
+  var rest = @everything()
+  for groups in reading { rest = rest.without(groups) }
+  rest
+}
+
+// Whether these are all matches, and no record is in two of them.
+pub fn Puzzle.is_reading(self, reading: [Groups]) -> Bool {
+  left = reading.flat_map(groups => groups.left)
+  right = reading.flat_map(groups => groups.right)
+  reading.all(groups => @is_match(groups))
+    and Set.of(left).size == left.size
+    and Set.of(right).size == right.size
+}

@@ -1,0 +1,90 @@
+// Tests the rules in NOTES.md against the model, through the package's public interface.
+import addup { Match, Options, Outcome }
+import random
+
+import ./model { Groups, Puzzle }
+
+fn solve(puzzle: Puzzle, max_steps: Size = 10_000_000) -> Outcome {
+  all = puzzle.everything()
+  addup.reconcile(
+    all.left,
+    all.right,
+    l => puzzle.left[l],
+    r => puzzle.right[r],
+    (l, r) => not puzzle.apart.has((l, r)),
+    Options {
+      tolerance: puzzle.tolerance,
+      max_left: puzzle.max_left,
+      max_right: puzzle.max_right,
+      max_records: puzzle.max_records,
+      max_steps,
+    },
+  )
+}
+
+fn groups_of(matches: [Match]) -> List<Groups> {
+  matches.map(each => Groups { left: each.left, right: each.right })
+}
+
+// What has to hold whether or not the search finished.
+fn expect_sound(puzzle: Puzzle, outcome: Outcome, best_readings: [List<Groups>]) {
+  reading = groups_of(outcome.matches())
+  expect puzzle.is_reading(reading)
+  expect puzzle.leftovers(reading)
+    == Groups { left: outcome.leftovers.left, right: outcome.leftovers.right }
+
+  for each in outcome.matches() + outcome.rivals.flat_map(rival => rival.matches) {
+    expect each.difference == puzzle.difference(Groups { left: each.left, right: each.right })
+  }
+
+  for groups in groups_of(outcome.certain) { expect best_readings.all(best => best.has(groups)) }
+  for groups in groups_of(outcome.contested) {
+    expect best_readings.any(best => best.has(groups))
+    expect outcome.rivals.any(rival => groups_of(rival.instead_of).has(groups))
+  }
+
+  for rival in outcome.rivals {
+    expect rival.instead_of.all(each => outcome.contested.has(each) and not rival.matches.has(each))
+    kept = reading.filter(groups => not groups_of(rival.instead_of).has(groups))
+    other = kept + groups_of(rival.matches)
+    expect puzzle.is_reading(other) and puzzle.rank(other) == puzzle.rank(reading)
+  }
+
+  if outcome.is_finished() {
+    expect outcome.unconfirmed.is_empty() and puzzle.rank(reading) == puzzle.rank(best_readings[0])
+  }
+}
+
+test "a finished search gives a best reading, and tells certain from contested" (seed: u32) {
+  var rng = random.new(seed)
+  for _ in 0..10 {
+    puzzle = model.random_puzzle(edit rng)
+    outcome = solve(puzzle)
+    expect outcome.is_finished()
+    expect_sound(puzzle, outcome, puzzle.best_readings())
+  }
+}
+
+test "a search that's cut short anywhere claims nothing false" (seed: u32) {
+  var rng = random.new(seed)
+  puzzle = model.random_puzzle(edit rng)
+  best_readings = puzzle.best_readings()
+  var max_steps = 0
+  while max_steps < 100_000 {
+    expect_sound(puzzle, solve(puzzle, max_steps), best_readings)
+    max_steps += 50 + rng.below(max_steps + 1)
+  }
+}
+
+test "swapping the lists and reversing one changes nothing that's certain" (seed: u32) {
+  var rng = random.new(seed)
+  left = List.filled_by(8, _ => rng.between(1, 400))
+  right = List.filled_by(10, _ => rng.between(1, 400))
+  straight = solve(Puzzle { left, right })
+  turned = solve(Puzzle { left: right.reversed(), right: left })
+  expect straight.is_finished() and turned.is_finished()
+  expect Set.of(groups_of(straight.certain)) == Set.of(turned.certain.map(each => Groups {
+    left: each.right,
+    right: each.left.map(at => Size(right.size - 1 - at)).reversed(),
+  }))
+}
