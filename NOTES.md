@@ -20,3 +20,4 @@ SPEC.md leaves these open. Each says what the package does for now.
 - A match of more than two records has no part that balances exactly by itself, and can't be split into two matches. Otherwise two unrelated matches could be passed off as one, and a bill and its credit note could be attached to any match.
 - So a record of zero is only ever matched one to one, and records that cancel out within one list aren't matched with each other.
 - Which of several equally good readings is returned means nothing, but the same input always gives the same one.
+- A cluster with too many groups to list gets a quick reading instead, which takes small matches before large ones and exact before near. Its one-to-one matches are found whatever the limit on steps.

@@ -79,3 +79,34 @@ test "the largest amounts and limits neither overflow nor wrap around" {
   expect of_amounts([most], [0], options).certain[0].difference == most
   expect of_amounts([most, least, 1], [least, most, -1], options).is_finished()
 }
+
+test "with no steps at all, it still pairs records, exact amounts first" {
+  outcome = of_amounts([100, 101, 7], [101, 99, 3, 4], Options { tolerance: 1, max_steps: 0 })
+  expect outcome == Outcome {
+    unconfirmed: [Match { left: [0], right: [1], difference: 1 }, Match { left: [1], right: [0] }],
+    leftovers: Positions { left: [2], right: [2, 3] },
+    unfinished: Positions { left: [0, 1, 2], right: [0, 1, 2, 3] },
+  }
+}
+
+test "a cluster that's too large to finish still gets its small groups, as unconfirmed" {
+  shared = List.filled_by(40, at => 1000 + 37 * at * at)
+  outcome = of_amounts(shared + [60], shared + [10, 20, 30], Options { max_steps: 20_000 })
+  expect outcome.unconfirmed.size == 41 and outcome.leftovers == Positions {}
+  expect outcome.certain.is_empty() and not outcome.is_finished()
+}
+
+test "a hard cluster doesn't spoil an easy one" {
+  amounts = List.filled_by(40, at => 1000 + 37 * at * at) + [-5]
+  outcome = reconcile(
+    amounts,
+    amounts,
+    amount => amount,
+    amount => amount,
+    (a, b) => a.sign() == b.sign(),
+    Options { max_steps: 20_000 },
+  )
+
+  expect outcome.certain == [Match { left: [40], right: [40] }]
+  expect outcome.unconfirmed.size == 40 and outcome.unfinished.left.size == 40
+}

@@ -3,6 +3,8 @@
 // Each match is found from its anchor, which is its first record on the cluster's smaller side. The
 // rest of it comes from the anchor's neighborhood, so a long cluster, such as a year of records
 // that are linked by nearby dates, takes time in proportion to its length.
+import bitset { BitSet }
+
 import ./budget { Budget, OutOfSteps }
 import ./halves { Next, Slot, Window }
 import ./ledger { Cluster, Ledger, Record }
@@ -27,13 +29,56 @@ pub fn find_all(ledger: Ledger, cluster: Cluster, options: Options) -> List<Cand
     }
 
     if options.max_records == 2 { continue }
-    pool = Pool.new(ledger, cluster, anchor, options, edit budget)
+    pool = Pool.new(ledger, cluster, anchor, BitSet.new(), options, edit budget)
     for size in 3..=min(options.max_records, pool.largest_match()) {
       _ = pool.each_match(ledger, size, options.tolerance, edit budget, (candidate, edit rest) => {
         rest.spend(steps_to_store_a_candidate)
         found.push(candidate)
         :go_on
       })
+    }
+  }
+
+  found
+}
+
+// Finds disjoint matches in a cluster that has too many groups for find_all. It takes the first
+// that it sees, from small to large and exact before near, and each leaves less to search.
+pub fn find_greedily(ledger: Ledger, cluster: Cluster, options: Options) -> List<Candidate> {
+  slacks: List<Tolerance> = if options.tolerance == 0 { [0] } else { [0, options.tolerance] }
+  var found = List<Candidate>(), taken = BitSet.new()
+
+  // Pairs cost about as much as the caller's test already has, so they're found whatever the limit.
+  for slack in slacks {
+    for anchor in anchors(cluster) {
+      if taken.has(anchor) { continue }
+      for partner in ledger.links[anchor].list() {
+        if not taken.has(partner) and pair(ledger, anchor, partner, slack) is some(candidate) {
+          taken.add_all(BitSet.of(candidate.records))
+          found.push(candidate)
+          break
+        }
+      }
+    }
+  }
+
+  largest = min(options.max_left, cluster.left.size) + min(options.max_right, cluster.right.size)
+  var budget = Budget.new(options.max_steps)
+  for size in 3..=min(options.max_records, largest) {
+    for slack in slacks {
+      for anchor in anchors(cluster) {
+        if taken.has(anchor) { continue }
+        _ = {
+          pool = Pool.new(ledger, cluster, anchor, taken, options, edit budget)
+          pool.each_match(ledger, size, slack, edit budget, (candidate, edit _rest) => {
+            taken.add_all(BitSet.of(candidate.records))
+            found.push(candidate)
+            :stop
+          })
+        } catch OutOfSteps {
+          return found
+        }
+      }
     }
   }
 
@@ -60,12 +105,14 @@ type Pool {
   mate_count: Int,
   max_mates: Int,
   max_partners: Int,
+  tolerance: Tolerance,
 }
 
 fn Pool.new(
   ledger: Ledger,
   cluster: Cluster,
   anchor: Record,
+  taken: BitSet,
   options: Options,
   edit budget: Budget,
 ) -> Pool {
@@ -75,7 +122,7 @@ fn Pool.new(
     (options.max_right - 1, options.max_left)
   }
 
-  partners = ledger.links[anchor].list().filter(other => can_join(ledger, anchor, other))
+  partners = ledger.links[anchor].list().filter(other => can_join(ledger, anchor, other, taken))
   budget.spend(ledger.links[anchor].count())
 
   var reached = SparseSet.new()
@@ -85,42 +132,51 @@ fn Pool.new(
     budget.spend(reached.word_count())
   }
 
-  mates = reached.list().filter(other => other > anchor and can_join(ledger, anchor, other))
+  mates = reached.list().filter(other => other > anchor and can_join(ledger, anchor, other, taken))
   budget.spend(reached.count())
 
   records = mates + partners
   amounts = records.map(record => ledger.amounts[record])
-  Pool { anchor, records, amounts, mate_count: mates.size, max_mates, max_partners }
+  Pool {
+    anchor,
+    records,
+    amounts,
+    mate_count: mates.size,
+    max_mates,
+    max_partners,
+    tolerance: options.tolerance,
+  }
 }
 
-// Rules out early what is_whole would later. That's most of the work when amounts repeat.
-fn can_join(ledger: Ledger, anchor: Record, other: Record) -> Bool {
+// The tests of amounts rule out early what is_whole would later. When amounts repeat, that's most
+// of the work.
+fn can_join(ledger: Ledger, anchor: Record, other: Record, taken: BitSet) -> Bool {
   (a, b) = (ledger.amounts[anchor], ledger.amounts[other])
-  a != 0 and b != 0 and a + b != 0
+  not taken.has(other) and a != 0 and b != 0 and a + b != 0
 }
 
 fn Pool.largest_match(self) -> Int {
   1 + min(@mate_count, @max_mates) + min(@records.size - @mate_count, @max_partners)
 }
 
-// Visits the anchor's matches that have exactly `size` records.
+// Visits the anchor's matches that have `size` records, and whose totals are within `slack`.
 fn Pool.each_match(
   self,
   ledger: Ledger,
   size: Int,
-  tolerance: Tolerance,
+  slack: Tolerance,
   edit budget: Budget,
   visit: fn(Candidate, edit Budget) -> Next fails OutOfSteps,
 ) -> Next {
   amount = ledger.amounts[@anchor]
-  window = Window { low: -amount - tolerance, high: -amount + tolerance }
+  window = Window { low: -amount - slack, high: -amount + slack }
   budget.spend(size)
   halves.each_subset(@amounts, @slots(size - 1), window, edit budget, (subset, edit rest) => {
     rest.spend(size * size)
     var records = subset.map(at => @records[at])
     records.push(@anchor)
     records.sort()
-    if not ledger.are_linked(records) or not is_whole(ledger, records, tolerance, edit rest) {
+    if not ledger.are_linked(records) or not is_whole(ledger, records, @tolerance, edit rest) {
       return :go_on
     }
 

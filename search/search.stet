@@ -32,6 +32,8 @@ pub fn run(ledger: Ledger, options: Options) -> Outcome {
 
 fn add_cluster(edit outcome: Outcome, ledger: Ledger, cluster: Cluster, options: Options) {
   all = candidates.find_all(ledger, cluster, options) catch OutOfSteps {
+    found = candidates.find_greedily(ledger, cluster, options)
+    outcome.unconfirmed += found.map(candidate => to_match(ledger, candidate))
     add_positions(edit outcome.unfinished, ledger, cluster.left + cluster.right)
     return
   }
