@@ -13,6 +13,9 @@ fn main() {
   wide = Shape { settlements: 40, highest_bill: 1_000_000_000_000, sizes: [(1, 5)] }
   run("one for five, large amounts", books.generate(wide, 1), Options { max_left: 1 })
 
+  crowded = Shape { settlements: 15, highest_bill: 20_000 }
+  run("small amounts with a tolerance", books.generate(crowded, 1), Options { tolerance: 2 })
+
   small = Shape { settlements: 300, sizes: [(1, 1), (1, 1), (1, 2)] }
   run("no test, three records", books.generate(small, 1), Options { max_records: 3 })
   run("no test, too large", books.generate(Shape { settlements: 8000 }, 1))

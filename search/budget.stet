@@ -1,5 +1,5 @@
-// Limits a search's work. A step is a few nanoseconds. Whatever a search stores is charged extra
-// steps, so that the limit bounds its memory too.
+// Limits a search's work. A step is a few nanoseconds. Whatever a search keeps is charged about a
+// step for each byte, so that the limit bounds its memory too.
 
 pub type Budget { steps_left: Int }
 pub data OutOfSteps {}
@@ -9,4 +9,9 @@ pub fn Budget.new(steps: Int) -> Budget { Budget { steps_left: steps } }
 pub fn Budget.spend(edit self, steps: Int) {
   if steps > @steps_left { fail OutOfSteps {} }
   @steps_left -= steps
+}
+
+// Checks that there's room for something that will soon be freed, without charging for it.
+pub fn Budget.check_room(self, bytes: Int) {
+  if bytes > @steps_left { fail OutOfSteps {} }
 }

@@ -14,7 +14,7 @@ import ./sparse_set { SparseSet }
 // The records are in order, and the difference is their left total less their right.
 pub data Candidate { records: List<Record>, difference: Int }
 
-const steps_to_store_a_candidate = 200
+const steps_to_store_a_candidate = 500
 
 pub fn find_all(ledger: Ledger, cluster: Cluster, options: Options) -> List<Candidate> {
   var found = List<Candidate>(), budget = Budget.new(options.max_steps)

@@ -49,6 +49,6 @@ test "a record that's smaller than the tolerance can still complete a match" {
 
 test "repeated amounts cost little more than their pairs" {
   puzzle = Puzzle { left: List.filled(30, 999), right: List.filled(30, 999) }
-  expect found(puzzle, 200_000).size == 900
+  expect found(puzzle, 470_000).size == 900
   expect found(puzzle, 100_000) fails OutOfSteps {}
 }

@@ -27,7 +27,7 @@ pub data Choice {
 }
 
 const first_width = 32
-const steps_to_offer_a_reading = 60
+const steps_to_offer_a_reading = 150
 
 // `amounts` is the ledger's.
 pub fn choose(amounts: [i128], tangle: [Candidate], max_steps: Int) -> Choice {

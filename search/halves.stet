@@ -11,7 +11,8 @@ pub data Window { low: i128, high: i128 } where low <= high
 // A visitor's answer.
 pub type Next = go_on | stop
 
-const steps_to_store_a_tail = 8
+const steps_to_store_a_tail = 4
+const bytes_in_a_tail = 100
 
 // Visits each rising list of positions that has one in each slot, and whose values' sum is in the
 // window. Returns :stop if the visitor did.
@@ -110,6 +111,7 @@ fn Tails.new(values: [i128], slots: [Slot], window: Window, edit budget: Budget)
   var tails = Tails { width: slots.size }, picks = Picks.first(values, slots)
   loop {
     budget.spend(steps_to_store_a_tail + slots.size)
+    budget.check_room(tails.sums.size * bytes_in_a_tail)
     tails.positions.extend(picks.positions)
     tails.sums.push(picks.sum)
     if not picks.advance(values, slots) { break }

@@ -49,8 +49,16 @@ test "six of 40 values take far fewer steps than their 3.8 million subsets" {
   values = List.filled_by(40, i => i128(1) << i)
   wanted = [1, 5, 17, 18, 30, 39].sum(i => values[i])
   window = Window { low: wanted, high: wanted }
-  expect subsets(values, anywhere(6, 40), window, 150_000) == [[1, 5, 17, 18, 30, 39]]
+  var budget = Budget.new(1_000_000)
+  _ = each_subset(values, anywhere(6, 40), window, edit budget, (_, edit _budget) => :go_on)
+  expect budget.spend(850_000) succeeds
+  expect subsets(values, anywhere(6, 40), window, 1_000_000) == [[1, 5, 17, 18, 30, 39]]
   expect subsets(values, anywhere(6, 40), window, 1000) fails OutOfSteps {}
+}
+
+test "a table of tails has to fit the budget in bytes" {
+  values = List.filled_by(40, i => i128(1) << i)
+  expect subsets(values, anywhere(6, 40), Window { low: 0, high: 0 }, 150_000) fails OutOfSteps {}
 }
 
 test "a visitor can stop the search" {

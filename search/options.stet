@@ -12,5 +12,5 @@ pub data Options {
   max_records: MatchSize = 7,
   // The work that each search may do. Records that can't affect each other are searched apart, so
   // a hard case never uses up another's steps.
-  max_steps: Steps = 100_000_000,
+  max_steps: Steps = 500_000_000,
 }
