@@ -35,7 +35,7 @@ pub fn choose(amounts: [i128], tangle: [Candidate], max_steps: Int) -> Choice {
   var (best, chosen) = smallest_first(amounts, tangle, stages)
   var budget = Budget.new(max_steps), width = first_width
   loop {
-    pass = run_pass(stages, best.unexplained, width, edit budget) catch OutOfSteps {
+    pass = run_pass(stages, best, width, edit budget) catch OutOfSteps {
       return Choice { chosen, rivals: none }
     }
 
@@ -53,22 +53,53 @@ pub fn choose(amounts: [i128], tangle: [Candidate], max_steps: Int) -> Choice {
 
 // A turn, as a pass needs it. Each record has a bit from when a candidate first reaches it until
 // its turn. Bits are then reused, so a long tangle needs no more of them than a short one.
-type Stage { amount: i128, bit: Size, moves: List<Move> }
-type Move { candidate: Size, later_bits: BitSet, difference: Int }
+type Stage { amount: i128, share: Int, bit: Size, moves: List<Move> }
+type Move { candidate: Size, later_bits: BitSet, difference: Int, shares: Int }
 
 fn plan(amounts: [i128], tangle: [Candidate]) -> List<Stage> {
   var stages = List<Stage>(), bits = Bits {}
+  shares = shares_of(tangle)
   for turn in tangles.turns(tangle) {
     moves = turn.candidates.map(at => {
       later = tangle[at].records.filter(record => record != turn.record)
       later_bits = BitSet.of(later.map(record => bits.bit_of(record)))
-      Move { candidate: at, later_bits, difference: tangle[at].difference }
+      Move {
+        candidate: at,
+        later_bits,
+        difference: tangle[at].difference,
+        shares: tangle[at].records.sum(record => share_of(shares, record)),
+      }
     })
 
-    stages.push(Stage { amount: amounts[turn.record], bit: bits.release(turn.record), moves })
+    share = share_of(shares, turn.record)
+    stages.push(Stage {
+      amount: amounts[turn.record],
+      share,
+      bit: bits.release(turn.record),
+      moves,
+    })
   }
 
   stages
+}
+
+// Small match sizes all divide this.
+const shares_in_a_match = 2520
+
+// Gives each record the part of a match that it is in its smallest candidate, rounded up. Every
+// candidate then has a whole match's shares or more, which bounds how many some records can make.
+fn shares_of(tangle: [Candidate]) -> Map<Record, Int> {
+  var shares = Map<Record, Int>()
+  for candidate in tangle {
+    share = shares_in_a_match.ceil_div(candidate.records.size)
+    for record in candidate.records { shares[record] = max(share, shares.get(record) else 0) }
+  }
+
+  shares
+}
+
+fn share_of(shares: Map<Record, Int>, record: Record) -> Int {
+  shares.get(record) else panic("each record of a tangle is in one of its candidates")
 }
 
 type Bits { in_use: Map<Record, Size> = Map(), free: List<Size> = [] }
@@ -114,31 +145,49 @@ fn Cost.with_match(self, difference: Int) -> Cost {
   }
 }
 
-// The decisions so far. `balance` is the left total less the right, of the undecided records.
-type Partial { cost: Cost, balance: i128 }
+// The cost of the decisions so far, with the undecided records' shares, and their left total less
+// their right.
+type Partial { cost: Cost, shares: Int, balance: i128 }
 
-// Whatever the lists' totals still differ by will end up in leftovers or differences.
-fn Partial.least_unexplained(self) -> i128 { @cost.unexplained + @balance.abs() }
-
-fn Partial.with_leftover(self, amount: i128) -> Partial {
-  Partial {
-    cost: Cost { ..@cost, unexplained: @cost.unexplained + amount.abs() },
-    balance: @balance - amount,
+// No way of finishing does better in any field. Whatever the totals still differ by will end up in
+// leftovers or differences.
+fn Partial.least_cost(self) -> Cost {
+  Cost {
+    unexplained: @cost.unexplained + @balance.abs(),
+    negated_match_count: @cost.negated_match_count - @shares / shares_in_a_match,
+    differences: @cost.differences,
   }
 }
 
-fn Partial.with_match(self, difference: Int) -> Partial {
-  Partial { cost: @cost.with_match(difference), balance: @balance - difference }
+// A pass that can't keep every partial reading keeps those with the lowest rank.
+fn Partial.rank(self) -> (i128, Int) {
+  (@least_cost().unexplained, @cost.negated_match_count * shares_in_a_match - @shares)
+}
+
+fn Partial.with_leftover(self, stage: Stage) -> Partial {
+  Partial {
+    cost: Cost { ..@cost, unexplained: @cost.unexplained + stage.amount.abs() },
+    shares: @shares - stage.share,
+    balance: @balance - stage.amount,
+  }
+}
+
+fn Partial.with_match(self, move: Move) -> Partial {
+  Partial {
+    cost: @cost.with_match(move.difference),
+    shares: @shares - move.shares,
+    balance: @balance - move.difference,
+  }
 }
 
 // The best partial readings after some turn, by the bits of the later records that they've used.
-type Layer { nodes: Map<List<u64>, Node> = Map(), most_unexplained: i128 }
+type Layer { nodes: Map<List<u64>, Node> = Map(), to_beat: Cost }
 type Node { partial: Partial, ways_in: List<Way> }
 data Way { from: Size, candidate: Size? }
 
 // Keeps ties, since they're what makes a match uncertain.
 fn Layer.offer(edit self, used: BitSet, partial: Partial, way: Way, edit budget: Budget) {
-  if partial.least_unexplained() > @most_unexplained { return }
+  if partial.least_cost() > @to_beat { return }
   budget.spend(steps_to_offer_a_reading + used.key().size)
   edit node = @nodes.get_or_insert(used.key(), Node { partial, ways_in: [] })
   if partial.cost < node.partial.cost { node = Node { partial, ways_in: [] } }
@@ -148,14 +197,19 @@ fn Layer.offer(edit self, used: BitSet, partial: Partial, way: Way, edit budget:
 // `cost` is none if the pass kept no reading to the end.
 type Pass { cost: Cost?, edges: List<List<Edge>>, is_exhaustive: Bool }
 
-fn run_pass(stages: [Stage], most_unexplained: i128, width: Int, edit budget: Budget) -> Pass {
-  start = Partial { cost: Cost {}, balance: stages.sum(stage => stage.amount) }
+fn run_pass(stages: [Stage], to_beat: Cost, width: Int, edit budget: Budget) -> Pass {
+  start = Partial {
+    cost: Cost {},
+    shares: stages.sum(stage => stage.share),
+    balance: stages.sum(stage => stage.amount),
+  }
+
   var kept: List<(BitSet, Partial)> = [(BitSet.new(), start)]
   var edges = List<List<Edge>>(), is_exhaustive = true
   for stage in stages {
-    var nodes = take_turn(stage, kept, most_unexplained, edit budget).nodes.entry_list()
+    var nodes = take_turn(stage, kept, to_beat, edit budget).nodes.entry_list()
     if nodes.size > width {
-      nodes.sort_by(node => (node.value.partial.least_unexplained(), node.value.partial.cost))
+      nodes.sort_by(node => node.value.partial.rank())
       nodes.truncate(width)
       is_exhaustive = false
     }
@@ -175,13 +229,8 @@ fn run_pass(stages: [Stage], most_unexplained: i128, width: Int, edit budget: Bu
   Pass { cost: kept.first().map(((_, partial)) => partial.cost), edges, is_exhaustive }
 }
 
-fn take_turn(
-  stage: Stage,
-  kept: [(BitSet, Partial)],
-  most_unexplained: i128,
-  edit budget: Budget,
-) -> Layer {
-  var layer = Layer { most_unexplained }, after = BitSet.new()
+fn take_turn(stage: Stage, kept: [(BitSet, Partial)], to_beat: Cost, edit budget: Budget) -> Layer {
+  var layer = Layer { to_beat }, after = BitSet.new()
   for from, (used, partial) in kept {
     no_match = Way { from, candidate: none }
     after.clear()
@@ -196,11 +245,11 @@ fn take_turn(
       if used.has_any(move.later_bits) { continue }
       way = Way { from, candidate: move.candidate }
       after.add_all(move.later_bits)
-      layer.offer(after, partial.with_match(move.difference), way, edit budget)
+      layer.offer(after, partial.with_match(move), way, edit budget)
       after.remove_all(move.later_bits)
     }
 
-    layer.offer(used, partial.with_leftover(stage.amount), no_match, edit budget)
+    layer.offer(used, partial.with_leftover(stage), no_match, edit budget)
   }
 
   layer

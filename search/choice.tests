@@ -37,8 +37,18 @@ test "a search that runs out of steps says so, and still gives a reading" {
 test "a pass that drops a reading isn't exhaustive" {
   (amounts, tangle) = all_pairs(8)
   var budget = Budget.new(10_000_000)
-  expect not run_pass(plan(amounts, tangle), 1000, 2, edit budget).is_exhaustive
-  expect run_pass(plan(amounts, tangle), 1000, 1 << 16, edit budget).is_exhaustive
+  expect not run_pass(
+    plan(amounts, tangle),
+    Cost { unexplained: 1000 },
+    2,
+    edit budget,
+  ).is_exhaustive
+  expect run_pass(
+    plan(amounts, tangle),
+    Cost { unexplained: 1000 },
+    1 << 16,
+    edit budget,
+  ).is_exhaustive
 }
 
 test "a long chain takes steps in proportion to its length, and few bits" {
