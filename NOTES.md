@@ -21,3 +21,4 @@ SPEC.md leaves these open. Each says what the package does for now.
 - So a record of zero is only ever matched one to one, and records that cancel out within one list aren't matched with each other.
 - Which of several equally good readings is returned means nothing, but the same input always gives the same one.
 - A cluster with too many groups to list gets a quick reading instead, which takes small matches before large ones and exact before near. Its one-to-one matches are found whatever the limit on steps.
+- Rivals show at least one alternative to each contested match, and not every equally good reading. Records with the same amount that pass the test with the same others are exchanged one pair at a time.

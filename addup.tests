@@ -110,3 +110,16 @@ test "a hard cluster doesn't spoil an easy one" {
   expect outcome.certain == [Match { left: [40], right: [40] }]
   expect outcome.unconfirmed.size == 40 and outcome.unfinished.left.size == 40
 }
+
+test "a hundred equal payments for as many equal bills are all contested, and that's quick" {
+  outcome =
+    of_amounts(List.filled(100, 999), List.filled(100, 999), Options { max_steps: 9_000_000 })
+  expect outcome.is_finished() and outcome.contested.size == 100
+}
+
+test "equal bills in one match don't make it contested, but a spare one does" {
+  expect of_amounts([30], [10, 10, 10]).certain == [Match { left: [0], right: [0, 1, 2] }]
+  outcome = of_amounts([30], [10, 10, 10, 10])
+  expect outcome.contested.size == 1 and outcome.leftovers.right.size == 1
+  expect outcome.rivals.all(rival => rival.matches[0].right.has(outcome.leftovers.right[0]))
+}

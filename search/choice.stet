@@ -11,6 +11,7 @@ import ./candidates { Candidate }
 import ./ledger { Record }
 import ./readings { Edge, Swap }
 import ./tangles
+import ./twins { Queues }
 
 // Says how good a reading is. Less is better, and the first field counts most.
 pub data Cost {
@@ -29,9 +30,9 @@ pub data Choice {
 const first_width = 32
 const steps_to_offer_a_reading = 150
 
-// `amounts` is the ledger's.
-pub fn choose(amounts: [i128], tangle: [Candidate], max_steps: Int) -> Choice {
-  stages = plan(amounts, tangle)
+// `amounts` and `kinds` are the ledger's.
+pub fn choose(amounts: [i128], kinds: [Record], tangle: [Candidate], max_steps: Int) -> Choice {
+  stages = plan(amounts, kinds, tangle)
   var (best, chosen) = smallest_first(amounts, tangle, stages)
   var budget = Budget.new(max_steps), width = first_width
   loop {
@@ -44,7 +45,8 @@ pub fn choose(amounts: [i128], tangle: [Candidate], max_steps: Int) -> Choice {
     }
 
     if pass.is_exhaustive {
-      return Choice { chosen, rivals: readings.rivals(tangle, pass.edges) }
+      swaps = readings.rivals(tangle, pass.edges) + twins.swaps(kinds, tangle, chosen)
+      return Choice { chosen, rivals: Set.of(swaps).keys() }
     }
 
     width *= 8
@@ -54,18 +56,28 @@ pub fn choose(amounts: [i128], tangle: [Candidate], max_steps: Int) -> Choice {
 // A turn, as a pass needs it. Each record has a bit from when a candidate first reaches it until
 // its turn. Bits are then reused, so a long tangle needs no more of them than a short one.
 type Stage { amount: i128, share: Int, bit: Size, moves: List<Move> }
-type Move { candidate: Size, later_bits: BitSet, difference: Int, shares: Int }
 
-fn plan(amounts: [i128], tangle: [Candidate]) -> List<Stage> {
+type Move {
+  candidate: Size,
+  later_bits: BitSet,
+  ahead_bits: BitSet,  // The twins that have to be used before this candidate's may be.
+  difference: Int,
+  shares: Int,
+}
+
+fn plan(amounts: [i128], kinds: [Record], tangle: [Candidate]) -> List<Stage> {
   var stages = List<Stage>(), bits = Bits {}
   shares = shares_of(tangle)
-  for turn in tangles.turns(tangle) {
+  turns = tangles.turns(tangle)
+  queues = Queues.new(kinds, turns.map(turn => turn.record))
+  for turn in turns {
     moves = turn.candidates.map(at => {
       later = tangle[at].records.filter(record => record != turn.record)
-      later_bits = BitSet.of(later.map(record => bits.bit_of(record)))
+      ahead = queues.ahead_of(later, turn.record)
       Move {
         candidate: at,
-        later_bits,
+        later_bits: BitSet.of(later.map(record => bits.bit_of(record))),
+        ahead_bits: BitSet.of(ahead.map(record => bits.bit_of(record))),
         difference: tangle[at].difference,
         shares: tangle[at].records.sum(record => share_of(shares, record)),
       }
@@ -242,7 +254,7 @@ fn take_turn(stage: Stage, kept: [(BitSet, Partial)], to_beat: Cost, edit budget
 
     budget.spend(stage.moves.size)
     for move in stage.moves {
-      if used.has_any(move.later_bits) { continue }
+      if used.has_any(move.later_bits) or not used.has_all(move.ahead_bits) { continue }
       way = Way { from, candidate: move.candidate }
       after.add_all(move.later_bits)
       layer.offer(after, partial.with_match(move), way, edit budget)

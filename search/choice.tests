@@ -2,8 +2,10 @@ fn tangle_of(amounts: [i128], groups: [List<Record>]) -> List<Candidate> {
   groups.map(records => Candidate { records, difference: Int(records.sum(at => amounts[at])) })
 }
 
+fn no_twins(amounts: [i128]) -> List<Record> { List.filled_by(amounts.size, at => Record(at)) }
+
 fn best(amounts: [i128], groups: [List<Record>]) -> List<Size> {
-  choice = choose(amounts, tangle_of(amounts, groups), 1_000_000)
+  choice = choose(amounts, no_twins(amounts), tangle_of(amounts, groups), 1_000_000)
   expect choice.rivals is not none
   choice.chosen.sorted()
 }
@@ -30,38 +32,29 @@ fn all_pairs(n: Size) -> (List<i128>, List<Candidate>) {
 
 test "a search that runs out of steps says so, and still gives a reading" {
   (amounts, tangle) = all_pairs(6)
-  choice = choose(amounts, tangle, 100)
+  choice = choose(amounts, no_twins(amounts), tangle, 100)
   expect choice.rivals is none and choice.chosen.size == 6
 }
 
 test "a pass that drops a reading isn't exhaustive" {
   (amounts, tangle) = all_pairs(8)
   var budget = Budget.new(10_000_000)
-  expect not run_pass(
-    plan(amounts, tangle),
-    Cost { unexplained: 1000 },
-    2,
-    edit budget,
-  ).is_exhaustive
-  expect run_pass(
-    plan(amounts, tangle),
-    Cost { unexplained: 1000 },
-    1 << 16,
-    edit budget,
-  ).is_exhaustive
+  (stages, to_beat) = (plan(amounts, no_twins(amounts), tangle), Cost { unexplained: 1000 })
+  expect not run_pass(stages, to_beat, 2, edit budget).is_exhaustive
+  expect run_pass(stages, to_beat, 1 << 16, edit budget).is_exhaustive
 }
 
 test "a long chain takes steps in proportion to its length, and few bits" {
   amounts = List.filled_by(2000, at => if at % 2 == 0 { i128(7) } else { i128(-7) })
   tangle = tangle_of(amounts, List.filled_by(1999, at => [Record(at), Record(at + 1)]))
-  choice = choose(amounts, tangle, 500_000)
+  choice = choose(amounts, no_twins(amounts), tangle, 500_000)
   expect choice.rivals is not none and choice.chosen.size == 1000
-  expect plan(amounts, tangle).all(stage => stage.bit < 2)
+  expect plan(amounts, no_twins(amounts), tangle).all(stage => stage.bit < 2)
 }
 
 // The chosen candidates, and then each rival reading in full.
 fn all_readings(amounts: [i128], groups: [List<Record>]) -> List<List<Size>> {
-  choice = choose(amounts, tangle_of(amounts, groups), 1_000_000)
+  choice = choose(amounts, no_twins(amounts), tangle_of(amounts, groups), 1_000_000)
   swaps = choice.rivals else panic("a small search finishes")
   var all: List<List<Size>> = [choice.chosen.sorted()]
   for swap in swaps {
@@ -87,6 +80,6 @@ test "a rival can replace several matches at once" {
 test "a rival leaves alone a doubt that's only in the same tangle" {
   amounts: List<i128> = [10, 30, -10, -10, -30, -30, -10]
   groups: List<List<Record>> = [[0, 2], [0, 3], [1, 4], [1, 5], [1, 2, 3, 6]]
-  swaps = choose(amounts, tangle_of(amounts, groups), 1_000_000).rivals else []
+  swaps = choose(amounts, no_twins(amounts), tangle_of(amounts, groups), 1_000_000).rivals else []
   expect swaps.size == 2 and swaps.all(swap => swap.removed.size == 1 and swap.added.size == 1)
 }

@@ -14,6 +14,9 @@ pub type Ledger {
   pub readonly amounts: List<i128>,
   // For each record, those of the other list that it may belong with.
   pub readonly links: List<SparseSet>,
+  // For each record, the first with the same amount and links. Records of one kind are twins, and
+  // can take each other's places in any match.
+  pub readonly kinds: List<Record>,
 }
 
 // Records that are linked, directly or through others. No match reaches outside its cluster, so
@@ -33,7 +36,12 @@ pub fn Ledger.new(left: [Int], right: [Int], may_match: fn(Size, Size) -> Bool) 
   }
 
   amounts = left.map(amount => i128(amount)) + right.map(amount => -i128(amount))
-  Ledger { left_count: left.size, amounts, links }
+  var firsts = Map<(i128, SparseSet), Record>(), kinds = List<Record>()
+  for record, amount in amounts {
+    kinds.push(firsts.get_or_insert((amount, links[record]), record))
+  }
+
+  Ledger { left_count: left.size, amounts, links, kinds }
 }
 
 pub fn Ledger.is_left(self, record: Record) -> Bool { record < @left_count }

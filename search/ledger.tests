@@ -15,3 +15,8 @@ test "records are only linked if every pair across the lists is" {
   expect ledger.are_linked([0, 2, 3]) and ledger.are_linked([2, 1, 0])
   expect not ledger.are_linked([0, 1, 2, 3])
 }
+
+test "twins have the same links as well as the same amount" {
+  ledger = Ledger.new([5, 5, 5, 6], [5, 5], (l, r) => l != 1 or r == 0)
+  expect ledger.kinds == [0, 1, 0, 3, 4, 5]
+}

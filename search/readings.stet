@@ -1,7 +1,8 @@
 // Reads the best readings out of the decisions that a pass kept.
 //
 // A pass gives a list of edges for each turn. Each path through them, from node 0 before the first
-// turn to node 0 after the last, is a reading, and they're all equally good.
+// turn to node 0 after the last, is a reading, and they're all equally good. Apart from the choice
+// of twins, they're all the best readings that there are.
 import ./candidates { Candidate }
 import ./tangles
 
@@ -9,7 +10,8 @@ import ./tangles
 // after each turn. `candidate` is the match that the turn's record starts, if it starts one.
 pub data Edge { from: Size, to: Size, candidate: Size? }
 
-// Turns the chosen reading into another that's as good. Both lists have positions in the tangle.
+// Turns the chosen reading into another that's as good. Both lists have positions in the tangle,
+// in order.
 pub data Swap { removed: List<Size>, added: List<Size> }
 
 // The candidates of one of the readings.
@@ -97,8 +99,8 @@ fn part_with(candidate: Size, tangle: [Candidate], swap: Swap) -> Swap {
   for part in tangles.split(changed.map(at => tangle[at])) {
     if part.any(at => changed[at] == candidate) {
       return Swap {
-        removed: part.filter(at => at < swap.removed.size).map(at => changed[at]),
-        added: part.filter(at => at >= swap.removed.size).map(at => changed[at]),
+        removed: part.filter(at => at < swap.removed.size).map(at => changed[at]).sorted(),
+        added: part.filter(at => at >= swap.removed.size).map(at => changed[at]).sorted(),
       }
     }
   }
