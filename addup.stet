@@ -11,39 +11,64 @@
 
 pub module
 
+import ./audit
 import ./outcome
 import ./search/ledger { Ledger }
 import ./search/options
 import ./search/search
 
-pub type Steps = options.Steps
-
-pub type MatchSize = options.MatchSize
-
-pub type GroupSize = options.GroupSize
-
-pub type Tolerance = options.Tolerance
-
-pub type Options = options.Options
 pub type Match = outcome.Match
 pub type Outcome = outcome.Outcome
 pub type Positions = outcome.Positions
 pub type Rival = outcome.Rival
 
+pub type Options = options.Options
+pub type Tolerance = options.Tolerance
+pub type GroupSize = options.GroupSize
+pub type MatchSize = options.MatchSize
+pub type Steps = options.Steps
+
 // Finds the disjoint matches that explain the most. The outcome names records by their positions.
 //
-// Each left record of a match has to pass may_match with each right one. It's called once for each
+// Each left record of a match has to pass may_match with each right one, so it's called for every
 // pair. The stricter it is, the sooner the search finishes, and the fewer totals agree by chance.
 pub fn reconcile<L: Any, R: Any>(
   left: [L],
   right: [R],
-  left_amount: fn(L) -> Int,
-  right_amount: fn(R) -> Int,
-  may_match: fn(L, R) -> Bool,
+  left_amount: pure fn(L) -> Int,
+  right_amount: pure fn(R) -> Int,
+  may_match: pure fn(L, R) -> Bool,
   options: Options = Options {},
 ) -> Outcome {
-  left_amounts = left.map(record => left_amount(record))
-  right_amounts = right.map(record => right_amount(record))
+  // No record is lost or used twice.
+  claim audit.is_partition(left.size, result.matches().flat_map(m => m.left), result.leftovers.left)
+  claim audit.is_partition(
+    right.size,
+    result.matches().flat_map(m => m.right),
+    result.leftovers.right,
+  )
+
+  // Each match is within the tolerance, and has no records that the caller's test keeps apart.
+  claim every each in result.matches() {
+    audit.adds_up(each, left.map(left_amount), right.map(right_amount), options.tolerance)
+      and each.left.all(l => each.right.all(r => may_match(left[l], right[r])))
+  }
+
+  left_amounts = left.map(left_amount)
+  right_amounts = right.map(right_amount)
   ledger = Ledger.new(left_amounts, right_amounts, (l, r) => may_match(left[l], right[r]))
-  search.run(ledger, options)
+  var found = search.run(ledger, options)
+
+  matches = found.matches()
+  for each in matches {
+    is_valid = audit.check_totals(each, left_amounts, right_amounts, options.tolerance)
+      and each.left.all(l => each.right.all(r => may_match(left[l], right[r])))
+    if not is_valid { panic("the search returned a match that breaks the rules") }
+  }
+
+  found.leftovers.left = audit.leftovers(left.size, matches.flat_map(m => m.left))
+    else panic("the search used a left record twice")
+  found.leftovers.right = audit.leftovers(right.size, matches.flat_map(m => m.right))
+    else panic("the search used a right record twice")
+  found
 }

@@ -7,19 +7,10 @@ import ./ledger { Cluster, Ledger, Record }
 import ./options { Options }
 import ./tangles
 
+// Fills in all but the leftovers.
 pub fn run(ledger: Ledger, options: Options) -> Outcome {
   var outcome = Outcome {}
   for cluster in ledger.clusters() { add_cluster(edit outcome, ledger, cluster, options) }
-
-  var is_matched = List.filled(ledger.amounts.size, false)
-  for each in outcome.matches() {
-    for l in each.left { is_matched[l] = true }
-    for r in each.right { is_matched[ledger.left_count + r] = true }
-  }
-
-  for record, matched in is_matched {
-    if not matched { add_positions(edit outcome.leftovers, ledger, [record]) }
-  }
 
   outcome.certain.sort_by(each => each.left[0])
   outcome.contested.sort_by(each => each.left[0])

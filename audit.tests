@@ -1,0 +1,15 @@
+test "leftovers are what isn't matched, unless a position is repeated or doesn't exist" {
+  expect leftovers(4, [2, 0]) == [1, 3]
+  expect leftovers(4, [2, 0, 2]) is none and leftovers(4, [4]) is none
+}
+
+test "wrong totals don't pass" {
+  (left, right) = ([100], [60, 42])
+  good = Match { left: [0], right: [0, 1], difference: -2 }
+  expect check_totals(good, left, right, 2)
+  expect not check_totals(good, left, right, 1)
+  expect not check_totals(Match { ..good, difference: 0 }, left, right, 2)
+  expect not check_totals(Match { ..good, right: [0, 1, 2] }, left, right, 2)
+  expect not check_totals(Match { ..good, left: [1] }, left, right, 2)
+  expect not check_totals(Match { left: [0], right: [], difference: 100 }, left, right, 100)
+}

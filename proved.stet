@@ -1,0 +1,21 @@
+// This file is only here for its proofs. A function that takes closures is proved for those that
+// the package gives it, so this gives reconcile ones that could do anything a caller's could.
+import ./addup { Options, Outcome }
+
+pub data Entry { id: Int, amount: Int }
+
+pub fn reconcile_any(
+  left: [Entry],
+  right: [Entry],
+  allowed: [(Int, Int)],
+  options: Options,
+) -> Outcome {
+  addup.reconcile(
+    left,
+    right,
+    l => l.amount,
+    r => r.amount,
+    (l, r) => allowed.has((l.id, r.id)),
+    options,
+  )
+}
