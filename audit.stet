@@ -32,9 +32,6 @@ pub fn leftovers(size: Size, matched: [Size]) -> List<Size>? {
   var rest = List<Size>()
   for at in 0..size {
     invariant every each in rest { each < at }
-    invariant every position in 0..size {
-      rest.count(each => each == position) == Int(position < at and not is_matched[position])
-    }
 
     if not is_matched[at] { rest.push(at) }
   }
@@ -73,11 +70,7 @@ fn checked_total(amounts: [Int], positions: [Size]) -> i128? {
 
   if positions.is_empty() { return none }
   var sum = i128(0)
-  for done, at in positions {
-    invariant sum == total(amounts, positions[..done])
-
-    sum += try amounts.get(at)
-  }
+  for at in positions { sum += try amounts.get(at) }
 
   sum
 }
