@@ -88,3 +88,19 @@ test "swapping the lists and reversing one changes nothing that's certain" (seed
     right: each.left.map(at => Size(right.size - 1 - at)).reversed(),
   }))
 }
+
+// These are large enough that the choice takes several passes, and its bounds drop readings.
+test "a crowded cluster agrees with the model too" (seed: u32) {
+  set_time_limit(120s)
+  var rng = random.new(seed)
+  puzzle = Puzzle {
+    left: List.filled_by(7, _ => rng.between(5, 60)),
+    right: List.filled_by(7, _ => rng.between(-10, 50)),
+    tolerance: rng.below(2),
+    max_records: rng.between(3, 5),
+  }
+
+  outcome = solve(puzzle)
+  expect outcome.is_finished()
+  expect_sound(puzzle, outcome, puzzle.best_readings())
+}
