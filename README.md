@@ -1,2 +1,92 @@
 # addup
-Matches groups from one list of amounts with groups from another that have the same total. SPEC.md describes it.
+Matches groups from one list of amounts with groups from another that have the same total, and separates certain matches from those with rival readings. One delivery may cover three orders, and two payments may settle five bills.
+
+Add it to a Stet program with `stet add PATH/TO/THIS/FOLDER local/addup`.
+
+```stet
+import local/addup { Options }
+
+data Entry { customer: Text, cents: Int }
+
+fn main() {
+  payments = [Entry { customer: "Ash", cents: 999 }, Entry { customer: "Birch", cents: 500 }]
+  bills = [
+    Entry { customer: "Ash", cents: 600 },
+    Entry { customer: "Ash", cents: 400 },
+    Entry { customer: "Birch", cents: 500 },
+    Entry { customer: "Birch", cents: 500 },
+  ]
+
+  outcome = addup.reconcile(
+    payments,
+    bills,
+    payment => payment.cents,
+    bill => bill.cents,
+    (payment, bill) => payment.customer == bill.customer,
+    Options { tolerance: 1 },
+  )
+
+  for each in outcome.certain { Console.print("Payments {each.left} settle bills {each.right}") }
+  for each in outcome.contested + outcome.unconfirmed { Console.print("Ask about {each.left}") }
+  if not outcome.is_finished() { Console.print("The search was cut short") }
+}
+```
+```text
+Payments [0] settle bills [0, 1]
+Ask about [1]
+```
+The lists can hold records of any two types, and amounts can be negative. demo/main.stet is a longer example, which also prints rivals and leftovers. Build it with `stet build demo/main.stet -o tmp/demo`.
+
+## What you get
+Records are named by their positions in your lists. A `Match` has `left` and `right` positions, and `difference`, which is its left total less its right.
+
+| `Outcome` field | What it holds |
+|-|-|
+| `certain` | Matches that are in every best reading |
+| `contested` | Matches that an equally good reading does without |
+| `unconfirmed` | Matches whose search ran out of steps. They add up, but may be there by chance |
+| `leftovers` | The `left` and `right` records that are in no match. A rival may use some of them |
+| `rivals` | Competing readings, at least one for each contested match. Each gives `matches` to use `instead_of` some contested ones |
+| `unfinished` | The `left` and `right` records, matched or not, whose search ran out of steps |
+
+`matches()` joins the first three, and `is_finished()` says whether `unfinished` is empty.
+
+A *reading* is a set of matches that share no records. The best leaves the least amount unexplained, counting leftovers and differences without their signs. Ties go to the one with more matches, and then to the one with smaller differences. In a match, each left record passes your test with each right one. NOTES.md has the finer rules.
+
+**Certain means that the amounts allow nothing as good, within your options.** It doesn't mean that it's what happened. Thirty bills have 170,000 groups of up to five, so some totals will agree by chance. Make your test as strict, and your groups as small, as the facts allow.
+
+| `Options` field | Default | What it limits |
+|-|-|-|
+| `tolerance` | 0 | How far apart a match's totals may be. It can't be negative |
+| `max_left`, `max_right` | 5 | A match's records from each list |
+| `max_records` | 7 | A match's records in all |
+| `max_steps` | 500,000,000 | Each search's work. The default usually allows a second or two. The worst seen was 11 s, and about 500 MB |
+
+## How it works, and how fast
+Your test is called on every pair, which splits the records into clusters that are searched apart. In each, it lists the groups that add up by meeting in the middle. It then picks the best of those that overlap, and keeps the ties. Each of those searches has its own `max_steps`, and there's no limit on the whole call. Steps are counted and not timed, so every machine gives the same answer.
+
+These times are from bench/main.stet, on one core:
+
+| Payments and bills | Linked by | Time | Finished |
+|-|-|-|-|
+| 12,507 and 19,971 | 2,000 customers | 0.3 s | Yes |
+| 911 and 1,417 | Dates within three days, over a year | 0.3 s | Yes |
+| 24 and 40 | Nothing, so any may match | 0.02 s | Yes |
+| 200 and 216, all of one amount | Nothing | 0.2 s | Yes, all contested |
+| 10,009 and 15,994 | Nothing | 8 s | No |
+
+If a search doesn't finish, tighten the test, lower `max_records` or raise `max_steps`. With hundreds of thousands of records, testing every pair is the slow part, so make one call for each customer.
+
+## What's proved, checked and tested
+These rules are **checked on every call**, against your own records and test:
+- Every record is in exactly one match, or among the leftovers.
+- Each match has records from both lists, and its totals differ by just what it says, which is within the tolerance.
+- No match has a pair that your test keeps apart.
+
+It's **proved** that `reconcile` never returns an outcome that breaks them. If a bug in the search produced one, it would panic instead. The proof is for a record type with any amounts and any test of pairs (proved.stet).
+
+The search itself is **only tested**, on random small cases against a model that tries every reading, and on large ones whose answer is known. That covers:
+- A finished search gives a best reading, in groups of the sizes that you allow.
+- A match is only certain if its search finished and no equally good reading lacks it, wherever the steps run out.
+- Each rival is a valid reading, and exactly as good.
+- The search doesn't panic, even on the largest amounts.
