@@ -6,7 +6,7 @@ pub data Puzzle {
   left: List<Int>,
   right: List<Int>,
   apart: List<(Size, Size)> = [],  // The pairs of positions that may not belong together.
-  tolerance: Size = 0,
+  tolerance: Int = 0,
   max_left: Size = 5,
   max_right: Size = 5,
   max_records: Size = 7,
@@ -39,6 +39,23 @@ pub fn random_puzzle(edit rng: random.Rng) -> Puzzle {
     max_right: [1, 3, 5][rng.below(3)],
     max_records: [2, 3, 4, 7, 7, 10][rng.below(6)],
   }
+}
+
+// The same puzzle in a unit of any size, up to the largest amounts that there are. Some numbers are
+// then off by one, so that totals fall just inside and just outside the tolerance.
+pub fn Puzzle.magnified(self, edit rng: random.Rng) -> Puzzle {
+  unit = (1 << [7, 20, 31, 32, 53, 58, 61, 62][rng.below(8)]) + rng.between(-1, 1)
+  Puzzle {
+    ..self,
+    left: @left.map(amount => magnify(amount, unit, edit rng)),
+    right: @right.map(amount => magnify(amount, unit, edit rng)),
+    tolerance: max(magnify([0, 1, 2, 8][rng.below(4)], unit, edit rng), 0),
+  }
+}
+
+fn magnify(number: Int, unit: Int, edit rng: random.Rng) -> Int {
+  exact = i128(number) * unit + [0, 0, 0, 0, 1, -1][rng.below(6)]
+  Int(exact.clamp(Int.min_value(), Int.max_value()))
 }
 
 pub fn Puzzle.difference(self, groups: Groups) -> i128 {

@@ -65,6 +65,17 @@ test "a finished search gives a best reading, and tells certain from contested" 
   }
 }
 
+test "large amounts and wide tolerances agree with the model" (seed: u32) {
+  set_time_limit(120s)
+  var rng = random.new(seed)
+  for _ in 0..10 {
+    puzzle = model.random_puzzle(edit rng).magnified(edit rng)
+    outcome = solve(puzzle)
+    expect outcome.is_finished()
+    expect_sound(puzzle, outcome, puzzle.best_readings())
+  }
+}
+
 test "a search that's cut short anywhere claims nothing false" (seed: u32) {
   var rng = random.new(seed)
   puzzle = model.random_puzzle(edit rng)
