@@ -5,7 +5,7 @@ import random
 pub data Puzzle {
   left: List<Int>,
   right: List<Int>,
-  apart: List<(Size, Size)> = [],  // The pairs of positions that may not belong together.
+  apart: Set<(Size, Size)> = Set(),  // The pairs of positions that may not belong together.
   tolerance: Int = 0,
   max_left: Size = 5,
   max_right: Size = 5,
@@ -22,11 +22,11 @@ pub fn random_puzzle(edit rng: random.Rng) -> Puzzle {
   left = List.filled_by(rng.below(6), _ => rng.between(lowest, highest))
   right = List.filled_by(rng.below(6), _ => rng.between(lowest, highest))
 
-  var apart = List<(Size, Size)>()
+  var apart = Set<(Size, Size)>()
   chance_apart = [0.0, 0.1, 0.5][rng.below(3)]
   for l in 0..left.size {
     for r in 0..right.size {
-      if rng.chance(chance_apart) { apart.push((l, r)) }
+      if rng.chance(chance_apart) { apart.add((l, r)) }
     }
   }
 
@@ -79,7 +79,7 @@ pub fn Puzzle.is_match(self, groups: Groups) -> Bool {
     and groups.left.size <= @max_left
     and groups.right.size <= @max_right
     and size <= @max_records
-    and not @apart.any(((l, r)) => groups.left.has(l) and groups.right.has(r))
+    and not groups.left.any(l => groups.right.any(r => @apart.has((l, r))))
     and (size == 2 or not parts(groups).any(part => @comes_apart_at(groups, part)))
 }
 
@@ -111,8 +111,20 @@ fn subsets(positions: [Size]) -> List<List<Size>> {
   all
 }
 
+// How good the best readings are, the matches that all of them have, and those that any has.
+pub data Verdict { rank: Rank, always: Set<Groups>, sometimes: Set<Groups> }
+
+pub fn Puzzle.verdict(self) -> Verdict {
+  best = @best_readings()
+  Verdict {
+    rank: @rank(best[0]),
+    always: Set.of(best[0].filter(groups => best.all(reading => reading.has(groups)))),
+    sometimes: Set.of(best.flat_map(reading => reading)),
+  }
+}
+
 // Every set of disjoint matches that no other is better than.
-pub fn Puzzle.best_readings(self) -> List<List<Groups>> {
+fn Puzzle.best_readings(self) -> List<List<Groups>> {
   var readings: List<List<Groups>> = [[]]
   for next in @possible_matches() {
     with_room = readings.filter(reading => reading.all(groups => groups.without(next) == groups))
@@ -125,13 +137,16 @@ pub fn Puzzle.best_readings(self) -> List<List<Groups>> {
 }
 
 // Less is better: the amount unexplained, then more matches, then smaller differences.
-pub fn Puzzle.rank(self, reading: [Groups]) -> (i128, Int, i128) {
-  leftovers = @leftovers(reading)
+pub type Rank = (i128, Int, i128)
+
+pub fn Puzzle.rank(self, reading: [Groups]) -> Rank {
   differences = reading.sum(groups => @difference(groups).abs())
-  unexplained = differences
-    + leftovers.left.sum(l => i128(@left[l]).abs())
-    + leftovers.right.sum(r => i128(@right[r]).abs())
-  (unexplained, -reading.size, differences)
+  (differences + @weight(@leftovers(reading)), -reading.size, differences)
+}
+
+// The records' amounts, added up without their signs.
+pub fn Puzzle.weight(self, groups: Groups) -> i128 {
+  groups.left.sum(l => i128(@left[l]).abs()) + groups.right.sum(r => i128(@right[r]).abs())
 }
 
 pub fn Puzzle.leftovers(self, reading: [Groups]) -> Groups {

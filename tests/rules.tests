@@ -2,7 +2,9 @@
 import addup { Match, Options, Outcome }
 import random
 
-import ./model { Groups, Puzzle }
+import ./model { Groups, Puzzle, Verdict }
+import ./shapes
+import ./sweep
 
 fn solve(puzzle: Puzzle, max_steps: Size = 10_000_000) -> Outcome {
   all = puzzle.everything()
@@ -27,7 +29,7 @@ fn groups_of(matches: [Match]) -> List<Groups> {
 }
 
 // What has to hold whether or not the search finished.
-fn expect_sound(puzzle: Puzzle, outcome: Outcome, best_readings: [List<Groups>]) {
+fn expect_sound(puzzle: Puzzle, outcome: Outcome, verdict: Verdict) {
   reading = groups_of(outcome.matches())
   expect puzzle.is_reading(reading)
   expect puzzle.leftovers(reading)
@@ -37,9 +39,9 @@ fn expect_sound(puzzle: Puzzle, outcome: Outcome, best_readings: [List<Groups>])
     expect each.difference == puzzle.difference(Groups { left: each.left, right: each.right })
   }
 
-  for groups in groups_of(outcome.certain) { expect best_readings.all(best => best.has(groups)) }
+  for groups in groups_of(outcome.certain) { expect verdict.always.has(groups) }
   for groups in groups_of(outcome.contested) {
-    expect best_readings.any(best => best.has(groups))
+    expect verdict.sometimes.has(groups)
     expect outcome.rivals.any(rival => groups_of(rival.instead_of).has(groups))
   }
 
@@ -51,7 +53,7 @@ fn expect_sound(puzzle: Puzzle, outcome: Outcome, best_readings: [List<Groups>])
   }
 
   if outcome.is_finished() {
-    expect outcome.unconfirmed.is_empty() and puzzle.rank(reading) == puzzle.rank(best_readings[0])
+    expect outcome.unconfirmed.is_empty() and puzzle.rank(reading) == verdict.rank
   }
 }
 
@@ -61,7 +63,7 @@ test "a finished search gives a best reading, and tells certain from contested" 
     puzzle = model.random_puzzle(edit rng)
     outcome = solve(puzzle)
     expect outcome.is_finished()
-    expect_sound(puzzle, outcome, puzzle.best_readings())
+    expect_sound(puzzle, outcome, puzzle.verdict())
   }
 }
 
@@ -72,17 +74,17 @@ test "large amounts and wide tolerances agree with the model" (seed: u32) {
     puzzle = model.random_puzzle(edit rng).magnified(edit rng)
     outcome = solve(puzzle)
     expect outcome.is_finished()
-    expect_sound(puzzle, outcome, puzzle.best_readings())
+    expect_sound(puzzle, outcome, puzzle.verdict())
   }
 }
 
 test "a search that's cut short anywhere claims nothing false" (seed: u32) {
   var rng = random.new(seed)
   puzzle = model.random_puzzle(edit rng)
-  best_readings = puzzle.best_readings()
+  verdict = puzzle.verdict()
   var max_steps = 0
   while max_steps < 100_000 {
-    expect_sound(puzzle, solve(puzzle, max_steps), best_readings)
+    expect_sound(puzzle, solve(puzzle, max_steps), verdict)
     max_steps += 50 + rng.below(max_steps + 1)
   }
 }
@@ -113,5 +115,24 @@ test "a crowded cluster agrees with the model too" (seed: u32) {
 
   outcome = solve(puzzle)
   expect outcome.is_finished()
-  expect_sound(puzzle, outcome, puzzle.best_readings())
+  expect_sound(puzzle, outcome, puzzle.verdict())
+}
+
+// Raises the limit on steps until the search finishes, and judges each outcome on the way.
+fn expect_sound_at_any_limit(puzzle: Puzzle, edit rng: random.Rng) {
+  verdict = sweep.verdict(puzzle)
+  var max_steps = rng.between(10_000, 30_000)
+  loop {
+    outcome = solve(puzzle, max_steps)
+    expect_sound(puzzle, outcome, verdict)
+    if outcome.is_finished() { return }
+    expect max_steps < Options {}.max_steps
+    max_steps *= 3
+  }
+}
+
+test "a long chain of dates, with ties and repeated amounts, agrees with the sweep" (seed: u32) {
+  set_time_limit(120s)
+  var rng = random.new(seed)
+  expect_sound_at_any_limit(shapes.chain(edit rng), edit rng)
 }

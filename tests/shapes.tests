@@ -1,0 +1,33 @@
+// Random puzzles that are too large to try every reading of, but that the sweep can judge.
+import random
+
+import ./model { Puzzle }
+
+// About 100 records, which may match if their dates are close. They have few amounts between them,
+// so most days have twins, and a tie can reach far along the chain.
+pub fn chain(edit rng: random.Rng) -> Puzzle {
+  days = rng.between(25, 50)
+  left_days = List.filled_by(rng.between(40, 60), _ => rng.below(days)).sorted()
+  right_days = List.filled_by(rng.between(40, 60), _ => rng.below(days)).sorted()
+  (early, late) = (rng.below(2), 1)
+  amounts = [10, 20, 30, 10, 11, -10, 50, 19][..rng.between(1, 8)]
+  Puzzle {
+    left: left_days.map(_ => amounts[rng.below(amounts.size)]),
+    right: right_days.map(_ => amounts[rng.below(amounts.size)]),
+    apart: pairs_where(left_days, right_days, (l, r) => not (-early <= l - r <= late)),
+    tolerance: rng.below(2),
+    max_left: rng.between(1, 2),
+    max_records: rng.between(2, 4),
+  }
+}
+
+fn pairs_where(left: [Int], right: [Int], is_apart: fn(Int, Int) -> Bool) -> Set<(Size, Size)> {
+  var pairs = Set<(Size, Size)>()
+  for l in 0..left.size {
+    for r in 0..right.size {
+      if is_apart(left[l], right[r]) { pairs.add((l, r)) }
+    }
+  }
+
+  pairs
+}
