@@ -1,3 +1,9 @@
+import random
+
+import ../tests/shapes
+import ./ledger { Ledger }
+import ./options { Options }
+
 fn tangle_of(amounts: [i128], groups: [List<Record>]) -> List<Candidate> {
   groups.map(records => Candidate { records, difference: Int(records.sum(at => amounts[at])) })
 }
@@ -50,6 +56,22 @@ test "a long chain takes steps in proportion to its length, and few bits" {
   choice = choose(amounts, no_twins(amounts), tangle, 500_000)
   expect choice.rivals is not none and choice.chosen.size == 1000
   expect plan(amounts, no_twins(amounts), tangle).all(stage => stage.bit < 2)
+}
+
+test "the hubs that the sweep judges do have more than 64 records in play" (seed: u32) {
+  set_time_limit(120s)
+  var rng = random.new(seed)
+  hub = shapes.hub(edit rng)
+  books = Ledger.new(hub.left, hub.right, (l, r) => not hub.apart.has((l, r)))
+  limits = Options {
+    tolerance: hub.tolerance,
+    max_left: hub.max_left,
+    max_records: hub.max_records,
+  }
+
+  all = candidates.find_all(books, books.clusters()[0], limits)
+  tangle = tangles.split(all)[0].map(at => all[at])
+  expect plan(books.amounts, books.kinds, tangle).any(stage => stage.bit >= 64)
 }
 
 // The chosen candidates, and then each rival reading in full.

@@ -136,3 +136,9 @@ test "a long chain of dates, with ties and repeated amounts, agrees with the swe
   var rng = random.new(seed)
   expect_sound_at_any_limit(shapes.chain(edit rng), edit rng)
 }
+
+test "a tangle with more than 64 records in play at once agrees with the sweep" (seed: u32) {
+  set_time_limit(120s)
+  var rng = random.new(seed)
+  expect_sound_at_any_limit(shapes.hub(edit rng), edit rng)
+}

@@ -21,6 +21,34 @@ pub fn chain(edit rng: random.Rng) -> Puzzle {
   }
 }
 
+// The first payment names no customer, so it may settle the bills of any of 70 or more. That ties
+// them into one tangle, in which more than 64 bills are in play at once.
+pub fn hub(edit rng: random.Rng) -> Puzzle {
+  anyone = -1
+  var left: List<Int> = [100], payers: List<Int> = [anyone]
+  var right = List<Int>(), debtors = List<Int>()
+  for customer in 0..rng.between(70, 140) {
+    right.push(rng.between(99, 101))
+    if rng.chance(0.8) { left.push(rng.between(99, 101)) }
+    if rng.chance(0.06) {
+      left.push([40, 60, 100, 140, 160][rng.below(5)])
+      for _ in 0..2 { right.push([39, 40, 60, 100][rng.below(4)]) }
+    }
+
+    payers.grow_to(left.size, customer)
+    debtors.grow_to(right.size, customer)
+  }
+
+  Puzzle {
+    left,
+    right,
+    apart: pairs_where(payers, debtors, (payer, debtor) => payer != anyone and payer != debtor),
+    tolerance: 1,
+    max_left: rng.between(1, 2),
+    max_records: 3,
+  }
+}
+
 fn pairs_where(left: [Int], right: [Int], is_apart: fn(Int, Int) -> Bool) -> Set<(Size, Size)> {
   var pairs = Set<(Size, Size)>()
   for l in 0..left.size {
