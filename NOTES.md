@@ -22,3 +22,4 @@ SPEC.md leaves these open. Each says what the package does for now.
 - Which of several equally good readings is returned means nothing, but the same input always gives the same one.
 - A cluster with too many groups to list gets a quick reading instead, which takes small matches before large ones and exact before near. Its one-to-one matches are found whatever the limit on steps.
 - Rivals show at least one alternative to each contested match, and not every equally good reading. Records with the same amount that pass the test with the same others are exchanged one pair at a time.
+- Rivals count against the limit on steps. If there aren't enough to give each contested match one, the search is unfinished. Further rivals get a tenth of the steps that are left, and the rest are left out without notice.

@@ -123,3 +123,50 @@ test "equal bills in one match don't make it contested, but a spare one does" {
   expect outcome.contested.size == 1 and outcome.leftovers.right.size == 1
   expect outcome.rivals.all(rival => rival.matches[0].right.has(outcome.leftovers.right[0]))
 }
+
+fn matches_in_rivals(outcome: Outcome) -> Int {
+  outcome.rivals.sum(rival => rival.instead_of.size + rival.matches.size)
+}
+
+// A step is about a byte, and a match takes more than this.
+const bytes_in_a_match = 100
+
+test "equal payments with spare bills finish, and their rivals fit the limit" {
+  max_steps = 6_000_000
+  outcome = of_amounts(List.filled(40, 100), List.filled(240, 100), Options { max_steps })
+  expect outcome.is_finished() and outcome.contested.size == 40
+  expect matches_in_rivals(outcome) * bytes_in_a_match <= max_steps / 10
+}
+
+// A payment and a bill of 100 on each day, and then some spare bills. A payment may settle a bill
+// from `before` days before it to `after` days after.
+fn daily(days: Size, spare: Size, before: Int, after: Int, max_steps: Steps) -> Outcome {
+  bills = List.filled_by(days + spare, day => day)
+  reconcile(
+    bills[..days],
+    bills,
+    _ => 100,
+    _ => 100,
+    (paid, billed) => -before <= billed - paid <= after,
+    Options { max_steps },
+  )
+}
+
+test "a year of equal daily payments has short rivals" {
+  outcome = daily(365, 0, 3, 3, 20_000_000)
+  expect outcome.is_finished() and outcome.contested.size == 365
+  expect outcome.rivals.all(rival => rival.instead_of.size <= 10)
+}
+
+test "a chain whose matches can all move along has a few long rivals, and not one of each length" {
+  (spare, before, after) = each((1, 0, 1), (3, 0, 1), (3, 0, 2), (1, 1, 1))
+  outcome = daily(300, spare, before, after, 5_000_000)
+  expect outcome.is_finished() and outcome.contested.size == 300
+  expect matches_in_rivals(outcome) <= 20 * 300
+}
+
+test "a match that twins put in doubt still shows its other rivals" {
+  outcome = of_amounts([100, 100], [100, 100, 60, 40, 70, 30])
+  shown = outcome.contested + outcome.rivals.flat_map(rival => rival.matches)
+  expect Set.of(shown.map(each => each.right)).keys().sorted() == [[0], [1], [2, 3], [4, 5]]
+}

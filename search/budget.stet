@@ -15,3 +15,6 @@ pub fn Budget.spend(edit self, steps: Int) {
 pub fn Budget.check_room(self, bytes: Int) {
   if bytes > @steps_left { fail OutOfSteps {} }
 }
+
+// A separate budget, with one of `parts` equal parts of the steps that are left.
+pub fn Budget.share(self, parts: Int) -> Budget { Budget { steps_left: @steps_left / parts } }

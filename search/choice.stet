@@ -10,6 +10,7 @@ import ./budget { Budget, OutOfSteps }
 import ./candidates { Candidate }
 import ./ledger { Record }
 import ./readings { Edge, Swap }
+import ./rivals
 import ./tangles
 import ./twins { Queues }
 
@@ -45,8 +46,11 @@ pub fn choose(amounts: [i128], kinds: [Record], tangle: [Candidate], max_steps: 
     }
 
     if pass.is_exhaustive {
-      swaps = readings.rivals(tangle, pass.edges) + twins.swaps(kinds, tangle, chosen)
-      return Choice { chosen, rivals: Set.of(swaps).keys() }
+      swaps = rivals.find(kinds, tangle, chosen, pass.edges, edit budget) catch OutOfSteps {
+        return Choice { chosen, rivals: none }
+      }
+
+      return Choice { chosen, rivals: swaps }
     }
 
     width *= 8

@@ -105,3 +105,23 @@ test "a rival leaves alone a doubt that's only in the same tangle" {
   swaps = choose(amounts, no_twins(amounts), tangle_of(amounts, groups), 1_000_000).rivals else []
   expect swaps.size == 2 and swaps.all(swap => swap.removed.size == 1 and swap.added.size == 1)
 }
+
+test "a search whose steps run out among the rivals that it needs isn't finished" {
+  amounts: List<i128> = [10, 30, -10, -10, -30, -30, -10]
+  tangle = tangle_of(amounts, [[0, 2], [0, 3], [1, 4], [1, 5], [1, 2, 3, 6]])
+  stages = plan(amounts, no_twins(amounts), tangle)
+  (to_beat, _) = smallest_first(amounts, tangle, stages)
+  var cut_among_rivals = 0
+  for max_steps in 0..10_000 by 50 {
+    choice = choose(amounts, no_twins(amounts), tangle, max_steps)
+    if choice.rivals is some(swaps) {
+      expect Set.of(swaps.flat_map(swap => swap.removed)) == Set.of(choice.chosen)
+    } else {
+      var budget = Budget.new(max_steps)
+      _ = run_pass(stages, to_beat, first_width, edit budget) catch OutOfSteps { continue }
+      cut_among_rivals += 1
+    }
+  }
+
+  expect cut_among_rivals > 0
+}

@@ -3,6 +3,7 @@
 // A pass gives a list of edges for each turn. Each path through them, from node 0 before the first
 // turn to node 0 after the last, is a reading, and they're all equally good. Apart from the choice
 // of twins, they're all the best readings that there are.
+import ./budget { Budget, OutOfSteps }
 import ./candidates { Candidate }
 import ./tangles
 
@@ -30,50 +31,100 @@ fn first_path(edges: [List<Edge>]) -> List<Edge> {
   path.reversed()
 }
 
-// Returns swaps for the first reading that, between them, add every candidate of the others.
-//
-// They also remove each of its matches that another reading lacks. A best reading would be better
-// still with one more match, so one that lacks a match must have a candidate that overlaps it.
-pub fn rivals(tangle: [Candidate], edges: [List<Edge>]) -> List<Swap> {
+// The first reading's path, and the others that tie with it.
+pub type Ties { path: List<Edge>, turns: List<Turn> }
+
+// An edge that's on some path, and starts a match.
+pub data Fork { turn: Size, edge: Edge, candidate: Size }
+
+const steps_to_follow_a_turn = 100
+
+pub fn Ties.new(edges: [List<Edge>]) -> Ties {
   path = first_path(edges)
-  turns = without_dead_ends(edges)
-  var swaps = List<Swap>(), shown = Set.of(path.filter_map(edge => edge.candidate))
-  for at, turn in turns {
-    for edge in turn.edges {
-      candidate = edge.candidate else continue
-      if shown.has(candidate) { continue }
-      swap = part_with(candidate, tangle, detour(turns, path, at, edge))
-      shown.extend(swap.added)
-      swaps.push(swap)
+  var turns = without_dead_ends(edges)
+  for at, step in path {
+    var into = Map<Size, Route>()
+    for position, edge in turns[at].edges {
+      rest = if edge.from == step.from { Route {} } else { route(turns[at - 1].into, edge.from) }
+      keep_better(edit into, edge.to, rest.through(position, edge, step))
     }
+
+    turns[at].into = into
   }
 
-  swaps
+  for at, step in reverse path {
+    var out_of = Map<Size, Route>()
+    for position, edge in turns[at].edges {
+      rest = if edge.to == step.to { Route {} } else { route(turns[at + 1].out_of, edge.to) }
+      keep_better(edit out_of, edge.from, rest.through(position, edge, step))
+    }
+
+    turns[at].out_of = out_of
+  }
+
+  Ties { path, turns }
 }
 
-// A turn's edges that are on some path, with one into and one out of each node.
-type Turn { edges: List<Edge>, into: Map<Size, Edge>, out_of: Map<Size, Edge> }
+// Between them, these have every candidate of every path.
+//
+// Along a chain, each turn's detour may repeat the last one's and go one match further. So turns
+// that are far apart come first, and a few long detours then show the candidates between them.
+pub fn Ties.each_fork(self, visit: fn(Fork) fails OutOfSteps) {
+  order = List.filled_by(@turns.size, at => Size(at)).sorted_by(at => u64(at).reverse_bits())
+  for at in order {
+    for edge in @turns[at].edges {
+      if edge.candidate is some(candidate) { visit(Fork { turn: at, edge, candidate }) }
+    }
+  }
+}
+
+// Returns a swap that adds the fork's candidate, which can't be one of the first reading's.
+pub fn Ties.swap_at(self, fork: Fork, tangle: [Candidate], edit budget: Budget) -> Swap {
+  part_with(fork.candidate, tangle, detour(@turns, @path, fork.turn, fork.edge, edit budget))
+}
+
+// A turn's edges that are on some path, and for each node, its best routes from and to the first.
+type Turn { edges: List<Edge>, into: Map<Size, Route> = Map(), out_of: Map<Size, Route> = Map() }
+
+// Joins a node with the first path. `edge` is the position of the node's own edge in its turn, and
+// `kept` counts the first path's matches that the route has too.
+data Route { edge: Size = 0, length: Int = 0, kept: Int = 0 }
 
 fn without_dead_ends(edges: [List<Edge>]) -> List<Turn> {
   var turns = List<Turn>(), live_nodes = Set<Size>.of([0])
   for all in reverse edges {
     live = all.filter(edge => live_nodes.has(edge.to))
     live_nodes = Set.of(live.map(edge => edge.from))
-    into = Map.of(live, edge => (edge.to, edge))
-    out_of = Map.of(live, edge => (edge.from, edge))
-    turns.push(Turn { edges: live, into, out_of })
+    turns.push(Turn { edges: live })
   }
 
   turns.reverse()
   turns
 }
 
+// Adds an edge of the turn at which the first path has `step`.
+fn Route.through(self, position: Size, edge: Edge, step: Edge) -> Route {
+  is_kept = edge.candidate is not none and edge.candidate == step.candidate
+  Route { edge: position, length: @length + 1, kept: @kept + Int(is_kept) }
+}
+
+// A short route gives a short rival. Where one has to be long, it should put as many matches in
+// doubt as it can, or each of them might need a long rival of its own.
+fn keep_better(edit routes: Map<Size, Route>, node: Size, offered: Route) {
+  edit best = routes.get_or_insert(node, offered)
+  if (offered.length, offered.kept) < (best.length, best.kept) { best = offered }
+}
+
+fn route(routes: Map<Size, Route>, node: Size) -> Route {
+  routes.get(node) else panic("a live node has a way in and a way out")
+}
+
 // Follows an edge of turn `at` both ways until it meets the path, and says how the two differ.
-fn detour(turns: [Turn], path: [Edge], at: Size, through: Edge) -> Swap {
+fn detour(turns: [Turn], path: [Edge], at: Size, through: Edge, edit budget: Budget) -> Swap {
   var edges: List<Edge> = [through], start = at, node = through.from
   while node != path[start].from {
     start -= 1
-    edge = turns[start].into.get(node) else panic("a live node has a way in")
+    edge = turns[start].edges[route(turns[start].into, node).edge]
     edges.push(edge)
     node = edge.from
   }
@@ -82,11 +133,12 @@ fn detour(turns: [Turn], path: [Edge], at: Size, through: Edge) -> Swap {
   node = through.to
   while node != path[end].to {
     end += 1
-    edge = turns[end].out_of.get(node) else panic("a live node has a way out")
+    edge = turns[end].edges[route(turns[end].out_of, node).edge]
     edges.push(edge)
     node = edge.to
   }
 
+  budget.spend(edges.size * steps_to_follow_a_turn)
   before = Set.of(path[start..end + 1].filter_map(edge => edge.candidate))
   after = Set.of(edges.filter_map(edge => edge.candidate))
   Swap { removed: before.difference(after).keys(), added: after.difference(before).keys() }

@@ -33,13 +33,11 @@ fn Queues.place(self, record: Record) -> Place {
 }
 
 // Returns an exchange for each record that has a twin somewhere else: in another match, or left
-// over while it's matched, or matched while it's left over.
-pub fn swaps(kinds: [Record], tangle: [Candidate], chosen: [Size]) -> List<Swap> {
-  var owners = Map<Record, Size>(), records = Set<Record>()
+// over while it's matched, or matched while it's left over. `owners` has each matched record's
+// chosen candidate.
+pub fn swaps(kinds: [Record], tangle: [Candidate], owners: Map<Record, Size>) -> List<Swap> {
+  var records = Set<Record>()
   for candidate in tangle { records.extend(candidate.records) }
-  for at in chosen {
-    for record in tangle[at].records { owners[record] = at }
-  }
 
   var exchanges = List<(Record, Record)>()
   for _, family in records.keys().group_by(record => kinds[record]) {

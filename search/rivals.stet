@@ -1,0 +1,85 @@
+// Finds the rivals of a tangle's best reading, within the budget.
+//
+// A match is called certain if no rival removes it. So the rivals that put a match in doubt come
+// first, and the search isn't finished without all of those. Any others only show more choices.
+import ./budget { Budget, OutOfSteps }
+import ./candidates { Candidate }
+import ./ledger { Record }
+import ./readings { Edge, Swap, Ties }
+import ./twins
+
+// This covers the match that the caller gets, and checking it.
+const steps_to_show_a_match = 300
+
+// When many readings tie, further rivals would fill any budget, so they get a tenth of what's left.
+const parts_for_further_rivals = 10
+
+// `chosen` is the first reading of `edges`, which come from an exhaustive pass.
+pub fn find(
+  kinds: [Record],
+  tangle: [Candidate],
+  chosen: [Size],
+  edges: [List<Edge>],
+  edit budget: Budget,
+) -> List<Swap> {
+  var owners = Map<Record, Size>()
+  for at in chosen {
+    for record in tangle[at].records { owners[record] = at }
+  }
+
+  exchanges = twins.swaps(kinds, tangle, owners)
+  ties = Ties.new(edges)
+  var found = Found { shown: Set.of(chosen) }
+  for swap in exchanges {
+    if swap.removed.any(at => not found.in_doubt.has(at)) { found.add(swap, edit budget) }
+  }
+
+  // A best reading would be better still with one more match, so one that lacks a chosen match must
+  // have a candidate that overlaps it.
+  ties.each_fork(fork => {
+    if found.is_new_doubt(fork.candidate, tangle, owners) {
+      found.add(ties.swap_at(fork, tangle, edit budget), edit budget)
+    }
+  })
+
+  var spare = budget.share(parts_for_further_rivals)
+  found.add_further(exchanges, ties, tangle, edit spare) catch OutOfSteps {}
+  found.swaps.keys()
+}
+
+// The swaps so far, the chosen candidates that they remove, and those that are chosen or added.
+type Found { swaps: Set<Swap> = Set(), in_doubt: Set<Size> = Set(), shown: Set<Size> }
+
+fn Found.add(edit self, swap: Swap, edit budget: Budget) {
+  if @swaps.has(swap) { return }
+  budget.spend((swap.removed.size + swap.added.size) * steps_to_show_a_match)
+  @swaps.add(swap)
+  @in_doubt.extend(swap.removed)
+  @shown.extend(swap.added)
+}
+
+// Whether a candidate would take a record from a chosen match that no swap removes yet.
+fn Found.is_new_doubt(
+  self,
+  candidate: Size,
+  tangle: [Candidate],
+  owners: Map<Record, Size>,
+) -> Bool {
+  not @shown.has(candidate) and tangle[candidate].records.any(record => {
+    owners.get(record) is some(owner) and not @in_doubt.has(owner)
+  })
+}
+
+// Adds every exchange of twins, and a swap for each candidate that isn't shown yet.
+fn Found.add_further(
+  edit self,
+  exchanges: [Swap],
+  ties: Ties,
+  tangle: [Candidate],
+  edit budget: Budget,
+) {
+  for swap in exchanges { @add(swap, edit budget) }
+  ties.each_fork(fork => {
+    if not @shown.has(fork.candidate) { @add(ties.swap_at(fork, tangle, edit budget), edit budget) }
+  })
+}
