@@ -31,6 +31,10 @@ pub data Choice {
 const first_width = 32
 const steps_to_offer_a_reading = 150
 
+// What a turn holds for a partial reading until it ends, including a copy to sort.
+const bytes_in_a_node = 300
+const bytes_for_a_word = 16
+
 // `amounts` and `kinds` are the ledger's.
 pub fn choose(amounts: [i128], kinds: [Record], tangle: [Candidate], max_steps: Int) -> Choice {
   stages = plan(amounts, kinds, tangle)
@@ -61,12 +65,17 @@ pub fn choose(amounts: [i128], kinds: [Record], tangle: [Candidate], max_steps: 
 // its turn. Bits are then reused, so a long tangle needs no more of them than a short one.
 type Stage { amount: i128, share: Int, bit: Size, moves: List<Move> }
 
+// The bits are in lists, since a set for each candidate would be as long as the tangle is wide.
 type Move {
   candidate: Size,
-  later_bits: BitSet,
-  ahead_bits: BitSet,  // The twins that have to be used before this candidate's may be.
+  later_bits: List<Size>,
+  ahead_bits: List<Size>,  // The twins that have to be used before this candidate's may be.
   difference: Int,
   shares: Int,
+}
+
+fn Move.is_open(self, used: BitSet) -> Bool {
+  not @later_bits.any(bit => used.has(bit)) and @ahead_bits.all(bit => used.has(bit))
 }
 
 fn plan(amounts: [i128], kinds: [Record], tangle: [Candidate]) -> List<Stage> {
@@ -80,8 +89,8 @@ fn plan(amounts: [i128], kinds: [Record], tangle: [Candidate]) -> List<Stage> {
       ahead = queues.ahead_of(later, turn.record)
       Move {
         candidate: at,
-        later_bits: BitSet.of(later.map(record => bits.bit_of(record))),
-        ahead_bits: BitSet.of(ahead.map(record => bits.bit_of(record))),
+        later_bits: later.map(record => bits.bit_of(record)),
+        ahead_bits: ahead.map(record => bits.bit_of(record)),
         difference: tangle[at].difference,
         shares: tangle[at].records.sum(record => share_of(shares, record)),
       }
@@ -197,15 +206,22 @@ fn Partial.with_match(self, move: Move) -> Partial {
 }
 
 // The best partial readings after some turn, by the bits of the later records that they've used.
-type Layer { nodes: Map<List<u64>, Node> = Map(), to_beat: Cost }
+type Layer { nodes: Map<List<u64>, Node> = Map(), to_beat: Cost, bytes: Int = 0 }
 type Node { partial: Partial, ways_in: List<Way> }
 data Way { from: Size, candidate: Size? }
 
+fn Layer.is_hopeless(self, partial: Partial) -> Bool { partial.least_cost() > @to_beat }
+
 // Keeps ties, since they're what makes a match uncertain.
 fn Layer.offer(edit self, used: BitSet, partial: Partial, way: Way, edit budget: Budget) {
-  if partial.least_cost() > @to_beat { return }
+  if @is_hopeless(partial) { return }
   budget.spend(steps_to_offer_a_reading + used.key().size)
   edit node = @nodes.get_or_insert(used.key(), Node { partial, ways_in: [] })
+  if node.ways_in.is_empty() {
+    @bytes += bytes_in_a_node + used.key().size * bytes_for_a_word
+    budget.check_room(@bytes)
+  }
+
   if partial.cost < node.partial.cost { node = Node { partial, ways_in: [] } }
   if partial.cost == node.partial.cost { node.ways_in.push(way) }
 }
@@ -258,11 +274,14 @@ fn take_turn(stage: Stage, kept: [(BitSet, Partial)], to_beat: Cost, edit budget
 
     budget.spend(stage.moves.size)
     for move in stage.moves {
-      if used.has_any(move.later_bits) or not used.has_all(move.ahead_bits) { continue }
-      way = Way { from, candidate: move.candidate }
-      after.add_all(move.later_bits)
-      layer.offer(after, partial.with_match(move), way, edit budget)
-      after.remove_all(move.later_bits)
+      if not move.is_open(used) { continue }
+      matched = partial.with_match(move)
+
+      // A high bit makes a set long, and only an offer that's kept pays for that.
+      if layer.is_hopeless(matched) { continue }
+      for bit in move.later_bits { after.add(bit) }
+      layer.offer(after, matched, Way { from, candidate: move.candidate }, edit budget)
+      for bit in move.later_bits { after.remove(bit) }
     }
 
     layer.offer(used, partial.with_leftover(stage), no_match, edit budget)

@@ -41,9 +41,10 @@ pub fn swaps(kinds: [Record], tangle: [Candidate], owners: Map<Record, Size>) ->
 
   var exchanges = List<(Record, Record)>()
   for _, family in records.keys().group_by(record => kinds[record]) {
+    home = owners.get(family[0])
+    elsewhere = family.first_where(twin => owners.get(twin) != home) else continue
     for record in family {
-      other = family.first_where(twin => owners.get(twin) != owners.get(record)) else break
-      exchanges.push((record, other))
+      exchanges.push((record, if owners.get(record) == home { elsewhere } else { family[0] }))
     }
   }
 
