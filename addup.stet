@@ -13,6 +13,7 @@ pub module
 
 import ./audit
 import ./outcome
+import ./rules
 import ./search/ledger { Ledger }
 import ./search/options
 import ./search/search
@@ -41,17 +42,25 @@ pub fn reconcile<L: Any, R: Any>(
   options: Options = Options {},
 ) -> Outcome {
   // No record is lost or used twice.
-  claim audit.is_partition(left.size, result.matches().flat_map(m => m.left), result.leftovers.left)
-  claim audit.is_partition(
+  claim rules.is_partition(left.size, result.matches().flat_map(m => m.left), result.leftovers.left)
+  claim rules.is_partition(
     right.size,
     result.matches().flat_map(m => m.right),
     result.leftovers.right,
   )
 
-  // Each match is within the tolerance, and has no records that the caller's test keeps apart.
+  // Each match, and each that a rival offers, is within the tolerance and the limits on size, and
+  // has no records that the caller's test keeps apart.
   claim every each in result.matches() {
-    audit.adds_up(each, left.map(left_amount), right.map(right_amount), options.tolerance)
+    rules.fits(each, left.map(left_amount), right.map(right_amount), options)
       and each.left.all(l => each.right.all(r => may_match(left[l], right[r])))
+  }
+
+  claim every rival in result.rivals {
+    every each in rival.matches {
+      rules.fits(each, left.map(left_amount), right.map(right_amount), options)
+        and each.left.all(l => each.right.all(r => may_match(left[l], right[r])))
+    }
   }
 
   left_amounts = left.map(left_amount)
@@ -60,10 +69,25 @@ pub fn reconcile<L: Any, R: Any>(
   var found = search.run(ledger, options)
 
   matches = found.matches()
-  for each in matches {
-    is_valid = audit.check_totals(each, left_amounts, right_amounts, options.tolerance)
-      and each.left.all(l => each.right.all(r => may_match(left[l], right[r])))
-    if not is_valid { panic("the search returned a match that breaks the rules") }
+  are_valid = audit.check_matches(
+    matches,
+    left_amounts,
+    right_amounts,
+    options,
+    (l, r) => may_match(left[l], right[r]),
+  )
+  if not are_valid { panic("the search returned a match that breaks the rules") }
+  for rival in found.rivals {
+    is_valid = audit.check_matches(
+      rival.matches,
+      left_amounts,
+      right_amounts,
+      options,
+      (l, r) => may_match(left[l], right[r]),
+    )
+    if not is_valid {
+      panic("the search returned a rival's match that breaks the rules")
+    }
   }
 
   found.leftovers.left = audit.leftovers(left.size, matches.flat_map(m => m.left))
