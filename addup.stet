@@ -12,6 +12,7 @@
 pub module
 
 import ./audit
+import ./lemmas
 import ./outcome
 import ./rules
 import ./search/ledger { Ledger }
@@ -63,6 +64,25 @@ pub fn reconcile<L: Any, R: Any>(
     }
   }
 
+  // A rival can be booked in place of the contested matches that it replaces, and is just as good.
+  claim every rival in result.rivals {
+    rules.replaces_contested(rival, result.contested)
+      and rules.uses_free_records(rival, result.leftovers)
+      and rules.are_equally_good(
+        rival.matches,
+        rival.instead_of,
+        left.map(left_amount),
+        right.map(right_amount),
+      )
+  }
+
+  // Booking a rival never takes a record from a match that stays.
+  claim every rival in result.rivals {
+    every kept in result.matches() {
+      rival.instead_of.has(kept) or every each in rival.matches { not rules.overlap(each, kept) }
+    }
+  }
+
   left_amounts = left.map(left_amount)
   right_amounts = right.map(right_amount)
   ledger = Ledger.new(left_amounts, right_amounts, (l, r) => may_match(left[l], right[r]))
@@ -94,5 +114,14 @@ pub fn reconcile<L: Any, R: Any>(
     else panic("the search used a left record twice")
   found.leftovers.right = audit.leftovers(right.size, matches.flat_map(m => m.right))
     else panic("the search used a right record twice")
+
+  if not audit.check_rivals(found) { panic("the search returned a rival that can't be booked") }
+  for rival in found.rivals {
+    if not audit.check_equally_good(rival.matches, rival.instead_of, left_amounts, right_amounts) {
+      panic("the search returned a rival that isn't equally good")
+    }
+  }
+
+  proof lemmas.rivals_spare_the_rest(found, matches, left.size, right.size)
   found
 }

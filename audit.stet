@@ -1,6 +1,6 @@
 // Checks the search's answer against the caller's own records before it's returned. The search is
 // too clever to prove, but these checks are proved to let nothing through that breaks a rule.
-import ./outcome { Match }
+import ./outcome { Match, Outcome, Positions, Rival }
 import ./rules
 import ./search/options { Options }
 
@@ -78,4 +78,82 @@ fn check_sizes(each: Match, limits: Options) -> Bool {
 
   (left, right) = (each.left.size, each.right.size)
   left <= limits.max_left and right <= limits.max_right and left + right <= limits.max_records
+}
+
+// Whether each rival could be booked in place of what it replaces.
+pub fn check_rivals(found: Outcome) -> Bool {
+  claim result == every rival in found.rivals {
+    rules.replaces_contested(rival, found.contested)
+      and rules.uses_free_records(rival, found.leftovers)
+  }
+
+  contested = Set.of(found.contested)
+  (spare_left, spare_right) = (Set.of(found.leftovers.left), Set.of(found.leftovers.right))
+  found.rivals.all(rival => {
+    check_replaced(rival, contested)
+      and check_free(
+        rival.matches.flat_map(m => m.left),
+        rival.instead_of.flat_map(m => m.left),
+        spare_left,
+      )
+      and check_free(
+        rival.matches.flat_map(m => m.right),
+        rival.instead_of.flat_map(m => m.right),
+        spare_right,
+      )
+  })
+}
+
+fn check_replaced(rival: Rival, contested: Set<Match>) -> Bool {
+  claim result == rules.replaces_contested(rival, contested.keys())
+
+  offered = Set.of(rival.matches)
+  not rival.instead_of.is_empty()
+    and check_no_repeats(rival.instead_of)
+    and rival.instead_of.all(each => contested.has(each) and not offered.has(each))
+}
+
+fn check_free(used: [Size], freed: [Size], spare: Set<Size>) -> Bool {
+  claim result == rules.are_free(used, freed, spare.keys())
+
+  released = Set.of(freed)
+  check_no_repeats(used) and used.all(at => released.has(at) or spare.has(at))
+}
+
+fn check_no_repeats<T: Key + Copy>(items: [T]) -> Bool {
+  claim result == rules.has_no_repeats(items)
+
+  var seen = Set<T>()
+  for item in items {
+    if not seen.add(item) { return false }
+  }
+
+  true
+}
+
+// The positions have to exist.
+pub fn check_equally_good(a: [Match], b: [Match], left: [Int], right: [Int]) -> Bool {
+  claim result == rules.are_equally_good(a, b, left, right)
+
+  a.size == b.size
+    and covered(a, left, right) == covered(b, left, right)
+    and differences(a) == differences(b)
+}
+
+fn covered(matches: [Match], left: [Int], right: [Int]) -> i128 {
+  claim result == rules.covered(matches, left, right)
+
+  weight(left, matches.flat_map(m => m.left)) + weight(right, matches.flat_map(m => m.right))
+}
+
+fn weight(amounts: [Int], positions: [Size]) -> i128 {
+  claim result == rules.weight(amounts, positions)
+
+  positions.sum(at => i128(amounts[at]).abs())
+}
+
+fn differences(matches: [Match]) -> i128 {
+  claim result == rules.differences(matches)
+
+  matches.sum(each => i128(each.difference).abs())
 }

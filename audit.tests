@@ -28,3 +28,42 @@ test "one pair that the caller's test keeps apart is enough to refuse a list of 
   expect check_matches(matches, left, right, Options {}, (l, r) => (l, r) != (0, 2))
   expect not check_matches(matches, left, right, Options {}, (l, r) => (l, r) != (1, 2))
 }
+
+fn pair(l: Size, r: Size, difference: Int = 0) -> Match {
+  Match { left: [l], right: [r], difference }
+}
+
+// One match of each kind. The contested one could have had the right record 3.
+const mixed = Outcome {
+  certain: [pair(0, 0)],
+  contested: [pair(1, 1)],
+  unconfirmed: [pair(2, 2)],
+  leftovers: Positions { left: [4], right: [3] },
+  rivals: [Rival { instead_of: [pair(1, 1)], matches: [pair(1, 3)] }],
+  unfinished: Positions { left: [2], right: [2] },
+}
+
+fn can_book(instead_of: [Match], matches: [Match]) -> Bool {
+  check_rivals(Outcome { ..mixed, rivals: mixed.rivals + [Rival { instead_of, matches }] })
+}
+
+test "a rival may use what it frees and what's left over, each once" {
+  expect can_book([pair(1, 1)], [pair(4, 1)]) and can_book([pair(1, 1)], [pair(4, 3)])
+  expect not can_book([pair(1, 1)], [each(pair(1, 0), pair(0, 1), pair(1, 2), pair(3, 1))])
+  expect not can_book([pair(1, 1)], [pair(1, 3), pair(4, 3)])
+}
+
+test "a rival has to replace contested matches, each once, with different ones" {
+  expect not can_book([pair(0, 0)], [pair(0, 3)]) and not can_book([pair(2, 2)], [pair(2, 3)])
+  expect not can_book([], [pair(4, 3)])
+  expect not can_book([pair(1, 1)], [pair(1, 1)])
+  expect not can_book([pair(1, 1), pair(1, 1)], [pair(1, 3), pair(4, 1)])
+}
+
+test "a rival that differs in amount, in number or in differences isn't equally good" {
+  (left, right) = ([10, 9, -10, 20], [10, 11, -10, 20, 10])
+  expect check_equally_good([pair(0, 0)], [each(pair(0, 4), pair(2, 2))], left, right)
+  expect not check_equally_good([pair(0, 0)], [pair(3, 3)], left, right)
+  expect not check_equally_good([pair(0, 0), pair(2, 2)], [pair(3, 3)], left, right)
+  expect not check_equally_good([pair(0, 0)], [pair(1, 1, -2)], left, right)
+}

@@ -1,6 +1,6 @@
 // The terms that reconcile's claims are written in. None of this runs, and it shares no code with
 // the search or with the checks in audit.stet.
-import ./outcome { Match }
+import ./outcome { Match, Positions, Rival }
 import ./search/options { Options }
 
 // Each position of a list is in exactly one of the two, once, and they hold nothing else.
@@ -37,3 +37,57 @@ pub spec fn is_small(each: Match, limits: Options) -> Bool {
     and each.right.size <= limits.max_right
     and each.left.size + each.right.size <= limits.max_records
 }
+
+pub spec fn overlap(a: Match, b: Match) -> Bool {
+  (any l in a.left { b.left.has(l) }) or any r in a.right { b.right.has(r) }
+}
+
+// A rival replaces some contested matches, each once, with different ones.
+pub spec fn replaces_contested(rival: Rival, contested: [Match]) -> Bool {
+  rival.instead_of.size > 0
+    and has_no_repeats(rival.instead_of)
+    and every each in rival.instead_of { contested.has(each) and not rival.matches.has(each) }
+}
+
+// A rival uses no record twice, and only those that it frees or that are left over.
+pub spec fn uses_free_records(rival: Rival, leftovers: Positions) -> Bool {
+  are_free(
+    rival.matches.flat_map(m => m.left),
+    rival.instead_of.flat_map(m => m.left),
+    leftovers.left,
+  )
+    and are_free(
+      rival.matches.flat_map(m => m.right),
+      rival.instead_of.flat_map(m => m.right),
+      leftovers.right,
+    )
+}
+
+pub spec fn are_free(used: [Size], freed: [Size], leftovers: [Size]) -> Bool {
+  has_no_repeats(used) and every at in used { freed.has(at) or leftovers.has(at) }
+}
+
+pub spec fn has_no_repeats<T: Exact + Equal>(items: [T]) -> Bool {
+  every i in 0..items.size {
+    every j in 0..i { items[j] != items[i] }
+  }
+}
+
+// Two lists of matches cover the same amount, are as many, and have the same sum of differences.
+pub spec fn are_equally_good(a: [Match], b: [Match], left: [Int], right: [Int]) -> Bool {
+  covered(a, left, right) == covered(b, left, right)
+    and a.size == b.size
+    and differences(a) == differences(b)
+}
+
+pub spec fn covered(matches: [Match], left: [Int], right: [Int]) -> Int {
+  weight(left, matches.flat_map(m => m.left)) + weight(right, matches.flat_map(m => m.right))
+}
+
+pub spec fn weight(amounts: [Int], positions: [Size]) -> Int {
+  positions.sum(at => magnitude(amounts.get(at) else 0))
+}
+
+pub spec fn differences(matches: [Match]) -> Int { matches.sum(each => magnitude(each.difference)) }
+
+spec fn magnitude(amount: Int) -> Int { max(amount, -amount) }

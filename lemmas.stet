@@ -1,0 +1,98 @@
+// Why a rival that passes the checks takes no record from a match that it doesn't replace.
+import ./outcome { Match, Outcome, Positions, Rival }
+import ./rules
+
+pub proof fn rivals_spare_the_rest(found: Outcome, all: [Match], left_size: Int, right_size: Int) {
+  require rules.is_partition(left_size, all.flat_map(m => m.left), found.leftovers.left)
+  require rules.is_partition(right_size, all.flat_map(m => m.right), found.leftovers.right)
+  require every each in found.contested { all.has(each) }
+  require every rival in found.rivals {
+    rules.replaces_contested(rival, found.contested)
+      and rules.uses_free_records(rival, found.leftovers)
+  }
+
+  claim every rival in found.rivals {
+    every kept in all {
+      rival.instead_of.has(kept) or every each in rival.matches { not rules.overlap(each, kept) }
+    }
+  }
+
+  prove every a in all { is_alone(a, all, found.leftovers) } by {
+    each_match_is_alone(a, all, found.leftovers, left_size, right_size)
+  }
+
+  prove every rival in found.rivals {
+    every kept in all {
+      if not rival.instead_of.has(kept) {
+        every each in rival.matches { not rules.overlap(each, kept) }
+      }
+    }
+  } by {
+    rival_spares(rival, kept, all, found.leftovers)
+  }
+}
+
+// None of a match's records is left over, or in another match.
+spec fn is_alone(each: Match, all: [Match], leftovers: Positions) -> Bool {
+  (every other in all { other == each or not rules.overlap(each, other) })
+    and (every l in each.left { not leftovers.left.has(l) })
+    and every r in each.right { not leftovers.right.has(r) }
+}
+
+proof fn each_match_is_alone(
+  each: Match,
+  all: [Match],
+  leftovers: Positions,
+  left_size: Int,
+  right_size: Int,
+) {
+  require rules.is_partition(left_size, all.flat_map(m => m.left), leftovers.left)
+  require rules.is_partition(right_size, all.flat_map(m => m.right), leftovers.right)
+  require all.has(each)
+  claim is_alone(each, all, leftovers)
+
+  prove every l in each.left {
+    not leftovers.left.has(l) and every other in all { other == each or not other.left.has(l) }
+  } by {
+    used_once(left_size, all.flat_map(m => m.left), leftovers.left, l)
+    holders_are_counted(all, l)
+    only_holder(all, each, l)
+  }
+
+  prove every r in each.right {
+    not leftovers.right.has(r) and every other in all { other == each or not other.right.has(r) }
+  } by {
+    used_once(right_size, all.flat_map(m => m.right), leftovers.right, r)
+    holders_are_counted(all, r)
+    only_holder(all, each, r)
+  }
+}
+
+proof fn used_once(size: Int, matched: [Size], leftovers: [Size], at: Size) {
+  require rules.is_partition(size, matched, leftovers)
+  claim matched.count(each => each == at) + Int(leftovers.has(at)) <= 1
+}
+
+proof fn holders_are_counted(all: [Match], at: Size) {
+  claim all.count(m => m.left.has(at)) <= all.flat_map(m => m.left).count(each => each == at)
+  claim all.count(m => m.right.has(at)) <= all.flat_map(m => m.right).count(each => each == at)
+
+  if all.size > 0 { holders_are_counted(all[..all.size - 1], at) }
+}
+
+proof fn only_holder(all: [Match], each: Match, at: Size) {
+  require all.has(each)
+  claim if each.left.has(at) and all.count(m => m.left.has(at)) <= 1 {
+    every other in all { other == each or not other.left.has(at) }
+  }
+
+  claim if each.right.has(at) and all.count(m => m.right.has(at)) <= 1 {
+    every other in all { other == each or not other.right.has(at) }
+  }
+}
+
+proof fn rival_spares(rival: Rival, kept: Match, all: [Match], leftovers: Positions) {
+  require is_alone(kept, all, leftovers), rules.uses_free_records(rival, leftovers)
+  require every each in rival.instead_of { all.has(each) and each != kept }
+  claim every each in rival.matches { not rules.overlap(each, kept) }
+}
