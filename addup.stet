@@ -83,6 +83,35 @@ pub fn reconcile<L: Any, R: Any>(
     }
   }
 
+  // A match is only certain if its search finished. No rival replaces it or wants its records, and
+  // each contested match has a rival.
+  claim rules.agrees_with_unfinished(result)
+  claim every sure in result.certain {
+    every rival in result.rivals {
+      not rival.instead_of.has(sure)
+        and every each in rival.matches { not rules.overlap(each, sure) }
+    }
+  }
+
+  claim every each in result.contested {
+    any rival in result.rivals { rival.instead_of.has(each) }
+  }
+
+  // A match isn't certain while a leftover with the same amount could take one of its places.
+  claim every sure in result.certain {
+    every l in result.leftovers.left {
+      not (rules.has_amount_of(sure.left, l, left.map(left_amount))
+        and sure.right.all(r => may_match(left[l], right[r])))
+    }
+  }
+
+  claim every sure in result.certain {
+    every r in result.leftovers.right {
+      not (rules.has_amount_of(sure.right, r, right.map(right_amount))
+        and sure.left.all(l => may_match(left[l], right[r])))
+    }
+  }
+
   left_amounts = left.map(left_amount)
   right_amounts = right.map(right_amount)
   ledger = Ledger.new(left_amounts, right_amounts, (l, r) => may_match(left[l], right[r]))
@@ -122,6 +151,30 @@ pub fn reconcile<L: Any, R: Any>(
     }
   }
 
+  if not audit.check_unfinished(found) { panic("the search mixed up what it finished") }
+  if not audit.check_contested(found.contested, found.rivals) {
+    panic("the search returned a contested match with no rival")
+  }
+
+  has_no_stand_ins = audit.check_no_stand_ins(
+    found.certain,
+    found.leftovers.left,
+    left_amounts,
+    m => m.left,
+    (l, m) => m.right.all(r => may_match(left[l], right[r])),
+  )
+    and audit.check_no_stand_ins(
+      found.certain,
+      found.leftovers.right,
+      right_amounts,
+      m => m.right,
+      (r, m) => m.left.all(l => may_match(left[l], right[r])),
+    )
+  if not has_no_stand_ins {
+    panic("the search was certain of a match that a leftover fits as well")
+  }
+
+  proof lemmas.certain_is_not_contested(found, matches, left.size)
   proof lemmas.rivals_spare_the_rest(found, matches, left.size, right.size)
   found
 }

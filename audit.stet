@@ -157,3 +157,51 @@ fn differences(matches: [Match]) -> i128 {
 
   matches.sum(each => i128(each.difference).abs())
 }
+
+pub fn check_unfinished(found: Outcome) -> Bool {
+  claim result == rules.agrees_with_unfinished(found)
+
+  (left, right) = (Set.of(found.unfinished.left), Set.of(found.unfinished.right))
+  found.certain.all(each => is_outside(each, left, right))
+    and found.contested.all(each => is_outside(each, left, right))
+    and found.unconfirmed.all(
+      each => each.left.all(l => left.has(l)) and each.right.all(r => right.has(r))
+    )
+}
+
+fn is_outside(each: Match, left: Set<Size>, right: Set<Size>) -> Bool {
+  each.left.all(l => not left.has(l)) and each.right.all(r => not right.has(r))
+}
+
+pub fn check_contested(contested: [Match], rivals: [Rival]) -> Bool {
+  claim result == every each in contested {
+    any rival in rivals { rival.instead_of.has(each) }
+  }
+
+  replaced = Set.of(rivals.flat_map(rival => rival.instead_of))
+  contested.all(each => replaced.has(each))
+}
+
+// Whether no leftover of one list could take the place of a match's record with the same amount.
+// `group_of` gives a match's records from that list, and `may_join` tests a leftover with the rest.
+pub fn check_no_stand_ins(
+  matches: [Match],
+  spare: [Size],
+  amounts: [Int],
+  group_of: pure fn(Match) -> List<Size>,
+  may_join: pure fn(Size, Match) -> Bool,
+) -> Bool {
+  claim result == every each in matches {
+    every other in spare {
+      not (rules.has_amount_of(group_of(each), other, amounts) and may_join(other, each))
+    }
+  }
+
+  spare_amounts = Set.of(spare.map(other => amounts[other]))
+  matches.all(each => {
+    group = group_of(each)
+    not group.any(at => spare_amounts.has(amounts[at])) or spare.all(other => {
+      not (group.any(at => amounts[at] == amounts[other]) and may_join(other, each))
+    })
+  })
+}

@@ -67,3 +67,31 @@ test "a rival that differs in amount, in number or in differences isn't equally 
   expect not check_equally_good([pair(0, 0), pair(2, 2)], [pair(3, 3)], left, right)
   expect not check_equally_good([pair(0, 0)], [pair(1, 1, -2)], left, right)
 }
+
+test "only an unconfirmed match may have an unfinished record, and all of its own are" {
+  expect check_unfinished(mixed)
+  wrong: List<List<Size>> = [[2, 0], [2, 1], []]
+  for records in wrong {
+    expect not check_unfinished(Outcome {
+      ..mixed,
+      unfinished: Positions { left: records, right: [2] },
+    })
+
+    expect not check_unfinished(Outcome {
+      ..mixed,
+      unfinished: Positions { left: [2], right: records },
+    })
+  }
+}
+
+test "a contested match needs a rival" {
+  expect check_contested([pair(1, 1)], mixed.rivals)
+  expect not check_contested([pair(1, 1), pair(1, 3)], mixed.rivals)
+}
+
+test "a leftover is a stand-in if it has the same amount and may join the match" {
+  (matches, right) = ([Match { left: [0], right: [0, 1] }], [60, 40, 41, 40])
+  expect not check_no_stand_ins(matches, [2, 3], right, m => m.right, (_, _) => true)
+  expect check_no_stand_ins(matches, [2], right, m => m.right, (_, _) => true)
+  expect check_no_stand_ins(matches, [2, 3], right, m => m.right, (other, _) => other != 3)
+}

@@ -1,4 +1,4 @@
-// Why a rival that passes the checks takes no record from a match that it doesn't replace.
+// What follows for rivals and certain matches from no record being used twice.
 import ./outcome { Match, Outcome, Positions, Rival }
 import ./rules
 
@@ -32,11 +32,23 @@ pub proof fn rivals_spare_the_rest(found: Outcome, all: [Match], left_size: Int,
   }
 }
 
+pub proof fn certain_is_not_contested(found: Outcome, all: [Match], left_size: Int) {
+  require all == found.certain + found.contested + found.unconfirmed
+  require rules.is_partition(left_size, all.flat_map(m => m.left), found.leftovers.left)
+  require every each in all { each.left.size > 0 }
+  claim every sure in found.certain { not found.contested.has(sure) }
+
+  prove every sure in found.certain { not found.contested.has(sure) } by {
+    prove all.has(sure)
+    used_once(left_size, all.flat_map(m => m.left), found.leftovers.left, sure.left[0])
+    holders_are_counted(all, sure.left[0])
+  }
+}
+
 // None of a match's records is left over, or in another match.
 spec fn is_alone(each: Match, all: [Match], leftovers: Positions) -> Bool {
   (every other in all { other == each or not rules.overlap(each, other) })
-    and (every l in each.left { not leftovers.left.has(l) })
-    and every r in each.right { not leftovers.right.has(r) }
+    and rules.has_none_of(each, leftovers)
 }
 
 proof fn each_match_is_alone(

@@ -1,6 +1,6 @@
 // The terms that reconcile's claims are written in. None of this runs, and it shares no code with
 // the search or with the checks in audit.stet.
-import ./outcome { Match, Positions, Rival }
+import ./outcome { Match, Outcome, Positions, Rival }
 import ./search/options { Options }
 
 // Each position of a list is in exactly one of the two, once, and they hold nothing else.
@@ -91,3 +91,24 @@ pub spec fn weight(amounts: [Int], positions: [Size]) -> Int {
 pub spec fn differences(matches: [Match]) -> Int { matches.sum(each => magnitude(each.difference)) }
 
 spec fn magnitude(amount: Int) -> Int { max(amount, -amount) }
+
+// A certain or contested match has no unfinished record, and an unconfirmed one has only those.
+pub spec fn agrees_with_unfinished(found: Outcome) -> Bool {
+  (every each in found.certain { has_none_of(each, found.unfinished) })
+    and (every each in found.contested { has_none_of(each, found.unfinished) })
+    and every each in found.unconfirmed { has_only(each, found.unfinished) }
+}
+
+pub spec fn has_none_of(each: Match, records: Positions) -> Bool {
+  (every l in each.left { not records.left.has(l) })
+    and every r in each.right { not records.right.has(r) }
+}
+
+pub spec fn has_only(each: Match, records: Positions) -> Bool {
+  (every l in each.left { records.left.has(l) }) and every r in each.right { records.right.has(r) }
+}
+
+// One of a group's records has the same amount as the record at `other`.
+pub spec fn has_amount_of(group: [Size], other: Size, amounts: [Int]) -> Bool {
+  any at in group { amounts.get(at) == amounts.get(other) }
+}
