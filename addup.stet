@@ -12,7 +12,6 @@
 pub module
 
 import ./audit
-import ./lemmas
 import ./outcome
 import ./rules
 import ./search/ledger { Ledger }
@@ -50,131 +49,49 @@ pub fn reconcile<L: Any, R: Any>(
     result.leftovers.right,
   )
 
-  // Each match, and each that a rival offers, is within the tolerance and the limits on size, and
-  // has no records that the caller's test keeps apart.
-  claim every each in result.matches() {
-    rules.fits(each, left.map(left_amount), right.map(right_amount), options)
-      and each.left.all(l => each.right.all(r => may_match(left[l], right[r])))
-  }
+  // Each match, and each that a rival offers, is within the options and passes the caller's test.
+  claim rules.all_fit(result, left.map(left_amount), right.map(right_amount), options)
+  claim rules.all_pass(result, (l, r) => may_match(left[l], right[r]))
 
-  claim every rival in result.rivals {
-    every each in rival.matches {
-      rules.fits(each, left.map(left_amount), right.map(right_amount), options)
-        and each.left.all(l => each.right.all(r => may_match(left[l], right[r])))
-    }
-  }
+  // A contested match has a rival that's just as good, and booking one never uses a record twice.
+  claim rules.each_contested_has_a_rival(result)
+  claim rules.rivals_can_be_booked(result, left.map(left_amount), right.map(right_amount))
+  claim rules.rivals_spare_the_rest(result)
 
-  // A rival can be booked in place of the contested matches that it replaces, and is just as good.
-  claim every rival in result.rivals {
-    rules.replaces_contested(rival, result.contested)
-      and rules.uses_free_records(rival, result.leftovers)
-      and rules.are_equally_good(
-        rival.matches,
-        rival.instead_of,
-        left.map(left_amount),
-        right.map(right_amount),
-      )
-  }
-
-  // Booking a rival never takes a record from a match that stays.
-  claim every rival in result.rivals {
-    every kept in result.matches() {
-      rival.instead_of.has(kept) or every each in rival.matches { not rules.overlap(each, kept) }
-    }
-  }
-
-  // A match is only certain if its search finished. No rival replaces it or wants its records, and
-  // each contested match has a rival.
+  // A certain match has no unfinished record and no rival, and no leftover would do as well in it.
   claim rules.agrees_with_unfinished(result)
-  claim every sure in result.certain {
-    every rival in result.rivals {
-      not rival.instead_of.has(sure)
-        and every each in rival.matches { not rules.overlap(each, sure) }
-    }
-  }
-
-  claim every each in result.contested {
-    any rival in result.rivals { rival.instead_of.has(each) }
-  }
-
-  // A match isn't certain while a leftover with the same amount could take one of its places.
-  claim every sure in result.certain {
-    every l in result.leftovers.left {
-      not (rules.has_amount_of(sure.left, l, left.map(left_amount))
-        and sure.right.all(r => may_match(left[l], right[r])))
-    }
-  }
-
-  claim every sure in result.certain {
-    every r in result.leftovers.right {
-      not (rules.has_amount_of(sure.right, r, right.map(right_amount))
-        and sure.left.all(l => may_match(left[l], right[r])))
-    }
-  }
+  claim rules.no_certain_has_a_rival(result)
+  claim rules.no_certain_has_a_stand_in(
+    result,
+    left.map(left_amount),
+    right.map(right_amount),
+    (l, r) => may_match(left[l], right[r]),
+  )
 
   left_amounts = left.map(left_amount)
   right_amounts = right.map(right_amount)
   ledger = Ledger.new(left_amounts, right_amounts, (l, r) => may_match(left[l], right[r]))
-  var found = search.run(ledger, options)
-
-  matches = found.matches()
-  are_valid = audit.check_matches(
-    matches,
+  found = audit.complete(
+    search.run(ledger, options),
     left_amounts,
     right_amounts,
     options,
-    (l, r) => may_match(left[l], right[r]),
-  )
-  if not are_valid { panic("the search returned a match that breaks the rules") }
-  for rival in found.rivals {
-    is_valid = audit.check_matches(
-      rival.matches,
-      left_amounts,
-      right_amounts,
-      options,
-      (l, r) => may_match(left[l], right[r]),
-    )
-    if not is_valid {
-      panic("the search returned a rival's match that breaks the rules")
-    }
+  ) catch flaw {
+    panic("the search went wrong: {flaw.message}")
   }
 
-  found.leftovers.left = audit.leftovers(left.size, matches.flat_map(m => m.left))
-    else panic("the search used a left record twice")
-  found.leftovers.right = audit.leftovers(right.size, matches.flat_map(m => m.right))
-    else panic("the search used a right record twice")
-
-  if not audit.check_rivals(found) { panic("the search returned a rival that can't be booked") }
-  for rival in found.rivals {
-    if not audit.check_equally_good(rival.matches, rival.instead_of, left_amounts, right_amounts) {
-      panic("the search returned a rival that isn't equally good")
-    }
+  if not audit.check_links(found, (l, r) => may_match(left[l], right[r])) {
+    panic("the search matched records that the test keeps apart")
   }
 
-  if not audit.check_unfinished(found) { panic("the search mixed up what it finished") }
-  if not audit.check_contested(found.contested, found.rivals) {
-    panic("the search returned a contested match with no rival")
-  }
-
-  has_no_stand_ins = audit.check_no_stand_ins(
-    found.certain,
-    found.leftovers.left,
+  if not audit.check_certain(
+    found,
     left_amounts,
-    m => m.left,
-    (l, m) => m.right.all(r => may_match(left[l], right[r])),
-  )
-    and audit.check_no_stand_ins(
-      found.certain,
-      found.leftovers.right,
-      right_amounts,
-      m => m.right,
-      (r, m) => m.left.all(l => may_match(left[l], right[r])),
-    )
-  if not has_no_stand_ins {
+    right_amounts,
+    (l, r) => may_match(left[l], right[r]),
+  ) {
     panic("the search was certain of a match that a leftover fits as well")
   }
 
-  proof lemmas.certain_is_not_contested(found, matches, left.size)
-  proof lemmas.rivals_spare_the_rest(found, matches, left.size, right.size)
   found
 }

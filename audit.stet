@@ -1,11 +1,63 @@
 // Checks the search's answer against the caller's own records before it's returned. The search is
 // too clever to prove, but these checks are proved to let nothing through that breaks a rule.
+import ./lemmas
 import ./outcome { Match, Outcome, Positions, Rival }
 import ./rules
 import ./search/options { Options }
 
+// What's wrong with an answer. Only a bug in the search can cause one.
+pub table Flaw      | message: Str {
+  bad_match         | "a match is outside the tolerance or the limits on size"
+  record_used_twice | "a record is used twice"
+  unusable_rival    | "a rival can't be booked"
+  unequal_rival     | "a rival isn't equally good"
+  missing_rival     | "a contested match has no rival"
+  wrong_finish      | "a match is at odds with the unfinished records"
+}
+
+// Fills in the leftovers, and checks the rules that don't involve the caller's test.
+pub fn complete(take found: Outcome, left: [Int], right: [Int], limits: Options) -> Outcome {
+  claim if succeeds {
+    rules.is_partition(left.size, result.matches().flat_map(m => m.left), result.leftovers.left)
+      and rules.is_partition(
+        right.size,
+        result.matches().flat_map(m => m.right),
+        result.leftovers.right,
+      )
+      and rules.all_fit(result, left, right, limits)
+      and rules.rivals_can_be_booked(result, left, right)
+      and rules.rivals_spare_the_rest(result)
+      and rules.each_contested_has_a_rival(result)
+      and rules.no_certain_has_a_rival(result)
+      and rules.agrees_with_unfinished(result)
+  }
+
+  matches = found.matches()
+  found.leftovers.left =
+    leftovers(left.size, matches.flat_map(m => m.left)) else fail Flaw.record_used_twice
+  found.leftovers.right =
+    leftovers(right.size, matches.flat_map(m => m.right)) else fail Flaw.record_used_twice
+
+  all_fit = check_matches(matches, left, right, limits)
+    and found.rivals.all(rival => check_matches(rival.matches, left, right, limits))
+  if not all_fit { fail Flaw.bad_match }
+  if not check_rivals(found) { fail Flaw.unusable_rival }
+  if not found.rivals.all(
+    rival => check_equally_good(rival.matches, rival.instead_of, left, right)
+  ) {
+    fail Flaw.unequal_rival
+  }
+
+  if not check_contested(found.contested, found.rivals) { fail Flaw.missing_rival }
+  if not check_unfinished(found) { fail Flaw.wrong_finish }
+
+  proof lemmas.certain_is_not_contested(found, matches, left.size)
+  proof lemmas.rivals_spare_the_rest(found, matches, left.size, right.size)
+  found
+}
+
 // Returns the positions that aren't matched, or none if one is matched twice or doesn't exist.
-pub fn leftovers(size: Size, matched: [Size]) -> List<Size>? {
+fn leftovers(size: Size, matched: [Size]) -> List<Size>? {
   claim if result is some(rest) { rules.is_partition(size, matched, rest) }
   claim if result is none {
     any at in matched { at >= size or matched.count(each => each == at) > 1 }
@@ -32,24 +84,12 @@ pub fn leftovers(size: Size, matched: [Size]) -> List<Size>? {
   rest
 }
 
-// `may_match` is given positions.
-pub fn check_matches(
-  matches: [Match],
-  left: [Int],
-  right: [Int],
-  limits: Options,
-  may_match: pure fn(Size, Size) -> Bool,
-) -> Bool {
-  claim result == every each in matches {
-    rules.fits(each, left, right, limits)
-      and each.left.all(l => each.right.all(r => may_match(l, r)))
-  }
+fn check_matches(matches: [Match], left: [Int], right: [Int], limits: Options) -> Bool {
+  claim result == every each in matches { rules.fits(each, left, right, limits) }
 
-  matches.all(each => {
-    check_totals(each, left, right, limits.tolerance)
-      and check_sizes(each, limits)
-      and each.left.all(l => each.right.all(r => may_match(l, r)))
-  })
+  matches.all(
+    each => check_totals(each, left, right, limits.tolerance) and check_sizes(each, limits)
+  )
 }
 
 fn check_totals(each: Match, left: [Int], right: [Int], tolerance: Int) -> Bool {
@@ -81,7 +121,7 @@ fn check_sizes(each: Match, limits: Options) -> Bool {
 }
 
 // Whether each rival could be booked in place of what it replaces.
-pub fn check_rivals(found: Outcome) -> Bool {
+fn check_rivals(found: Outcome) -> Bool {
   claim result == every rival in found.rivals {
     rules.replaces_contested(rival, found.contested)
       and rules.uses_free_records(rival, found.leftovers)
@@ -132,7 +172,7 @@ fn check_no_repeats<T: Key + Copy>(items: [T]) -> Bool {
 }
 
 // The positions have to exist.
-pub fn check_equally_good(a: [Match], b: [Match], left: [Int], right: [Int]) -> Bool {
+fn check_equally_good(a: [Match], b: [Match], left: [Int], right: [Int]) -> Bool {
   claim result == rules.are_equally_good(a, b, left, right)
 
   a.size == b.size
@@ -158,7 +198,7 @@ fn differences(matches: [Match]) -> i128 {
   matches.sum(each => i128(each.difference).abs())
 }
 
-pub fn check_unfinished(found: Outcome) -> Bool {
+fn check_unfinished(found: Outcome) -> Bool {
   claim result == rules.agrees_with_unfinished(found)
 
   (left, right) = (Set.of(found.unfinished.left), Set.of(found.unfinished.right))
@@ -173,7 +213,7 @@ fn is_outside(each: Match, left: Set<Size>, right: Set<Size>) -> Bool {
   each.left.all(l => not left.has(l)) and each.right.all(r => not right.has(r))
 }
 
-pub fn check_contested(contested: [Match], rivals: [Rival]) -> Bool {
+fn check_contested(contested: [Match], rivals: [Rival]) -> Bool {
   claim result == every each in contested {
     any rival in rivals { rival.instead_of.has(each) }
   }
@@ -182,9 +222,45 @@ pub fn check_contested(contested: [Match], rivals: [Rival]) -> Bool {
   contested.all(each => replaced.has(each))
 }
 
+// Whether every pair passes the test, in each match and each that a rival offers. `may_match` is
+// given positions.
+pub fn check_links(found: Outcome, may_match: pure fn(Size, Size) -> Bool) -> Bool {
+  claim result == rules.all_pass(found, may_match)
+
+  found.matches().all(each => each.left.all(l => each.right.all(r => may_match(l, r))))
+    and found.rivals.all(rival => {
+      rival.matches.all(each => each.left.all(l => each.right.all(r => may_match(l, r))))
+    })
+}
+
+pub fn check_certain(
+  found: Outcome,
+  left: [Int],
+  right: [Int],
+  may_match: pure fn(Size, Size) -> Bool,
+) -> Bool {
+  claim result == rules.no_certain_has_a_stand_in(found, left, right, may_match)
+
+  (sure, spare) = (found.certain, found.leftovers)
+  check_no_stand_ins(
+    sure,
+    spare.left,
+    left,
+    m => m.left,
+    (l, m) => m.right.all(r => may_match(l, r)),
+  )
+    and check_no_stand_ins(
+      sure,
+      spare.right,
+      right,
+      m => m.right,
+      (r, m) => m.left.all(l => may_match(l, r)),
+    )
+}
+
 // Whether no leftover of one list could take the place of a match's record with the same amount.
 // `group_of` gives a match's records from that list, and `may_join` tests a leftover with the rest.
-pub fn check_no_stand_ins(
+fn check_no_stand_ins(
   matches: [Match],
   spare: [Size],
   amounts: [Int],

@@ -22,11 +22,17 @@ test "a group that's too large doesn't pass" {
   expect not check_sizes(two_for_three, Options { max_records: 4 })
 }
 
-test "one pair that the caller's test keeps apart is enough to refuse a list of matches" {
-  (left, right) = ([7, 100], [7, 60, 40])
+test "one pair that the caller's test keeps apart is enough to refuse a match or a rival" {
   matches = [Match { left: [0], right: [0] }, Match { left: [1], right: [1, 2] }]
-  expect check_matches(matches, left, right, Options {}, (l, r) => (l, r) != (0, 2))
-  expect not check_matches(matches, left, right, Options {}, (l, r) => (l, r) != (1, 2))
+  found = each(
+    Outcome { certain: matches },
+    Outcome { contested: matches },
+    Outcome { unconfirmed: matches },
+    Outcome { rivals: [Rival { instead_of: [], matches }] },
+  )
+
+  expect check_links(found, (l, r) => (l, r) != (0, 2))
+  expect not check_links(found, (l, r) => (l, r) != (1, 2))
 }
 
 fn pair(l: Size, r: Size, difference: Int = 0) -> Match {
@@ -94,4 +100,23 @@ test "a leftover is a stand-in if it has the same amount and may join the match"
   expect not check_no_stand_ins(matches, [2, 3], right, m => m.right, (_, _) => true)
   expect check_no_stand_ins(matches, [2], right, m => m.right, (_, _) => true)
   expect check_no_stand_ins(matches, [2, 3], right, m => m.right, (other, _) => other != 3)
+}
+
+fn completed(found: Outcome) -> Outcome {
+  complete(found, [7, 5, 9], [7, 5, 9, 5, 6], Options { tolerance: 1 })
+}
+
+fn with_rival(other: Match) -> Outcome {
+  Outcome { ..mixed, rivals: [Rival { instead_of: [pair(1, 1)], matches: [other] }] }
+}
+
+test "a good answer only gains its leftovers, and each kind of bad one is refused" {
+  expect completed(mixed) == Outcome { ..mixed, leftovers: Positions { right: [3, 4] } }
+  expect completed(Outcome { ..mixed, certain: [pair(1, 1)] }) fails :record_used_twice
+  expect completed(Outcome { ..mixed, certain: [pair(0, 4)] }) fails :bad_match
+  expect completed(with_rival(pair(1, 4))) fails :bad_match
+  expect completed(with_rival(pair(0, 0))) fails :unusable_rival
+  expect completed(with_rival(pair(1, 4, -1))) fails :unequal_rival
+  expect completed(Outcome { ..mixed, rivals: [] }) fails :missing_rival
+  expect completed(Outcome { ..mixed, unfinished: Positions {} }) fails :wrong_finish
 }

@@ -5,17 +5,13 @@ import ./rules
 pub proof fn rivals_spare_the_rest(found: Outcome, all: [Match], left_size: Int, right_size: Int) {
   require rules.is_partition(left_size, all.flat_map(m => m.left), found.leftovers.left)
   require rules.is_partition(right_size, all.flat_map(m => m.right), found.leftovers.right)
-  require every each in found.contested { all.has(each) }
+  require all == found.certain + found.contested + found.unconfirmed
   require every rival in found.rivals {
     rules.replaces_contested(rival, found.contested)
       and rules.uses_free_records(rival, found.leftovers)
   }
 
-  claim every rival in found.rivals {
-    every kept in all {
-      rival.instead_of.has(kept) or every each in rival.matches { not rules.overlap(each, kept) }
-    }
-  }
+  claim rules.rivals_spare_the_rest(found)
 
   prove every a in all { is_alone(a, all, found.leftovers) } by {
     each_match_is_alone(a, all, found.leftovers, left_size, right_size)

@@ -3,6 +3,90 @@
 import ./outcome { Match, Outcome, Positions, Rival }
 import ./search/options { Options }
 
+// The rules about a whole outcome come first. `left` and `right` are the lists' amounts, and
+// `may_match` is given positions.
+
+// Each match, and each that a rival offers, is within the tolerance and the limits on size.
+pub spec fn all_fit(found: Outcome, left: [Int], right: [Int], limits: Options) -> Bool {
+  opaque
+  (every each in found.certain + found.contested + found.unconfirmed {
+    fits(each, left, right, limits)
+  })
+    and every rival in found.rivals {
+      every each in rival.matches { fits(each, left, right, limits) }
+    }
+}
+
+// None of them has a pair that the caller's test keeps apart.
+pub spec fn all_pass(found: Outcome, may_match: pure fn(Size, Size) -> Bool) -> Bool {
+  (every each in found.certain + found.contested + found.unconfirmed { passes(each, may_match) })
+    and every rival in found.rivals {
+      every each in rival.matches { passes(each, may_match) }
+    }
+}
+
+// Each rival can be booked in place of the contested matches that it replaces, and is just as good.
+pub spec fn rivals_can_be_booked(found: Outcome, left: [Int], right: [Int]) -> Bool {
+  opaque
+  every rival in found.rivals {
+    replaces_contested(rival, found.contested)
+      and uses_free_records(rival, found.leftovers)
+      and are_equally_good(rival.matches, rival.instead_of, left, right)
+  }
+}
+
+// No rival takes a record from a match that it doesn't replace.
+pub spec fn rivals_spare_the_rest(found: Outcome) -> Bool {
+  opaque
+  every rival in found.rivals {
+    every kept in found.certain + found.contested + found.unconfirmed {
+      rival.instead_of.has(kept) or every each in rival.matches { not overlap(each, kept) }
+    }
+  }
+}
+
+pub spec fn each_contested_has_a_rival(found: Outcome) -> Bool {
+  opaque
+  every each in found.contested {
+    any rival in found.rivals { rival.instead_of.has(each) }
+  }
+}
+
+// No rival replaces a certain match, or uses any of its records.
+pub spec fn no_certain_has_a_rival(found: Outcome) -> Bool {
+  opaque
+  every sure in found.certain {
+    every rival in found.rivals {
+      not rival.instead_of.has(sure) and every each in rival.matches { not overlap(each, sure) }
+    }
+  }
+}
+
+// No leftover has the amount of a certain match's record, and passes the test in its place.
+pub spec fn no_certain_has_a_stand_in(
+  found: Outcome,
+  left: [Int],
+  right: [Int],
+  may_match: pure fn(Size, Size) -> Bool,
+) -> Bool {
+  every sure in found.certain {
+    (every l in found.leftovers.left {
+      not (has_amount_of(sure.left, l, left) and sure.right.all(r => may_match(l, r)))
+    })
+      and every r in found.leftovers.right {
+        not (has_amount_of(sure.right, r, right) and sure.left.all(l => may_match(l, r)))
+      }
+  }
+}
+
+// A certain or contested match has no unfinished record, and an unconfirmed one has only those.
+pub spec fn agrees_with_unfinished(found: Outcome) -> Bool {
+  opaque
+  (every each in found.certain { has_none_of(each, found.unfinished) })
+    and (every each in found.contested { has_none_of(each, found.unfinished) })
+    and every each in found.unconfirmed { has_only(each, found.unfinished) }
+}
+
 // Each position of a list is in exactly one of the two, once, and they hold nothing else.
 pub spec fn is_partition(size: Int, matched: [Size], leftovers: [Size]) -> Bool {
   (every at in matched { at < size })
@@ -14,6 +98,7 @@ pub spec fn is_partition(size: Int, matched: [Size], leftovers: [Size]) -> Bool 
 
 // A match is within all of the caller's options.
 pub spec fn fits(each: Match, left: [Int], right: [Int], limits: Options) -> Bool {
+  opaque
   adds_up(each, left, right, limits.tolerance) and is_small(each, limits)
 }
 
@@ -36,6 +121,12 @@ pub spec fn is_small(each: Match, limits: Options) -> Bool {
   each.left.size <= limits.max_left
     and each.right.size <= limits.max_right
     and each.left.size + each.right.size <= limits.max_records
+}
+
+pub spec fn passes(each: Match, may_match: pure fn(Size, Size) -> Bool) -> Bool {
+  every l in each.left {
+    every r in each.right { may_match(l, r) }
+  }
 }
 
 pub spec fn overlap(a: Match, b: Match) -> Bool {
@@ -91,13 +182,6 @@ pub spec fn weight(amounts: [Int], positions: [Size]) -> Int {
 pub spec fn differences(matches: [Match]) -> Int { matches.sum(each => magnitude(each.difference)) }
 
 spec fn magnitude(amount: Int) -> Int { max(amount, -amount) }
-
-// A certain or contested match has no unfinished record, and an unconfirmed one has only those.
-pub spec fn agrees_with_unfinished(found: Outcome) -> Bool {
-  (every each in found.certain { has_none_of(each, found.unfinished) })
-    and (every each in found.contested { has_none_of(each, found.unfinished) })
-    and every each in found.unconfirmed { has_only(each, found.unfinished) }
-}
 
 pub spec fn has_none_of(each: Match, records: Positions) -> Bool {
   (every l in each.left { not records.left.has(l) })
