@@ -15,6 +15,8 @@ SPEC.md leaves these open. Each says what the package does for now.
 4. A match is only called certain if the search finished and there's no equally good reading without it.
 5. Where the search finished, no other reading explains more. Where it didn't, I'm told.
 6. A contested match comes with a rival that I could really use instead, and that's just as good.
+7. No match, and none in a rival, has more records than I allow.
+8. Two records that would match are never both left over, even if the search didn't finish.
 
 ## Other rules
 - A match of more than two records has no part that balances exactly by itself, and can't be split into two matches. Otherwise two unrelated matches could be passed off as one, and a bill and its credit note could be attached to any match.

@@ -68,6 +68,15 @@ pub fn reconcile<L: Any, R: Any>(
     (l, r) => may_match(left[l], right[r]),
   )
 
+  // However few steps there are, two records that would match are never both left over.
+  claim rules.no_pair_is_missed(
+    result.leftovers,
+    left.map(left_amount),
+    right.map(right_amount),
+    options.tolerance,
+    (l, r) => may_match(left[l], right[r]),
+  )
+
   left_amounts = left.map(left_amount)
   right_amounts = right.map(right_amount)
   ledger = Ledger.new(left_amounts, right_amounts, (l, r) => may_match(left[l], right[r]))
@@ -93,5 +102,13 @@ pub fn reconcile<L: Any, R: Any>(
     panic("the search was certain of a match that a leftover fits as well")
   }
 
+  has_every_pair = audit.check_leftovers(
+    found.leftovers,
+    left_amounts,
+    right_amounts,
+    options.tolerance,
+    (l, r) => may_match(left[l], right[r]),
+  )
+  if not has_every_pair { panic("the search left over two records that match") }
   found
 }

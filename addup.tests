@@ -170,3 +170,11 @@ test "a match that twins put in doubt still shows its other rivals" {
   shown = outcome.contested + outcome.rivals.flat_map(rival => rival.matches)
   expect Set.of(shown.map(each => each.right)).keys().sorted() == [[0], [1], [2, 3], [4, 5]]
 }
+
+// The best pass that fits this limit leaves a pair over.
+test "a choice that's cut short still matches the pairs that it has room for" {
+  left = [9, -8, -2, 2, -3, 10, -10, 5, -7, -4, 1, 3, -4, -2, -9]
+  right = [0, -8, -4, -7]
+  outcome = of_amounts(left, right, Options { tolerance: 3, max_records: 4, max_steps: 320_000 })
+  expect not outcome.is_finished() and outcome.leftovers.right.is_empty()
+}

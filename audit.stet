@@ -281,3 +281,48 @@ fn check_no_stand_ins(
     })
   })
 }
+
+pub fn check_leftovers(
+  spare: Positions,
+  left: [Int],
+  right: [Int],
+  tolerance: Int,
+  may_match: pure fn(Size, Size) -> Bool,
+) -> Bool {
+  claim result == rules.no_pair_is_missed(spare, left, right, tolerance, may_match)
+
+  with_near_amounts(spare, left, right, tolerance).all(l => {
+    spare.right.all(r => not (are_near(left[l], right[r], tolerance) and may_match(l, r)))
+  })
+}
+
+fn are_near(a: Int, b: Int, tolerance: Int) -> Bool {
+  claim result == rules.are_near(a, b, tolerance)
+
+  (i128(a) - b).abs() <= tolerance
+}
+
+// The left leftovers whose amount is near a right one's. Most aren't, so few pairs need trying.
+fn with_near_amounts(spare: Positions, left: [Int], right: [Int], tolerance: Int) -> List<Size> {
+  claim every l in result { spare.left.has(l) }
+  claim every l in spare.left {
+    every r in spare.right {
+      if rules.are_near(left.get(l) else 0, right.get(r) else 0, tolerance) { result.has(l) }
+    }
+  }
+
+  in_order = spare.right.map(r => right[r]).sorted()
+
+  // Sorting loses no amount. The proof is slow to see that by itself.
+  prove every r in spare.right { in_order.has(right.get(r) else 0) }
+  spare.left.filter(
+    l => has_between(in_order, i128(left[l]) - tolerance, i128(left[l]) + tolerance)
+  )
+}
+
+fn has_between(in_order: [Int], low: i128, high: i128) -> Bool {
+  proved require in_order.is_sorted()
+  claim result == any amount in in_order { low <= amount <= high }
+
+  in_order.get(in_order.partition_point(amount => amount < low)) is some(next) and next <= high
+}

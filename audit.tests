@@ -120,3 +120,12 @@ test "a good answer only gains its leftovers, and each kind of bad one is refuse
   expect completed(Outcome { ..mixed, rivals: [] }) fails :missing_rival
   expect completed(Outcome { ..mixed, unfinished: Positions {} }) fails :wrong_finish
 }
+
+test "two leftovers that would match don't pass" {
+  (left, right) = ([500, 100], [103, 7, 98])
+  spare = Positions { left: [0, 1], right: [0, 1, 2] }
+  expect check_leftovers(spare, left, right, 1, (_, _) => true)
+  expect not check_leftovers(spare, left, right, 2, (_, _) => true)
+  expect check_leftovers(spare, left, right, 2, (_, r) => r != 2)
+  expect not check_leftovers(spare, left, right, 3, (_, r) => r != 2)
+}

@@ -87,6 +87,21 @@ pub spec fn agrees_with_unfinished(found: Outcome) -> Bool {
     and every each in found.unconfirmed { has_only(each, found.unfinished) }
 }
 
+// No two leftovers would make a match.
+pub spec fn no_pair_is_missed(
+  leftovers: Positions,
+  left: [Int],
+  right: [Int],
+  tolerance: Int,
+  may_match: pure fn(Size, Size) -> Bool,
+) -> Bool {
+  every l in leftovers.left {
+    every r in leftovers.right {
+      not (are_near(left.get(l) else 0, right.get(r) else 0, tolerance) and may_match(l, r))
+    }
+  }
+}
+
 // Each position of a list is in exactly one of the two, once, and they hold nothing else.
 pub spec fn is_partition(size: Int, matched: [Size], leftovers: [Size]) -> Bool {
   (every at in matched { at < size })
@@ -180,6 +195,8 @@ pub spec fn weight(amounts: [Int], positions: [Size]) -> Int {
 }
 
 pub spec fn differences(matches: [Match]) -> Int { matches.sum(each => magnitude(each.difference)) }
+
+pub spec fn are_near(a: Int, b: Int, tolerance: Int) -> Bool { -tolerance <= a - b <= tolerance }
 
 spec fn magnitude(amount: Int) -> Int { max(amount, -amount) }
 

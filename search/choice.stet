@@ -42,7 +42,9 @@ pub fn choose(amounts: [i128], kinds: [Record], tangle: [Candidate], max_steps: 
   var budget = Budget.new(max_steps), width = first_width
   loop {
     pass = run_pass(stages, best, width, edit budget) catch OutOfSteps {
-      return Choice { chosen, rivals: none }
+      // A pass that dropped readings may have left over all of some candidate's records.
+      (_, filled) = smallest_first(amounts, tangle, stages, chosen)
+      return Choice { chosen: filled, rivals: none }
     }
 
     if pass.cost is some(cost) and cost <= best {
@@ -143,14 +145,19 @@ fn Bits.release(edit self, record: Record) -> Size {
   bit
 }
 
-// A quick reading for the passes to beat.
-fn smallest_first(amounts: [i128], tangle: [Candidate], stages: [Stage]) -> (Cost, List<Size>) {
+// A quick reading for the passes to beat. It has the candidates in `start`, and no room for more.
+fn smallest_first(
+  amounts: [i128],
+  tangle: [Candidate],
+  stages: [Stage],
+  start: [Size] = [],
+) -> (Cost, List<Size>) {
   var order = List.filled_by(tangle.size, at => Size(at))
   order.sort_by(at => (tangle[at].records.size, tangle[at].difference.abs()))
 
   var cost = Cost { unexplained: stages.sum(stage => stage.amount.abs()) }
   var chosen = List<Size>(), used = Set<Record>()
-  for at in order {
+  for at in start + order {
     records = tangle[at].records
     if records.any(record => used.has(record)) { continue }
     used.extend(records)
