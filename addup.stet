@@ -68,6 +68,9 @@ pub fn reconcile<L: Any, R: Any>(
     (l, r) => may_match(left[l], right[r]),
   )
 
+  // A caller who's told that the search finished has no unconfirmed match.
+  claim if result.is_finished() { result.unconfirmed.is_empty() }
+
   // However few steps there are, two records that would match are never both left over.
   claim rules.no_pair_is_missed(
     result.leftovers,

@@ -32,6 +32,8 @@ pub fn complete(take found: Outcome, left: [Int], right: [Int], limits: Options)
       and rules.agrees_with_unfinished(result)
   }
 
+  claim if succeeds and result.is_finished() { result.unconfirmed.is_empty() }
+
   matches = found.matches()
   found.leftovers.left =
     leftovers(left.size, matches.flat_map(m => m.left)) else fail Flaw.record_used_twice
@@ -50,6 +52,10 @@ pub fn complete(take found: Outcome, left: [Int], right: [Int], limits: Options)
 
   if not check_contested(found.contested, found.rivals) { fail Flaw.missing_rival }
   if not check_unfinished(found) { fail Flaw.wrong_finish }
+
+  prove if found.unconfirmed.first() is some(each) {
+    each.left.size > 0 and found.unfinished.left.has(each.left[0])
+  }
 
   proof lemmas.certain_is_not_contested(found, matches, left.size)
   proof lemmas.rivals_spare_the_rest(found, matches, left.size, right.size)

@@ -1,5 +1,5 @@
 // Tests the rules in NOTES.md against the model, through the package's public interface.
-import addup { Match, Options, Outcome }
+import addup { Match, Options, Outcome, Positions }
 import random
 
 import ./model { Groups, Puzzle, Verdict }
@@ -54,6 +54,39 @@ fn expect_sound(puzzle: Puzzle, outcome: Outcome, verdict: Verdict) {
 
   if outcome.is_finished() {
     expect outcome.unconfirmed.is_empty() and puzzle.rank(reading) == verdict.rank
+  } else {
+    // Searching just the unfinished records again would be enough to reach a best reading.
+    rest = sweep.verdict(limited_to(puzzle, outcome.unfinished)).rank
+    (settled, nothing) =
+      (puzzle.rank(groups_of(outcome.certain + outcome.contested)), puzzle.rank([]))
+    expect (settled.0 + rest.0 - nothing.0, settled.1 + rest.1, settled.2 + rest.2) == verdict.rank
+  }
+
+  expect_in_order(outcome)
+}
+
+// The puzzle in which only these records may match.
+fn limited_to(puzzle: Puzzle, records: Positions) -> Puzzle {
+  var limited = puzzle
+  for l in 0..puzzle.left.size {
+    for r in 0..puzzle.right.size {
+      if not (records.left.has(l) and records.right.has(r)) { limited.apart.add((l, r)) }
+    }
+  }
+
+  limited
+}
+
+fn expect_in_order(outcome: Outcome) {
+  var lists: List<List<Match>> = [outcome.certain, outcome.contested, outcome.unconfirmed]
+  for rival in outcome.rivals { lists += [rival.instead_of, rival.matches] }
+  for matches in lists {
+    expect matches.all(each => each.left.is_sorted() and each.right.is_sorted())
+    expect matches.map(each => each.left[0]).is_sorted()
+  }
+
+  for positions in [outcome.unfinished.left, outcome.unfinished.right] {
+    expect positions == Set.of(positions).keys().sorted()
   }
 }
 
@@ -79,6 +112,7 @@ test "large amounts and wide tolerances agree with the model" (seed: u32) {
 }
 
 test "a search that's cut short anywhere claims nothing false" (seed: u32) {
+  set_time_limit(120s)
   var rng = random.new(seed)
   puzzle = model.random_puzzle(edit rng)
   verdict = puzzle.verdict()
