@@ -16,6 +16,11 @@ test "two payments settle five bills, and five settle two" {
   expect of_amounts(two, five, Options { max_records: 6 }).matches().is_empty()
 }
 
+test "a caller can allow a match of eleven records" {
+  options = Options { max_right: 10, max_records: 11 }
+  expect of_amounts([1023], List.filled_by(10, at => 1 << at), options).certain[0].right.size == 10
+}
+
 test "empty lists give an empty outcome, or only leftovers" {
   expect of_amounts([], []) == Outcome {}
   expect of_amounts([4, 0], []) == Outcome { leftovers: Positions { left: [0, 1] } }

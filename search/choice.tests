@@ -50,6 +50,18 @@ test "a pass that drops a reading isn't exhaustive" {
   expect run_pass(stages, to_beat, 1 << 16, edit budget).is_exhaustive
 }
 
+test "nor is a wider pass that drops one" {
+  (amounts, tangle) = all_pairs(12)
+  var budget = Budget.new(100_000_000)
+  (stages, to_beat) = (plan(amounts, no_twins(amounts), tangle), Cost { unexplained: 10_000 })
+  expect not run_pass(stages, to_beat, each(32, 256, 2048), edit budget).is_exhaustive
+}
+
+test "a candidate of any size has a whole match's shares, or the bound would drop ties" {
+  records = List.filled_by(each(2..30), at => Record(at))
+  expect shares_of([Candidate { records, difference: 0 }]).values().sum() >= shares_in_a_match
+}
+
 test "a long chain takes steps in proportion to its length, and few bits" {
   amounts = List.filled_by(2000, at => if at % 2 == 0 { i128(7) } else { i128(-7) })
   tangle = tangle_of(amounts, List.filled_by(1999, at => [Record(at), Record(at + 1)]))

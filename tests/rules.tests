@@ -176,3 +176,12 @@ test "a tangle with more than 64 records in play at once agrees with the sweep" 
   var rng = random.new(seed)
   expect_sound_at_any_limit(shapes.hub(edit rng), edit rng)
 }
+
+test "a crowd of near amounts, which takes the widest passes, agrees with the sweep" (seed: u32) {
+  set_time_limit(120s)
+  var rng = random.new(seed)
+  puzzle = shapes.crowd(edit rng)
+  outcome = solve(puzzle, Options {}.max_steps)
+  expect outcome.is_finished()
+  expect_sound(puzzle, outcome, sweep.verdict(puzzle))
+}

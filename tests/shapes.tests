@@ -49,6 +49,17 @@ pub fn hub(edit rng: random.Rng) -> Puzzle {
   }
 }
 
+// Most pairs are within the tolerance, and so many readings tie or nearly do that a pass has to
+// keep hundreds.
+pub fn crowd(edit rng: random.Rng) -> Puzzle {
+  Puzzle {
+    left: List.filled_by(11, _ => rng.between(1000, 1200)),
+    right: List.filled_by(11, _ => rng.between(1100, 1300)),
+    tolerance: rng.between(150, 300),
+    max_records: 2,
+  }
+}
+
 fn pairs_where(left: [Int], right: [Int], is_apart: fn(Int, Int) -> Bool) -> Set<(Size, Size)> {
   var pairs = Set<(Size, Size)>()
   for l in 0..left.size {
