@@ -66,13 +66,9 @@ pub fn Ties.new(edges: [List<Edge>]) -> Ties {
 }
 
 // Between them, these have every candidate of every path.
-//
-// Along a chain, each turn's detour may repeat the last one's and go one match further. So turns
-// that are far apart come first, and a few long detours then show the candidates between them.
 pub fn Ties.each_fork(self, visit: fn(Fork) fails OutOfSteps) {
-  order = List.filled_by(@turns.size, at => Size(at)).sorted_by(at => u64(at).reverse_bits())
-  for at in order {
-    for edge in @turns[at].edges {
+  for at, turn in @turns {
+    for edge in turn.edges {
       if edge.candidate is some(candidate) { visit(Fork { turn: at, edge, candidate }) }
     }
   }
