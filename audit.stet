@@ -71,7 +71,6 @@ fn leftovers(size: Size, matched: [Size]) -> List<Size>? {
 
   var is_matched = List.filled(size, false)
   for done, at in matched {
-    invariant is_matched.size == size and every each in matched[..done] { each < size }
     invariant every position in 0..size {
       matched[..done].count(each => each == position) == Int(is_matched[position])
     }

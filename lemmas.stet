@@ -67,6 +67,7 @@ proof fn each_match_is_alone(
     only_holder(all, each, l)
   }
 
+  // The same argument, for the right list.
   prove every r in each.right {
     not leftovers.right.has(r) and every other in all { other == each or not other.right.has(r) }
   } by {
