@@ -60,7 +60,7 @@ A *reading* is a set of matches that share no records. The best leaves the least
 | `tolerance` | 0 | How far apart a match's totals may be. It can't be negative |
 | `max_left`, `max_right` | 5 | A match's records from each list |
 | `max_records` | 7 | A match's records in all |
-| `max_steps` | 500,000,000 | Each search's work. The default usually allows a second or two. The worst seen was 11 s, and about 500 MB |
+| `max_steps` | 500,000,000 | Each search's work and memory, including its rivals. The default usually allows a second or two, and a few hundred MB |
 
 ## How it works, and how fast
 Your test is called on every pair, which splits the records into clusters that are searched apart. In each, it lists the groups that add up by meeting in the middle. It then picks the best of those that overlap, and keeps the ties. Each of those searches has its own `max_steps`, and there's no limit on the whole call. Steps are counted and not timed, so every machine gives the same answer.
@@ -72,21 +72,29 @@ These times are from bench/main.stet, on one core:
 | 12,507 and 19,971 | 2,000 customers | 0.3 s | Yes |
 | 911 and 1,417 | Dates within three days, over a year | 0.3 s | Yes |
 | 24 and 40 | Nothing, so any may match | 0.02 s | Yes |
-| 200 and 216, all of one amount | Nothing | 0.2 s | Yes, all contested |
+| 200 and 216, all of one amount | Nothing | 0.04 s | Yes, all contested |
 | 10,009 and 15,994 | Nothing | 8 s | No |
+
+A step is an estimate, of a few nanoseconds or about a byte, and one cluster takes at least two searches. With the default, the slowest cluster seen took 8 to 13 s (the last row). The most memory was 870 MB, for one payment and 900,000 equal bills. 900 payments and 1,000 bills of one amount take about a second and 280 MB.
 
 If a search doesn't finish, tighten the test, lower `max_records` or raise `max_steps`. With hundreds of thousands of records, testing every pair is the slow part, so make one call for each customer.
 
 ## What's proved, checked and tested
 These rules are **checked on every call**, against your own records and test:
 - Every record is in exactly one match, or among the leftovers.
-- Each match has records from both lists, and its totals differ by just what it says, which is within the tolerance.
-- No match has a pair that your test keeps apart.
+- Each match, and each that a rival offers, has records from both lists, no more than you allow, and no pair that your test keeps apart. Its totals differ by just what it says, which is within the tolerance.
+- A certain match has no unfinished record. No rival replaces it or uses its records, and no leftover with the same amount could take the place of one of them.
+- A contested match has no unfinished record either, and has a rival that does without it. An unconfirmed match's records are all unfinished, so a finished outcome has none.
+- You can book any one rival. It only replaces contested matches, uses no record twice, and takes none from a match that stays. It covers the same amount, in as many matches, with the same sum of differences.
+- Two records that would match one to one are never both left over, however few steps you allow.
 
-It's **proved** that `reconcile` never returns an outcome that breaks them. If a bug in the search produced one, it would panic instead. The proof is for a record type with any amounts and any test of pairs (proved.stet).
+It's **proved** that `reconcile` never returns an outcome that breaks them. If a bug in the search produced one, it would panic instead. rules.stet has their exact terms. The proof is for a record type with any amounts and any test of pairs (proved.stet).
 
-The search itself is **only tested**, on random small cases against a model that tries every reading, and on large ones whose answer is known. That covers:
-- A finished search gives a best reading, in groups of the sizes that you allow.
-- A match is only certain if its search finished and no equally good reading lacks it, wherever the steps run out.
-- Each rival is a valid reading, and exactly as good.
-- The search doesn't panic, even on the largest amounts.
+The proof stops at what an outcome shows. A search that overlooked a rival, a better reading or a group of three or more could still pass, and so could one that gave up early or wrongly said that it had finished. So these are **only tested**:
+- A match is only certain if no equally good reading lacks it, wherever the steps run out.
+- A finished search gives a best reading, and in an unfinished one, only the unfinished records could do better.
+- No match has a part that balances by itself, or can be split in two.
+- Ordinary searches finish, and none panics, even on the largest amounts.
+- `max_steps` holds time and memory down. test/limits.stet measures that on four hard clusters.
+
+Two models judge outcomes in those tests. One tries every reading, of up to 7 by 7 records, or 5 by 5 with amounts and tolerances of any size. The other sweeps through larger cases: chains of dates with about 100 records, tangles with more than 64 records in play at once, and 11 by 11 near amounts. Books of a real size are made up with a known answer.
