@@ -1,12 +1,13 @@
 // Runs the built package on clusters that once took gigabytes or half a minute, to see that the
 // default limit on steps holds their work and memory down.
 import addup { Options, Outcome }
+import random
 import unix { Process }
 
 // A step stands for about a byte, and a choice holds the groups that the search before it listed.
 const max_bytes = Options {}.max_steps * 3 / 2
 
-// Each case takes two seconds at most, so this leaves room for a slow machine.
+// Each case takes a few seconds at most, so this leaves room for a slow machine.
 const max_cpu_time = 15s
 
 fn main() {
@@ -23,6 +24,12 @@ fn main() {
   options = Options { tolerance: 100_000, max_records: 2 }
   wide = run("a star of near amounts", [1_000_000], near, (_, _) => true, options)
   if wide.matches().map(each => each.difference) != [0] { panic("the exact bill should be taken") }
+
+  // Even bills can't add up to an odd payment, so every group has to be ruled out.
+  var rng = random.new(1)
+  even = List.filled_by(2500, _ => 2 * rng.between(500, 50_000_000))
+  stray = run("a payment that nothing explains", [100_000_001], even, (_, _) => true)
+  if not stray.matches().is_empty() { panic("an odd payment should be left over") }
 }
 
 fn equal(count: Size) -> List<Int> { List.filled(count, 100) }
