@@ -18,3 +18,13 @@ pub fn Budget.check_room(self, bytes: Int) {
 
 // A separate budget, with one of `parts` equal parts of the steps that are left.
 pub fn Budget.share(self, parts: Int) -> Budget { Budget { steps_left: @steps_left / parts } }
+
+const bytes_in_the_cache = 1 << 20
+const steps_to_miss_the_cache = 30
+
+// What it adds, on average, to read from a random place in a table of this many bytes. A read that
+// the processor's cache can't answer takes as long as dozens of other steps.
+pub fn steps_to_jump(bytes: Int) -> Int {
+  if bytes <= bytes_in_the_cache { return 0 }
+  steps_to_miss_the_cache * (bytes - bytes_in_the_cache) / bytes
+}
