@@ -176,6 +176,14 @@ test "a match that twins put in doubt still shows its other rivals" {
   expect Set.of(shown.map(each => each.right)).keys().sorted() == [[0], [1], [2, 3], [4, 5]]
 }
 
+test "a rival among equal payments and bills changes two matches at most" {
+  (left, right) = (List.filled(10, 100), List.filled(12, 100))
+  outcome =
+    each(of_amounts(left, right), of_amounts(right, left), of_amounts(left, right + [60, 40]))
+  expect outcome.contested.size == 10
+  expect outcome.rivals.all(rival => rival.instead_of.size <= 2)
+}
+
 // The best pass that fits this limit leaves a pair over.
 test "a choice that's cut short still matches the pairs that it has room for" {
   left = [9, -8, -2, 2, -3, 10, -10, 5, -7, -4, 1, 3, -4, -2, -9]
