@@ -74,7 +74,7 @@ pub fn Puzzle.possible_matches(self) -> List<Groups> {
 }
 
 pub fn Puzzle.is_match(self, groups: Groups) -> Bool {
-  size = groups.left.size + groups.right.size
+  size = groups.size()
   @adds_up(groups)
     and groups.left.size <= @max_left
     and groups.right.size <= @max_right
@@ -98,6 +98,22 @@ pub fn Groups.without(self, other: Groups) -> Groups {
     left: @left.filter(l => not other.left.has(l)),
     right: @right.filter(r => not other.right.has(r)),
   }
+}
+
+pub fn Groups.size(self) -> Int { @left.size + @right.size }
+
+// Whether two groups differ only in twins, which have the same amount and pass the same tests.
+pub fn Puzzle.are_alike(self, a: Groups, b: Groups) -> Bool { @traits(a) == @traits(b) }
+
+// Each record's amount, and the records that it's kept apart from.
+type Traits = List<(Int, List<Size>)>
+
+fn Puzzle.traits(self, groups: Groups) -> (Traits, Traits) {
+  all = @everything()
+  (
+    groups.left.map(l => (@left[l], all.right.filter(r => @apart.has((l, r))))).sorted(),
+    groups.right.map(r => (@right[r], all.left.filter(l => @apart.has((l, r))))).sorted(),
+  )
 }
 
 fn parts(groups: Groups) -> List<Groups> {

@@ -1,5 +1,5 @@
 // Tests the rules in NOTES.md against the model, through the package's public interface.
-import addup { Match, Options, Outcome, Positions }
+import addup { Match, Options, Outcome, Positions, Rival }
 import random
 
 import ./model { Groups, Puzzle, Verdict }
@@ -50,6 +50,7 @@ fn expect_sound(puzzle: Puzzle, outcome: Outcome, verdict: Verdict) {
     kept = reading.filter(groups => not groups_of(rival.instead_of).has(groups))
     other = kept + groups_of(rival.matches)
     expect puzzle.is_reading(other) and puzzle.rank(other) == puzzle.rank(reading)
+    expect_no_needless_change(puzzle, rival)
   }
 
   if outcome.is_finished() {
@@ -63,6 +64,16 @@ fn expect_sound(puzzle: Puzzle, outcome: Outcome, verdict: Verdict) {
   }
 
   expect_in_order(outcome)
+}
+
+// A rival either exchanges two twins, or replaces no match with one that only has other twins.
+fn expect_no_needless_change(puzzle: Puzzle, rival: Rival) {
+  (before, after) = (groups_of(rival.instead_of), groups_of(rival.matches))
+  if not before.any(a => after.any(b => puzzle.are_alike(a, b))) { return }
+  expect before.size <= 2
+  for a in before {
+    expect after.any(b => puzzle.are_alike(a, b) and a.without(b).size() == 1)
+  }
 }
 
 // The puzzle in which only these records may match.
@@ -134,6 +145,15 @@ test "swapping the lists and reversing one changes nothing that's certain" (seed
     left: each.right,
     right: each.left.map(at => Size(right.size - 1 - at)).reversed(),
   }))
+}
+
+test "a ledger of a few repeated amounts agrees with the sweep" (seed: u32) {
+  set_time_limit(120s)
+  var rng = random.new(seed)
+  puzzle = shapes.repeats(edit rng)
+  outcome = solve(puzzle)
+  expect outcome.is_finished()
+  expect_sound(puzzle, outcome, sweep.verdict(puzzle))
 }
 
 // These are large enough that the choice takes several passes, and its bounds drop readings.

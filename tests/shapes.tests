@@ -60,6 +60,17 @@ pub fn crowd(edit rng: random.Rng) -> Puzzle {
   }
 }
 
+// Nearly every record has twins, and some amounts are the sums of others.
+pub fn repeats(edit rng: random.Rng) -> Puzzle {
+  amounts = [100, 60, 40, 100, 200, 99][..rng.between(1, 6)]
+  Puzzle {
+    left: List.filled_by(rng.between(3, 7), _ => amounts[rng.below(amounts.size)]),
+    right: List.filled_by(rng.between(3, 7), _ => amounts[rng.below(amounts.size)]),
+    tolerance: rng.below(2),
+    max_records: rng.between(2, 4),
+  }
+}
+
 fn pairs_where(left: [Int], right: [Int], is_apart: fn(Int, Int) -> Bool) -> Set<(Size, Size)> {
   var pairs = Set<(Size, Size)>()
   for l in 0..left.size {
