@@ -5,8 +5,8 @@
 import ./budget { Budget, OutOfSteps }
 import ./candidates { Candidate }
 import ./ledger { Record }
-import ./readings { Edge, Swap, Ties }
-import ./twins
+import ./readings { Edge, Fork, Swap, Ties }
+import ./twins { Families }
 
 // This covers the match that the caller gets, and checking it.
 const steps_to_show_a_match = 300
@@ -27,7 +27,8 @@ pub fn find(
     for record in tangle[at].records { owners[record] = at }
   }
 
-  exchanges = twins.swaps(kinds, tangle, owners)
+  families = Families.new(kinds, tangle, owners)
+  exchanges = families.exchanges()
   ties = Ties.new(edges)
   var found = Found { shown: Set.of(chosen) }
   for swap in exchanges {
@@ -38,12 +39,12 @@ pub fn find(
   // have a candidate that overlaps it.
   ties.each_fork(fork => {
     if found.is_new_doubt(fork.candidate, tangle, owners) {
-      found.add(ties.swap_at(fork, tangle, edit budget), edit budget)
+      found.follow(fork, ties, families, tangle, edit budget)
     }
   })
 
   var spare = budget.share(parts_for_further_rivals)
-  found.add_further(exchanges, ties, tangle, edit spare) catch OutOfSteps {}
+  found.add_further(exchanges, ties, families, tangle, edit spare) catch OutOfSteps {}
   found.swaps.keys()
 }
 
@@ -56,6 +57,23 @@ fn Found.add(edit self, swap: Swap, edit budget: Budget) {
   @swaps.add(swap)
   @in_doubt.extend(swap.removed)
   @shown.extend(swap.added)
+}
+
+// Adds the rival that a fork leads to. Its candidate then counts as shown, even if the rival has
+// other twins in its place.
+fn Found.follow(
+  edit self,
+  fork: Fork,
+  ties: Ties,
+  families: Families,
+  tangle: [Candidate],
+  edit budget: Budget,
+) {
+  if families.shortened(ties.swap_at(fork, tangle, edit budget)) is some(swap) {
+    @add(swap, edit budget)
+  }
+
+  @shown.add(fork.candidate)
 }
 
 // Whether a candidate would take a record from a chosen match that no swap removes yet.
@@ -75,11 +93,12 @@ fn Found.add_further(
   edit self,
   exchanges: [Swap],
   ties: Ties,
+  families: Families,
   tangle: [Candidate],
   edit budget: Budget,
 ) {
   for swap in exchanges { @add(swap, edit budget) }
   ties.each_fork(fork => {
-    if not @shown.has(fork.candidate) { @add(ties.swap_at(fork, tangle, edit budget), edit budget) }
+    if not @shown.has(fork.candidate) { @follow(fork, ties, families, tangle, edit budget) }
   })
 }

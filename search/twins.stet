@@ -32,36 +32,97 @@ fn Queues.place(self, record: Record) -> Place {
   @places.get(record) else panic("each record of a tangle has a turn")
 }
 
-// Returns an exchange for each record that has a twin somewhere else: in another match, or left
-// over while it's matched, or matched while it's left over. `owners` has each matched record's
-// chosen candidate.
-pub fn swaps(kinds: [Record], tangle: [Candidate], owners: Map<Record, Size>) -> List<Swap> {
+// Where the twins of a tangle are in its chosen reading.
+pub type Families {
+  kinds: [Record],
+  tangle: [Candidate],
+  // Each matched record's chosen candidate.
+  owners: read Map<Record, Size>,
+  // Each record that has a twin somewhere else, with such a twin: in another match, or left over
+  // while it's matched, or matched while it's left over.
+  apart: List<(Record, Record)> = [],
+  // The leftovers of each kind.
+  spare: Map<Record, List<Record>> = Map(),
+  // Each candidate by its records. It's only needed, and only filled, if some twins are apart.
+  positions: Map<List<Record>, Size> = Map(),
+}
+
+pub fn Families.new(kinds: [Record], tangle: [Candidate], owners: Map<Record, Size>) -> Families {
   var records = Set<Record>()
   for candidate in tangle { records.extend(candidate.records) }
 
-  var exchanges = List<(Record, Record)>()
-  for _, family in records.keys().group_by(record => kinds[record]) {
+  var families = Families { kinds, tangle, owners }
+  for kind, family in records.keys().group_by(record => kinds[record]) {
+    families.spare[kind] = family.filter(twin => not owners.has(twin))
     home = owners.get(family[0])
     elsewhere = family.first_where(twin => owners.get(twin) != home) else continue
     for record in family {
-      exchanges.push((record, if owners.get(record) == home { elsewhere } else { family[0] }))
+      families.apart.push((record, if owners.get(record) == home { elsewhere } else { family[0] }))
     }
   }
 
-  if exchanges.is_empty() { return [] }
-  var positions = Map<List<Record>, Size>()
-  for at, candidate in tangle { positions[candidate.records] = at }
+  if not families.apart.is_empty() {
+    for at, candidate in tangle { families.positions[candidate.records] = at }
+  }
 
-  exchanges.map(((a, b)) => {
-    removed = [a, b].filter_map(record => owners.get(record))
-    added = removed.map(at => {
-      positions.get(exchanged(tangle[at].records, a, b)) else panic("twins fit the same matches")
-    })
+  families
+}
 
+// Returns an exchange for each record that has a twin somewhere else.
+pub fn Families.exchanges(self) -> List<Swap> {
+  @apart.map(((a, b)) => {
+    removed = [a, b].filter_map(record => @owners.get(record))
+    added = removed.map(at => @position_of(exchanged(@tangle[at].records, a, b)))
     Swap { removed: removed.sorted(), added: added.sorted() }
   })
 }
 
 fn exchanged(records: [Record], a: Record, b: Record) -> List<Record> {
-  records.map(record => if record == a { b } else if record == b { a } else { record }).sorted()
+  records.map(record => if record == a { b } else if record == b { a } else { record })
+}
+
+// Since twins are used in order, one change to a reading can move all the later ones along. This
+// leaves alone each match that a swap would only replace with other twins, and returns none if
+// that's all of them. The exchanges put those matches in doubt already.
+pub fn Families.shortened(self, swap: Swap) -> Swap? {
+  var removed = swap.removed.group_by(at => @kinds_in(at)), wanted = List<Size>()
+  for at in swap.added {
+    if removed.get_or_insert(@kinds_in(at), []).pop() is none { wanted.push(at) }
+  }
+
+  if wanted.is_empty() { return none }
+  if wanted.size == swap.added.size { return swap }
+  @refilled(removed.values().flat_map(alike => alike).sorted(), wanted)
+}
+
+// Replaces some chosen candidates with ones like `wanted`, which are made from the records that
+// this frees, and then from leftovers.
+fn Families.refilled(self, removed: [Size], wanted: [Size]) -> Swap {
+  var freed = removed.flat_map(at => @tangle[at].records).group_by(record => @kinds[record])
+  var spares_used = Map<Record, Int>(), added = List<Size>()
+  for at in wanted {
+    var records = List<Record>()
+    for kind in @kinds_in(at) {
+      if freed.get_or_insert(kind, []).pop() is some(record) {
+        records.push(record)
+      } else {
+        spare = @spare.get(kind) else panic("each kind of a tangle has a list of leftovers")
+        records.push(spare[spares_used.get(kind) else 0])
+        spares_used.increment(kind)
+      }
+    }
+
+    added.push(@position_of(records))
+  }
+
+  Swap { removed, added: added.sorted() }
+}
+
+// Two candidates differ only in twins if this is the same for both.
+fn Families.kinds_in(self, candidate: Size) -> List<Record> {
+  @tangle[candidate].records.map(record => @kinds[record]).sorted()
+}
+
+fn Families.position_of(self, records: [Record]) -> Size {
+  @positions.get(records.sorted()) else panic("twins fit the same matches")
 }
