@@ -3,6 +3,7 @@
 ## Open questions
 SPEC.md leaves these open. Each says what the package does for now.
 
+- **Should records that cancel out within one list count as explained?** They don't, so the best reading may break up exact matches to use them, and call the result certain. With 20 exactly paid bills of random amounts and one voided bill, 44 of 100 trials had such a match, and none did without it. README.md tells callers to take those records out. The alternative is to let such a pair be left over at no cost. But the caller's test can't say whether two records of one list belong together, so an unrelated credit note would count too.
 - **Does "explain the most" mean amount or records?** Amount. Counting records would make 100 = 60 + 40 certain even when a bill for 100 is there too.
 - **What is "equally good"?** The same amount unexplained, the same number of matches and the same sum of differences, compared in that order. So with a tolerance, an exact match can be certain although a near one exists.
 - **Is the test about pairs or whole groups?** Pairs. Each left record of a match has to pass it with each right record. Two records of the same list are never tested.
@@ -19,7 +20,7 @@ SPEC.md leaves these open. Each says what the package does for now.
 8. Two records that would match are never both left over, even if the search didn't finish.
 
 ## Other rules
-- A match of more than two records has no part that balances exactly by itself, and can't be split into two matches. Otherwise two unrelated matches could be passed off as one, and a bill and its credit note could be attached to any match.
+- A match of more than two records has no part that balances exactly by itself, and can't be split into two matches. Otherwise two unrelated matches could be passed off as one, and a bill and its credit note could both be attached to any one match.
 - So a record of zero is only ever matched one to one, and records that cancel out within one list aren't matched with each other.
 - Which of several equally good readings is returned means nothing, but the same input always gives the same one.
 - A cluster with too many groups to list gets a quick reading instead, which takes small matches before large ones and exact before near. Its one-to-one matches are found whatever the limit on steps.

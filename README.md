@@ -55,6 +55,8 @@ A *reading* is a set of matches that share no records. The best leaves the least
 
 **Certain means that the amounts allow nothing as good, within your options.** It doesn't mean that it's what happened. Thirty bills have 170,000 groups of up to five, so some totals will agree by chance. Make your test as strict, and your groups as small, as the facts allow.
 
+**Take out records that cancel each other before you call,** such as a bill and the credit note that voids it, or a payment and its reversal. They count as unexplained, so a reading that uses them up beats the plain one. With payments of 100 and 250, and bills of 100, 250, 150 and -150, the certain matches are 100 = 250 - 150 and 250 = 100 + 150.
+
 | `Options` field | Default | What it limits |
 |-|-|-|
 | `tolerance` | 0 | How far apart a match's totals may be. It can't be negative |

@@ -43,6 +43,12 @@ test "a credit note counts against the bills that it's grouped with" {
   expect of_amounts([70], [100, -30]).certain == [Match { left: [0], right: [0, 1] }]
 }
 
+// README.md warns of this, and NOTES.md asks the owner about it.
+test "a canceled bill and its credit note count as unexplained, and so displace exact matches" {
+  expect of_amounts([100, 250], [100, 250, 150, -150]).certain
+    == [Match { left: [0], right: [1, 3] }, Match { left: [1], right: [0, 2] }]
+}
+
 test "a payment that fits one bill or two others is contested" {
   outcome = of_amounts([100, 7], [100, 60, 40, 7])
   (one, two) = (Match { left: [0], right: [0] }, Match { left: [0], right: [1, 2] })
