@@ -62,7 +62,7 @@ A *reading* is a set of matches that share no records. The best leaves the least
 | `tolerance` | 0 | How far apart a match's totals may be. It can't be negative |
 | `max_left`, `max_right` | 5 | A match's records from each list |
 | `max_records` | 7 | A match's records in all |
-| `max_steps` | 500,000,000 | Each search's work and memory, including its rivals. The default usually allows a second or two, and a few hundred MB |
+| `max_steps` | 500,000,000 | Each search's work and memory, including its rivals. The default usually allows a few seconds, and a few hundred MB |
 
 ## How it works, and how fast
 Your test is called on every pair, which splits the records into clusters that are searched apart. In each, it lists the groups that add up by meeting in the middle. It then picks the best of those that overlap, and keeps the ties. Each of those searches has its own `max_steps`, and there's no limit on the whole call. Steps are counted and not timed, so every machine gives the same answer.
@@ -77,7 +77,9 @@ These times are from bench/main.stet, on one core:
 | 200 and 216, all of one amount | Nothing | 0.04 s | Yes, all contested |
 | 10,009 and 15,994 | Nothing | 8 s | No |
 
-A step is an estimate, of a few nanoseconds or about a byte, and one cluster takes at least two searches. With the default, the slowest cluster seen took 8 to 13 s (the last row). The most memory was 870 MB, for one payment and 900,000 equal bills. 900 payments and 1,000 bills of one amount take about a second and 280 MB.
+A step is an estimate, of 5 to 20 nanoseconds or about a byte. With the default, a cluster that has too many groups to list takes two searches, and the slowest seen took about 20 s. The most memory seen in one cluster was 940 MB, for one payment and 900,000 equal bills. 900 payments and 1,000 bills of one amount take a second or two and 300 MB.
+
+**Time and memory add up over a call.** Each cluster takes its own steps, as does each set of overlapping groups within one, and their rivals are all kept. 280 payments and 2,800 bills in 31 hard clusters took up to a minute. 400 customers, each with one payment and 40 bills of round amounts, gave 930,000 rivals in 440 MB. And if a cluster has too many groups to list, all of it is unfinished, so one very busy day can leave a year of records that are linked by date unconfirmed.
 
 If a search doesn't finish, tighten the test, lower `max_records` or raise `max_steps`. With hundreds of thousands of records, testing every pair is the slow part, so make one call for each customer.
 
@@ -96,7 +98,8 @@ The proof stops at what an outcome shows. A search that overlooked a rival, a be
 - A match is only certain if no equally good reading lacks it, wherever the steps run out.
 - A finished search gives a best reading, and in an unfinished one, only the unfinished records could do better.
 - No match has a part that balances by itself, or can be split in two.
+- A rival exchanges interchangeable records one pair at a time, and doesn't move the others along.
 - Ordinary searches finish, and none panics, even on the largest amounts.
-- `max_steps` holds time and memory down. test/limits.stet measures that on four hard clusters.
+- `max_steps` holds each search's time and memory down. test/limits.stet measures that on five hard clusters, and test/pace.stet compares the time of a step in a dozen more.
 
 Two models judge outcomes in those tests. One tries every reading, of up to 7 by 7 records, or 5 by 5 with amounts and tolerances of any size. The other sweeps through larger cases: chains of dates with about 100 records, tangles with more than 64 records in play at once, and 11 by 11 near amounts. Books of a real size are made up with a known answer.
