@@ -43,10 +43,65 @@ test "a credit note counts against the bills that it's grouped with" {
   expect of_amounts([70], [100, -30]).certain == [Match { left: [0], right: [0, 1] }]
 }
 
-// README.md warns of this, and NOTES.md asks the owner about it.
-test "a canceled bill and its credit note count as unexplained, and so displace exact matches" {
-  expect of_amounts([100, 250], [100, 250, 150, -150]).certain
-    == [Match { left: [0], right: [1, 3] }, Match { left: [1], right: [0, 2] }]
+// Each of the first `count` left records, with the right one at the same position.
+fn first_pairs(count: Size) -> List<Match> {
+  List.filled_by(count, at => Match { left: [at], right: [at] })
+}
+
+test "a voided bill and its credit note are left over, beside exact matches" {
+  paid = [100, 250, 420]
+  expect of_amounts(paid, paid + [70, -70])
+    == Outcome { certain: first_pairs(3), leftovers: Positions { right: [3, 4] } }
+  expect of_amounts(paid, paid + [30, 40, -70])
+    == Outcome { certain: first_pairs(3), leftovers: Positions { right: [3, 4, 5] } }
+}
+
+test "a payment and its reversal are left over, beside exact matches" {
+  expect of_amounts([100, 250, 420, 70, -70], [100, 250, 420])
+    == Outcome { certain: first_pairs(3), leftovers: Positions { left: [3, 4] } }
+}
+
+// All of one reading is contested, and the other is its only rival.
+fn expect_tie(outcome: Outcome, a: List<Match>, b: List<Match>) {
+  expect outcome.is_finished() and outcome.certain.is_empty()
+  (returned, other) = if outcome.contested == a { (a, b) } else { (b, a) }
+  expect outcome.contested == returned
+  expect outcome.rivals == [Rival { instead_of: returned, matches: other }]
+}
+
+test "a reading that uses a voided bill can tie with the plain one" {
+  expect_tie(of_amounts([100, 250], [100, 250, 150, -150]), first_pairs(2), [
+    Match { left: [0], right: [1, 3] },
+    Match { left: [1], right: [0, 2] },
+  ])
+}
+
+test "a bill less a credit note explains as much as one bill of their total" {
+  netted = Match { left: [0], right: [0, 1] }
+  expect of_amounts([100], [250, -150]) == Outcome { certain: [netted] }
+  expect_tie(of_amounts([100], [250, -150, 100]), [netted], [Match { left: [0], right: [2] }])
+}
+
+test "a credit note doesn't draw a bill away from the payment that explains all of it" {
+  expect of_amounts([300, 500], [500, -200]) == Outcome {
+    certain: [Match { left: [1], right: [0] }],
+    leftovers: Positions { left: [0], right: [1] },
+  }
+}
+
+test "a match explains the smaller of its totals, without their signs" {
+  expect of_amounts([-100], [-250, 151, -100], Options { tolerance: 2 }) == Outcome {
+    certain: [Match { left: [0], right: [2] }],
+    leftovers: Positions { right: [0, 1] },
+  }
+}
+
+test "a match explains nothing if a total is zero or the signs differ, so the nearest wins" {
+  options = Options { tolerance: 5, max_records: 2 }
+  expect of_amounts([2], [0, -3], options).certain
+    == [Match { left: [0], right: [0], difference: 2 }]
+  expect of_amounts([2], [-1, -3], options).certain
+    == [Match { left: [0], right: [0], difference: 3 }]
 }
 
 test "a payment that fits one bill or two others is contested" {
