@@ -186,14 +186,12 @@ fn check_equally_good(a: [Match], b: [Match], left: [Int], right: [Int]) -> Bool
 }
 
 fn covered(matches: [Match], left: [Int], right: [Int]) -> i128 {
-  claim result == rules.covered(matches, left, right)
+  claim result == rules.explained(matches, left, right)
 
   weight(left, matches.flat_map(m => m.left)) + weight(right, matches.flat_map(m => m.right))
 }
 
 fn weight(amounts: [Int], positions: [Size]) -> i128 {
-  claim result == rules.weight(amounts, positions)
-
   positions.sum(at => i128(amounts[at]).abs())
 }
 

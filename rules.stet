@@ -179,19 +179,21 @@ pub spec fn has_no_repeats<T: Exact + Equal>(items: [T]) -> Bool {
   }
 }
 
-// Two lists of matches cover the same amount, are as many, and have the same sum of differences.
+// Two lists of matches explain the same amount, are as many, and have the same sum of differences.
 pub spec fn are_equally_good(a: [Match], b: [Match], left: [Int], right: [Int]) -> Bool {
-  covered(a, left, right) == covered(b, left, right)
+  explained(a, left, right) == explained(b, left, right)
     and a.size == b.size
     and differences(a) == differences(b)
 }
 
-pub spec fn covered(matches: [Match], left: [Int], right: [Int]) -> Int {
-  weight(left, matches.flat_map(m => m.left)) + weight(right, matches.flat_map(m => m.right))
+pub spec fn explained(matches: [Match], left: [Int], right: [Int]) -> Int {
+  matches.sum(each => explained_by(total(left, each.left), total(right, each.right)))
 }
 
-pub spec fn weight(amounts: [Int], positions: [Size]) -> Int {
-  positions.sum(at => magnitude(amounts.get(at) else 0))
+// A match explains the smaller of its two totals, without their signs. It explains nothing if
+// either is zero or their signs differ.
+pub spec fn explained_by(a: Int, b: Int) -> Int {
+  if (a > 0 and b > 0) or (a < 0 and b < 0) { min(magnitude(a), magnitude(b)) } else { 0 }
 }
 
 pub spec fn differences(matches: [Match]) -> Int { matches.sum(each => magnitude(each.difference)) }

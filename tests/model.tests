@@ -152,17 +152,25 @@ fn Puzzle.best_readings(self) -> List<List<Groups>> {
   List.filled_by(readings.size, at => at).filter(at => ranks[at] == best).map(at => readings[at])
 }
 
-// Less is better: the amount unexplained, then more matches, then smaller differences.
+// Less is better: more explained, then more matches, then smaller differences.
 pub type Rank = (i128, Int, i128)
 
 pub fn Puzzle.rank(self, reading: [Groups]) -> Rank {
-  differences = reading.sum(groups => @difference(groups).abs())
-  (differences + @weight(@leftovers(reading)), -reading.size, differences)
+  (
+    -reading.sum(groups => @explained(groups)),
+    -reading.size,
+    reading.sum(groups => @difference(groups).abs()),
+  )
 }
 
-// The records' amounts, added up without their signs.
-pub fn Puzzle.weight(self, groups: Groups) -> i128 {
-  groups.left.sum(l => i128(@left[l]).abs()) + groups.right.sum(r => i128(@right[r]).abs())
+// The rank of two readings together, if they share no records.
+pub fn joined(a: Rank, b: Rank) -> Rank { (a.0 + b.0, a.1 + b.1, a.2 + b.2) }
+
+fn Puzzle.explained(self, groups: Groups) -> i128 {
+  left = groups.left.sum(l => i128(@left[l]))
+  right = groups.right.sum(r => i128(@right[r]))
+  if left == 0 or right == 0 or (left < 0) != (right < 0) { return 0 }
+  min(left.abs(), right.abs())
 }
 
 pub fn Puzzle.leftovers(self, reading: [Groups]) -> Groups {

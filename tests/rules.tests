@@ -58,9 +58,8 @@ fn expect_sound(puzzle: Puzzle, outcome: Outcome, verdict: Verdict) {
   } else {
     // Searching just the unfinished records again would be enough to reach a best reading.
     rest = sweep.verdict(limited_to(puzzle, outcome.unfinished)).rank
-    (settled, nothing) =
-      (puzzle.rank(groups_of(outcome.certain + outcome.contested)), puzzle.rank([]))
-    expect (settled.0 + rest.0 - nothing.0, settled.1 + rest.1, settled.2 + rest.2) == verdict.rank
+    settled = puzzle.rank(groups_of(outcome.certain + outcome.contested))
+    expect model.joined(settled, rest) == verdict.rank
   }
 
   expect_in_order(outcome)
@@ -131,6 +130,18 @@ test "a search that's cut short anywhere claims nothing false" (seed: u32) {
   while max_steps < 100_000 {
     expect_sound(puzzle, solve(puzzle, max_steps), verdict)
     max_steps += 50 + rng.below(max_steps + 1)
+  }
+}
+
+// This asks no model, since a model would share a mistake in how readings are ranked.
+test "if one list is matched exactly and one to one, no other match is certain" (seed: u32) {
+  set_time_limit(120s)
+  var rng = random.new(seed)
+  for _ in 0..5 {
+    (puzzle, plain) = shapes.settled(edit rng)
+    (whole, cut_short) = (solve(puzzle, Options {}.max_steps), solve(puzzle, rng.below(50_000)))
+    expect whole.is_finished() and whole.matches().size == plain.size
+    for groups in groups_of(whole.certain + cut_short.certain) { expect plain.has(groups) }
   }
 }
 

@@ -1,7 +1,8 @@
-// Random puzzles that are too large to try every reading of, but that the sweep can judge.
+// Random puzzles that are too large to try every reading of, but that the sweep can judge, or that
+// come with a known reading.
 import random
 
-import ./model { Puzzle }
+import ./model { Groups, Puzzle }
 
 // About 100 records, which may match if their dates are close. They have few amounts between them,
 // so most days have twins, and a tie can reach far along the chain.
@@ -69,6 +70,38 @@ pub fn repeats(edit rng: random.Rng) -> Puzzle {
     tolerance: rng.below(2),
     max_records: rng.between(2, 4),
   }
+}
+
+// One list's amounts are positive, and the reading matches each exactly and one to one. The other
+// list also has records that cancel out, and stray amounts of any sign.
+pub fn settled(edit rng: random.Rng) -> (Puzzle, List<Groups>) {
+  highest = [5, 40, 300][rng.below(3)]
+  paid = List.filled_by(rng.between(1, 6), _ => rng.between(1, highest))
+  voided = List.filled_by(rng.between(1, 2), _ => rng.between(1, highest))
+  strays = List.filled_by(rng.below(4), _ => rng.between(-highest, highest))
+  (before, after) = if rng.chance(0.5) { (voided, strays) } else { (strays, voided) }
+  other = before + paid + after + [-voided.sum()]
+
+  is_left_paid = rng.chance(0.5)
+  (left, right) = if is_left_paid { (paid, other) } else { (other, paid) }
+  pairs = List.filled_by(paid.size, at => {
+    (own, partner) = (Size(at), Size(before.size + at))
+    if is_left_paid { (own, partner) } else { (partner, own) }
+  })
+
+  chance_apart = [0.0, 0.0, 0.2][rng.below(3)]
+  var apart = pairs_where(left, right, (_, _) => rng.chance(chance_apart))
+  apart.retain(pair => not pairs.has(pair))
+  (
+    Puzzle {
+      left,
+      right,
+      apart,
+      tolerance: [0, 0, 2][rng.below(3)],
+      max_records: rng.between(3, 7),
+    },
+    pairs.map(((l, r)) => Groups { left: [l], right: [r] }),
+  )
 }
 
 fn pairs_where(left: [Int], right: [Int], is_apart: fn(Int, Int) -> Bool) -> Set<(Size, Size)> {

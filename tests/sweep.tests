@@ -49,9 +49,7 @@ fn still_wanted(used: Groups, done: Size, wanted_right: Set<Size>) -> Groups {
 }
 
 fn Readings.with_match(self, puzzle: Puzzle, groups: Groups, number: Size) -> Readings {
-  difference = puzzle.difference(groups).abs()
-  rank = (@rank.0 - puzzle.weight(groups) + difference, @rank.1 - 1, @rank.2 + difference)
-  var longer = Readings { ..self, rank }
+  var longer = Readings { ..self, rank: model.joined(@rank, puzzle.rank([groups])) }
   longer.always.add(number)
   longer.sometimes.add(number)
   longer
