@@ -1,16 +1,5 @@
 # Notes
 
-## Open questions
-SPEC.md leaves these open. Each says what the package does for now.
-
-- **Should records that cancel out within one list count as explained?** They don't, so the best reading may break up exact matches to use them, and call the result certain. With 20 exactly paid bills of random amounts and one voided bill, 44 of 100 trials had such a match, and none did without it. README.md tells callers to take those records out. The alternative is to let such a pair be left over at no cost. But the caller's test can't say whether two records of one list belong together, so an unrelated credit note would count too.
-- **Does "explain the most" mean amount or records?** Amount. Counting records would make 100 = 60 + 40 certain even when a bill for 100 is there too.
-- **What is "equally good"?** The same amount unexplained, the same number of matches and the same sum of differences, compared in that order. So with a tolerance, an exact match can be certain although a near one exists.
-- **Is the test about pairs or whole groups?** Pairs. Each left record of a match has to pass it with each right record. Two records of the same list are never tested.
-- **How small is a small group?** Up to five records a side and seven in all, which covers the spec's two payments for five bills. The caller can change that.
-- **Should a whole call have a limit?** It has none. Each search has its own, so that a hard customer never spoils an easy one, but many hard ones can take minutes, and all their rivals are kept. A shared limit would make one customer's answer depend on the others.
-- **Should one busy day leave a whole chain of dates unconfirmed?** It does: 100 more payments and bills on one day took a year from 730 certain matches to none. The alternative is to set the hard part aside, and confirm only what it provably can't affect.
-
 ## Rules that must always hold
 1. No record is lost or used twice: each is in exactly one match, or among the leftovers.
 2. A match's two totals never differ by more than my tolerance, however large the amounts are.
@@ -20,8 +9,15 @@ SPEC.md leaves these open. Each says what the package does for now.
 6. A contested match comes with a rival that I could really use instead, and that's just as good.
 7. No match, and none in a rival, has more records than I allow.
 8. Two records that would match are never both left over, even if the search didn't finish.
+9. If one list's amounts are all positive, and a reading matches every one of its records exactly and one to one, then no match outside that reading is certain, whatever else the other list holds.
 
 ## Other rules
+- Amount counts, and not records. A match explains the smaller of its two totals, without their signs, and nothing if either is zero or their signs differ.
+- Readings are equally good, for certainty and for rivals alike, if they explain the same amount, in as many matches, with the same sum of differences. So with a tolerance, an exact match can be certain although a near one exists.
+- The test is about pairs. Each left record of a match has to pass it with each right record. Two records of the same list are never tested.
+- By default, a match has up to five records a side and seven in all.
+- A whole call has no limit on steps. Each search has its own, since a hard customer mustn't spoil an easy one.
+- One very busy day may leave its whole chain of dates unconfirmed.
 - A match of more than two records has no part that balances exactly by itself, and can't be split into two matches. Otherwise two unrelated matches could be passed off as one, and a bill and its credit note could both be attached to any one match.
 - So a record of zero is only ever matched one to one, and records that cancel out within one list aren't matched with each other.
 - Which of several equally good readings is returned means nothing, but the same input always gives the same one.

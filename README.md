@@ -51,11 +51,11 @@ Records are named by their positions in your lists. A `Match` has `left` and `ri
 
 `matches()` joins the first three, and `is_finished()` says whether `unfinished` is empty.
 
-A *reading* is a set of matches that share no records. The best leaves the least amount unexplained, counting leftovers and differences without their signs. Ties go to the one with more matches, and then to the one with smaller differences. In a match, each left record passes your test with each right one. NOTES.md has the finer rules.
+A *reading* is a set of matches that share no records. A match *explains* the smaller of its two totals, without their signs, and nothing if either is zero or their signs differ. So 100 = 250 - 150 explains 100, just as 100 = 100 does. The best reading explains the most in all. Ties go to the one with more matches, and then to the smaller sum of differences. Readings that are equal in those three are equally good. In a match, each left record passes your test with each right one. NOTES.md has the finer rules.
 
 **Certain means that the amounts allow nothing as good, within your options.** It doesn't mean that it's what happened. Thirty bills have 170,000 groups of up to five, so some totals will agree by chance. Make your test as strict, and your groups as small, as the facts allow.
 
-**Take out records that cancel each other before you call,** such as a bill and the credit note that voids it, or a payment and its reversal. They count as unexplained, so a reading that uses them up beats the plain one. With payments of 100 and 250, and bills of 100, 250, 150 and -150, the certain matches are 100 = 250 - 150 and 250 = 100 + 150.
+**A voided bill and a reversed payment together can still agree by chance.** With payments of 100, 40 and -40, and bills of 100, 140 and -140, the certain matches are 100 + 40 = 140 and -40 = 100 - 140. Likewise, a voided bill can agree with a payment that has no bill of its own, and a reversed payment with an unpaid bill.
 
 | `Options` field | Default | What it limits |
 |-|-|-|
@@ -89,7 +89,7 @@ These rules are **checked on every call**, against your own records and test:
 - Each match, and each that a rival offers, has records from both lists, no more than you allow, and no pair that your test keeps apart. Its totals differ by just what it says, which is within the tolerance.
 - A certain match has no unfinished record. No rival replaces it or uses its records, and no leftover with the same amount could take the place of one of them.
 - A contested match has no unfinished record either, and has a rival that does without it. An unconfirmed match's records are all unfinished, so a finished outcome has none.
-- You can book any one rival. It only replaces contested matches, uses no record twice, and takes none from a match that stays. It covers the same amount, in as many matches, with the same sum of differences.
+- You can book any one rival. It only replaces contested matches, uses no record twice, and takes none from a match that stays. It explains the same amount, in as many matches, with the same sum of differences.
 - Two records that would match one to one are never both left over, however few steps you allow.
 
 It's **proved** that `reconcile` never returns an outcome that breaks them. If a bug in the search produced one, it would panic instead. rules.stet has their exact terms. The proof is for a record type with any amounts and any test of pairs (proved.stet).
@@ -97,6 +97,7 @@ It's **proved** that `reconcile` never returns an outcome that breaks them. If a
 The proof stops at what an outcome shows. A search that overlooked a rival, a better reading or a group of three or more could still pass, and so could one that gave up early or wrongly said that it had finished. So these are **only tested**:
 - A match is only certain if no equally good reading lacks it, wherever the steps run out.
 - A finished search gives a best reading, and in an unfinished one, only the unfinished records could do better.
+- If one list is all positive, and a reading matches all of it exactly and one to one, no other match is certain, whatever else the other list holds.
 - No match has a part that balances by itself, or can be split in two.
 - A rival exchanges interchangeable records one pair at a time, and doesn't move the others along.
 - Ordinary searches finish, and none panics, even on the largest amounts.

@@ -1,3 +1,5 @@
+import random
+
 fn of_amounts(left: [Int], right: [Int], options: Options = Options {}) -> Outcome {
   reconcile(left, right, amount => amount, amount => amount, (_, _) => true, options)
 }
@@ -59,6 +61,23 @@ test "a voided bill and its credit note are left over, beside exact matches" {
 test "a payment and its reversal are left over, beside exact matches" {
   expect of_amounts([100, 250, 420, 70, -70], [100, 250, 420])
     == Outcome { certain: first_pairs(3), leftovers: Positions { left: [3, 4] } }
+}
+
+// Hundreds of groups agree by chance here. The choice only finishes if it sees from the start that
+// the negative amounts can't be explained.
+test "twenty exactly paid bills finish quickly, beside voided ones or with credit notes" {
+  var rng = random.new(1)
+  paid = List.filled_by(20, _ => rng.between(1000, 5000))
+  bills = each(paid + [1777, -1777], paid[2..] + [paid[0] + 611, -611, paid[1] + 937, -937])
+  (left, right) = each((paid, bills), (bills, paid))
+  outcome = of_amounts(left, right, Options { max_steps: 20_000_000 })
+  expect outcome.is_finished() and outcome.matches().size == 20
+}
+
+// README.md gives this limit.
+test "a voided bill and a reversed payment can agree by chance" {
+  expect of_amounts([100, 40, -40], [100, 140, -140]).certain
+    == [Match { left: [0, 1], right: [1] }, Match { left: [2], right: [0, 2] }]
 }
 
 // All of one reading is contested, and the other is its only rival.

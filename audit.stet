@@ -181,18 +181,27 @@ fn check_equally_good(a: [Match], b: [Match], left: [Int], right: [Int]) -> Bool
   claim result == rules.are_equally_good(a, b, left, right)
 
   a.size == b.size
-    and covered(a, left, right) == covered(b, left, right)
+    and explained(a, left, right) == explained(b, left, right)
     and differences(a) == differences(b)
 }
 
-fn covered(matches: [Match], left: [Int], right: [Int]) -> i128 {
+fn explained(matches: [Match], left: [Int], right: [Int]) -> i128 {
   claim result == rules.explained(matches, left, right)
 
-  weight(left, matches.flat_map(m => m.left)) + weight(right, matches.flat_map(m => m.right))
+  matches.sum(each => explained_by(total(left, each.left), total(right, each.right)))
 }
 
-fn weight(amounts: [Int], positions: [Size]) -> i128 {
-  positions.sum(at => i128(amounts[at]).abs())
+// How far two totals reach from zero together, in either direction.
+fn explained_by(a: i128, b: i128) -> i128 {
+  claim result == rules.explained_by(a, b)
+
+  max(min(a, b), 0) - min(max(a, b), 0)
+}
+
+fn total(amounts: [Int], positions: [Size]) -> i128 {
+  claim result == rules.total(amounts, positions)
+
+  positions.sum(at => i128(amounts[at]))
 }
 
 fn differences(matches: [Match]) -> i128 {

@@ -72,6 +72,14 @@ test "a rival that differs in amount, in number or in differences isn't equally 
   expect not check_equally_good([pair(0, 0)], [pair(3, 3)], left, right)
   expect not check_equally_good([pair(0, 0), pair(2, 2)], [pair(3, 3)], left, right)
   expect not check_equally_good([pair(0, 0)], [pair(1, 1, -2)], left, right)
+  expect not check_equally_good([pair(0, 0)], [pair(0, 1, -1)], left, right)
+}
+
+test "a rival is judged by what it explains, and not by the amounts that it uses up" {
+  (left, right) = ([300, 500], [500, -200, 300])
+  netted = Match { left: [0], right: [0, 1] }
+  expect check_equally_good([netted], [pair(0, 2)], left, right)
+  expect not check_equally_good([netted], [pair(1, 0)], left, right)
 }
 
 test "only an unconfirmed match may have an unfinished record, and all of its own are" {

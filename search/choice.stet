@@ -8,7 +8,7 @@ import bitset { BitSet }
 
 import ./budget { Budget, OutOfSteps }
 import ./candidates { Candidate }
-import ./ledger { Record }
+import ./ledger { Balance, Ledger, Record }
 import ./readings { Edge, Swap }
 import ./rivals
 import ./tangles
@@ -16,7 +16,8 @@ import ./twins { Queues }
 
 // Says how good a reading is. Less is better, and the first field counts most.
 pub data Cost {
-  unexplained: i128 = 0,  // The leftovers' amounts and the matches' differences, without signs.
+  // The records' amounts without their signs, less what the matches explain in each of the lists.
+  unexplained: i128 = 0,
   negated_match_count: Int = 0,
   differences: i128 = 0,
 }
@@ -35,15 +36,14 @@ const steps_to_offer_a_reading = 150
 const bytes_in_a_node = 300
 const bytes_for_a_word = 16
 
-// `amounts` and `kinds` are the ledger's.
-pub fn choose(amounts: [i128], kinds: [Record], tangle: [Candidate], max_steps: Int) -> Choice {
-  stages = plan(amounts, kinds, tangle)
-  var (best, chosen) = smallest_first(amounts, tangle, stages)
+pub fn choose(ledger: Ledger, tangle: [Candidate], max_steps: Int) -> Choice {
+  stages = plan(ledger, tangle)
+  var (best, chosen) = smallest_first(ledger, tangle, stages)
   var budget = Budget.new(max_steps), width = first_width
   loop {
     pass = run_pass(stages, best, width, edit budget) catch OutOfSteps {
       // A pass that dropped readings may have left over all of some candidate's records.
-      (_, filled) = smallest_first(amounts, tangle, stages, chosen)
+      (_, filled) = smallest_first(ledger, tangle, stages, chosen)
       return Choice { chosen: filled, rivals: none }
     }
 
@@ -52,7 +52,7 @@ pub fn choose(amounts: [i128], kinds: [Record], tangle: [Candidate], max_steps: 
     }
 
     if pass.is_exhaustive {
-      swaps = rivals.find(kinds, tangle, chosen, pass.edges, edit budget) catch OutOfSteps {
+      swaps = rivals.find(ledger.kinds, tangle, chosen, pass.edges, edit budget) catch OutOfSteps {
         return Choice { chosen, rivals: none }
       }
 
@@ -65,13 +65,15 @@ pub fn choose(amounts: [i128], kinds: [Record], tangle: [Candidate], max_steps: 
 
 // A turn, as a pass needs it. Each record has a bit from when a candidate first reaches it until
 // its turn. Bits are then reused, so a long tangle needs no more of them than a short one.
-type Stage { amount: i128, share: Int, bit: Size, moves: List<Move> }
+type Stage { balance: Balance, share: Int, bit: Size, moves: List<Move> }
 
 // The bits are in lists, since a set for each candidate would be as long as the tangle is wide.
 type Move {
   candidate: Size,
   later_bits: List<Size>,
   ahead_bits: List<Size>,  // The twins that have to be used before this candidate's may be.
+  balance: Balance,
+  unexplained: i128,
   difference: Int,
   shares: Int,
 }
@@ -80,11 +82,11 @@ fn Move.is_open(self, used: BitSet) -> Bool {
   not @later_bits.any(bit => used.has(bit)) and @ahead_bits.all(bit => used.has(bit))
 }
 
-fn plan(amounts: [i128], kinds: [Record], tangle: [Candidate]) -> List<Stage> {
+fn plan(ledger: Ledger, tangle: [Candidate]) -> List<Stage> {
   var stages = List<Stage>(), bits = Bits {}
   shares = shares_of(tangle)
   turns = tangles.turns(tangle)
-  queues = Queues.new(kinds, turns.map(turn => turn.record))
+  queues = Queues.new(ledger.kinds, turns.map(turn => turn.record))
   for turn in turns {
     moves = turn.candidates.map(at => {
       later = tangle[at].records.filter(record => record != turn.record)
@@ -93,6 +95,8 @@ fn plan(amounts: [i128], kinds: [Record], tangle: [Candidate]) -> List<Stage> {
         candidate: at,
         later_bits: later.map(record => bits.bit_of(record)),
         ahead_bits: ahead.map(record => bits.bit_of(record)),
+        balance: ledger.balance(tangle[at].records),
+        unexplained: unexplained_in(ledger, tangle[at].records),
         difference: tangle[at].difference,
         shares: tangle[at].records.sum(record => share_of(shares, record)),
       }
@@ -100,7 +104,7 @@ fn plan(amounts: [i128], kinds: [Record], tangle: [Candidate]) -> List<Stage> {
 
     share = share_of(shares, turn.record)
     stages.push(Stage {
-      amount: amounts[turn.record],
+      balance: ledger.balance([turn.record]),
       share,
       bit: bits.release(turn.record),
       moves,
@@ -147,7 +151,7 @@ fn Bits.release(edit self, record: Record) -> Size {
 
 // A quick reading for the passes to beat. It has the candidates in `start`, and no room for more.
 fn smallest_first(
-  amounts: [i128],
+  ledger: Ledger,
   tangle: [Candidate],
   stages: [Stage],
   start: [Size] = [],
@@ -155,37 +159,40 @@ fn smallest_first(
   var order = List.filled_by(tangle.size, at => Size(at))
   order.sort_by(at => (tangle[at].records.size, tangle[at].difference.abs()))
 
-  var cost = Cost { unexplained: stages.sum(stage => stage.amount.abs()) }
+  var cost = Cost { unexplained: stages.sum(stage => stage.balance.excess()) }
   var chosen = List<Size>(), used = Set<Record>()
   for at in start + order {
     records = tangle[at].records
     if records.any(record => used.has(record)) { continue }
     used.extend(records)
     chosen.push(at)
-    cost = cost.with_match(tangle[at].difference)
-    cost.unexplained -= records.sum(record => amounts[record].abs())
+    cost = cost.with_match(unexplained_in(ledger, records), tangle[at].difference)
+    cost.unexplained -= records.sum(record => ledger.amounts[record].abs())
   }
 
   (cost, chosen)
 }
 
-fn Cost.with_match(self, difference: Int) -> Cost {
+// This is a match's difference, and whatever cancels out within either of its groups.
+fn unexplained_in(ledger: Ledger, records: [Record]) -> i128 {
+  records.sum(record => ledger.amounts[record].abs()) - 2 * ledger.explained(records)
+}
+
+fn Cost.with_match(self, unexplained: i128, difference: Int) -> Cost {
   Cost {
-    unexplained: @unexplained + difference.abs(),
+    unexplained: @unexplained + unexplained,
     negated_match_count: @negated_match_count - 1,
     differences: @differences + difference.abs(),
   }
 }
 
-// The cost of the decisions so far, with the undecided records' shares, and their left total less
-// their right.
-type Partial { cost: Cost, shares: Int, balance: i128 }
+// The cost of the decisions so far, with the undecided records' shares and balance.
+type Partial { cost: Cost, shares: Int, balance: Balance }
 
-// No way of finishing does better in any field. Whatever the totals still differ by will end up in
-// leftovers or differences.
+// No way of finishing does better in any field.
 fn Partial.least_cost(self) -> Cost {
   Cost {
-    unexplained: @cost.unexplained + @balance.abs(),
+    unexplained: @cost.unexplained + @balance.excess(),
     negated_match_count: @cost.negated_match_count - @shares / shares_in_a_match,
     differences: @cost.differences,
   }
@@ -198,17 +205,17 @@ fn Partial.rank(self) -> (i128, Int) {
 
 fn Partial.with_leftover(self, stage: Stage) -> Partial {
   Partial {
-    cost: Cost { ..@cost, unexplained: @cost.unexplained + stage.amount.abs() },
+    cost: Cost { ..@cost, unexplained: @cost.unexplained + stage.balance.excess() },
     shares: @shares - stage.share,
-    balance: @balance - stage.amount,
+    balance: @balance.without(stage.balance),
   }
 }
 
 fn Partial.with_match(self, move: Move) -> Partial {
   Partial {
-    cost: @cost.with_match(move.difference),
+    cost: @cost.with_match(move.unexplained, move.difference),
     shares: @shares - move.shares,
-    balance: @balance - move.difference,
+    balance: @balance.without(move.balance),
   }
 }
 
@@ -240,7 +247,10 @@ fn run_pass(stages: [Stage], to_beat: Cost, width: Int, edit budget: Budget) -> 
   start = Partial {
     cost: Cost {},
     shares: stages.sum(stage => stage.share),
-    balance: stages.sum(stage => stage.amount),
+    balance: Balance {
+      positive: stages.sum(stage => stage.balance.positive),
+      negative: stages.sum(stage => stage.balance.negative),
+    },
   }
 
   var kept: List<(BitSet, Partial)> = [(BitSet.new(), start)]

@@ -1,17 +1,15 @@
 import random
 
 import ../tests/shapes
-import ./ledger { Ledger }
+import ./ledger { without_twins }
 import ./options { Options }
 
 fn tangle_of(amounts: [i128], groups: [List<Record>]) -> List<Candidate> {
   groups.map(records => Candidate { records, difference: Int(records.sum(at => amounts[at])) })
 }
 
-fn no_twins(amounts: [i128]) -> List<Record> { List.filled_by(amounts.size, at => Record(at)) }
-
 fn best(amounts: [i128], groups: [List<Record>]) -> List<Size> {
-  choice = choose(amounts, no_twins(amounts), tangle_of(amounts, groups), 1_000_000)
+  choice = choose(without_twins(amounts), tangle_of(amounts, groups), 1_000_000)
   expect choice.rivals is not none
   choice.chosen.sorted()
 }
@@ -38,14 +36,14 @@ fn all_pairs(n: Size) -> (List<i128>, List<Candidate>) {
 
 test "a search that runs out of steps says so, and still gives a reading" {
   (amounts, tangle) = all_pairs(6)
-  choice = choose(amounts, no_twins(amounts), tangle, 100)
+  choice = choose(without_twins(amounts), tangle, 100)
   expect choice.rivals is none and choice.chosen.size == 6
 }
 
 test "a pass that drops a reading isn't exhaustive" {
   (amounts, tangle) = all_pairs(8)
   var budget = Budget.new(10_000_000)
-  (stages, to_beat) = (plan(amounts, no_twins(amounts), tangle), Cost { unexplained: 1000 })
+  (stages, to_beat) = (plan(without_twins(amounts), tangle), Cost { unexplained: 1000 })
   expect not run_pass(stages, to_beat, 2, edit budget).is_exhaustive
   expect run_pass(stages, to_beat, 1 << 16, edit budget).is_exhaustive
 }
@@ -53,7 +51,7 @@ test "a pass that drops a reading isn't exhaustive" {
 test "nor is a wider pass that drops one" {
   (amounts, tangle) = all_pairs(12)
   var budget = Budget.new(100_000_000)
-  (stages, to_beat) = (plan(amounts, no_twins(amounts), tangle), Cost { unexplained: 10_000 })
+  (stages, to_beat) = (plan(without_twins(amounts), tangle), Cost { unexplained: 10_000 })
   expect not run_pass(stages, to_beat, each(32, 256, 2048), edit budget).is_exhaustive
 }
 
@@ -63,11 +61,12 @@ test "a candidate of any size has a whole match's shares, or the bound would dro
 }
 
 test "a long chain takes steps in proportion to its length, and few bits" {
-  amounts = List.filled_by(2000, at => if at % 2 == 0 { i128(7) } else { i128(-7) })
-  tangle = tangle_of(amounts, List.filled_by(1999, at => [Record(at), Record(at + 1)]))
-  choice = choose(amounts, no_twins(amounts), tangle, 500_000)
+  amounts = List.filled_by(2000, at => if at < 1000 { i128(7) } else { i128(-7) })
+  tangle =
+    tangle_of(amounts, List.filled_by(1999, at => [Record((at + 1) / 2), Record(1000 + at / 2)]))
+  choice = choose(without_twins(amounts), tangle, 500_000)
   expect choice.rivals is not none and choice.chosen.size == 1000
-  expect plan(amounts, no_twins(amounts), tangle).all(stage => stage.bit < 2)
+  expect plan(without_twins(amounts), tangle).all(stage => stage.bit < 2)
 }
 
 test "the hubs that the sweep judges do have more than 64 records in play" (seed: u32) {
@@ -83,12 +82,12 @@ test "the hubs that the sweep judges do have more than 64 records in play" (seed
 
   all = candidates.find_all(books, books.clusters()[0], limits)
   tangle = tangles.split(all)[0].map(at => all[at])
-  expect plan(books.amounts, books.kinds, tangle).any(stage => stage.bit >= 64)
+  expect plan(books, tangle).any(stage => stage.bit >= 64)
 }
 
 // The chosen candidates, and then each rival reading in full.
 fn all_readings(amounts: [i128], groups: [List<Record>]) -> List<List<Size>> {
-  choice = choose(amounts, no_twins(amounts), tangle_of(amounts, groups), 1_000_000)
+  choice = choose(without_twins(amounts), tangle_of(amounts, groups), 1_000_000)
   swaps = choice.rivals else panic("a small search finishes")
   var all: List<List<Size>> = [choice.chosen.sorted()]
   for swap in swaps {
@@ -114,18 +113,18 @@ test "a rival can replace several matches at once" {
 test "a rival leaves alone a doubt that's only in the same tangle" {
   amounts: List<i128> = [10, 30, -10, -10, -30, -30, -10]
   groups: List<List<Record>> = [[0, 2], [0, 3], [1, 4], [1, 5], [1, 2, 3, 6]]
-  swaps = choose(amounts, no_twins(amounts), tangle_of(amounts, groups), 1_000_000).rivals else []
+  swaps = choose(without_twins(amounts), tangle_of(amounts, groups), 1_000_000).rivals else []
   expect swaps.size == 2 and swaps.all(swap => swap.removed.size == 1 and swap.added.size == 1)
 }
 
 test "a search whose steps run out among the rivals that it needs isn't finished" {
   amounts: List<i128> = [10, 30, -10, -10, -30, -30, -10]
   tangle = tangle_of(amounts, [[0, 2], [0, 3], [1, 4], [1, 5], [1, 2, 3, 6]])
-  stages = plan(amounts, no_twins(amounts), tangle)
-  (to_beat, _) = smallest_first(amounts, tangle, stages)
+  stages = plan(without_twins(amounts), tangle)
+  (to_beat, _) = smallest_first(without_twins(amounts), tangle, stages)
   var cut_among_rivals = 0
   for max_steps in 0..10_000 by 50 {
-    choice = choose(amounts, no_twins(amounts), tangle, max_steps)
+    choice = choose(without_twins(amounts), tangle, max_steps)
     if choice.rivals is some(swaps) {
       expect Set.of(swaps.flat_map(swap => swap.removed)) == Set.of(choice.chosen)
     } else {

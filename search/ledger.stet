@@ -46,6 +46,39 @@ pub fn Ledger.new(left: [Int], right: [Int], may_match: fn(Size, Size) -> Bool) 
 
 pub fn Ledger.is_left(self, record: Record) -> Bool { record < @left_count }
 
+// Some records' left total less their right, for the caller's positive amounts and for the negative
+// ones.
+pub data Balance { positive: i128 = 0, negative: i128 = 0 }
+
+pub fn Ledger.balance(self, records: [Record]) -> Balance {
+  var balance = Balance {}
+  for record in records {
+    amount = @amounts[record]
+    is_positive = if @is_left(record) { amount > 0 } else { amount < 0 }
+    if is_positive { balance.positive += amount } else { balance.negative += amount }
+  }
+
+  balance
+}
+
+pub fn Balance.without(self, part: Balance) -> Balance {
+  Balance { positive: @positive - part.positive, negative: @negative - part.negative }
+}
+
+// What one list has more of than the other, in either sign. No reading of these records explains
+// it, since a match explains no more than each of its groups has of one sign.
+pub fn Balance.excess(self) -> i128 { @positive.abs() + @negative.abs() }
+
+// A match explains the smaller of its totals, without their signs, or nothing if the signs differ.
+pub fn Ledger.explained(self, records: [Record]) -> i128 {
+  var left = i128(0), right = i128(0)
+  for record in records {
+    if @is_left(record) { left += @amounts[record] } else { right -= @amounts[record] }
+  }
+
+  if (left < 0) == (right < 0) { min(left.abs(), right.abs()) } else { 0 }
+}
+
 // Whether each left record may belong with each right one.
 pub fn Ledger.are_linked(self, records: [Record]) -> Bool {
   records.all(a => not @is_left(a) or records.all(b => @is_left(b) or @links[a].has(b)))

@@ -35,7 +35,7 @@ fn add_cluster(edit outcome: Outcome, ledger: Ledger, cluster: Cluster, options:
 }
 
 fn add_tangle(edit outcome: Outcome, ledger: Ledger, tangle: [Candidate], options: Options) {
-  best = choice.choose(ledger.amounts, ledger.kinds, tangle, options.max_steps)
+  best = choice.choose(ledger, tangle, options.max_steps)
   swaps = best.rivals else {
     outcome.unconfirmed += matches_at(ledger, tangle, best.chosen)
     records = Set.of(tangle.flat_map(candidate => candidate.records))
