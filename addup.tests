@@ -256,6 +256,31 @@ test "a match that twins put in doubt still shows its other rivals" {
   expect Set.of(shown.map(each => each.right)).keys().sorted() == [[0], [1], [2, 3], [4, 5]]
 }
 
+test "a payment that thousands of groups fit has twenty rivals, for each customer" {
+  set_time_limit(120s)
+  customers = each(1, 50)
+  outcome = reconcile(
+    List.filled_by(customers, at => at),
+    List.filled_by(customers * 40, at => at),
+    _ => 6000,
+    bill => 100 * (bill % 40 + 1),
+    (payer, bill) => payer == bill / 40,
+  )
+
+  expect outcome.is_finished() and outcome.certain.is_empty()
+  expect outcome.contested.size == customers and outcome.rivals.size == 20 * customers
+  for each in outcome.contested {
+    expect Set.of(outcome.rivals.filter(rival => rival.instead_of == [each])).size == 20
+  }
+}
+
+test "a payment that six equal bills fit has a rival for each other bill" {
+  outcome = of_amounts([100], List.filled(6, 100))
+  expect outcome.contested.size == 1 and outcome.rivals.size == 5
+  shown = outcome.contested + outcome.rivals.flat_map(rival => rival.matches)
+  expect shown.flat_map(each => each.right).sorted() == [0, 1, 2, 3, 4, 5]
+}
+
 test "a rival among equal payments and bills changes two matches at most" {
   (left, right) = (List.filled(10, 100), List.filled(12, 100))
   outcome =
