@@ -58,6 +58,9 @@ pub fn reconcile<L: Any, R: Any>(
   claim rules.rivals_can_be_booked(result, left.map(left_amount), right.map(right_amount))
   claim rules.rivals_spare_the_rest(result)
 
+  // Rivals never swamp the outcome.
+  claim rules.rivals_are_few(result)
+
   // A certain match has no unfinished record and no rival, and no leftover would do as well in it.
   claim rules.agrees_with_unfinished(result)
   claim rules.no_certain_has_a_rival(result)

@@ -45,6 +45,8 @@ fn expect_sound(puzzle: Puzzle, outcome: Outcome, verdict: Verdict) {
     expect outcome.rivals.any(rival => groups_of(rival.instead_of).has(groups))
   }
 
+  expect outcome.rivals.size <= 20 * outcome.contested.size
+  expect Set.of(outcome.rivals).size == outcome.rivals.size
   for rival in outcome.rivals {
     expect rival.instead_of.all(each => outcome.contested.has(each) and not rival.matches.has(each))
     kept = reading.filter(groups => not groups_of(rival.instead_of).has(groups))
@@ -165,6 +167,39 @@ test "a ledger of a few repeated amounts agrees with the sweep" (seed: u32) {
   outcome = solve(puzzle)
   expect outcome.is_finished()
   expect_sound(puzzle, outcome, sweep.verdict(puzzle))
+}
+
+test "round amounts, with more ties than can be shown, agree with the sweep" (seed: u32) {
+  set_time_limit(120s)
+  var rng = random.new(seed)
+  puzzle = shapes.round(rng.between(1, 3), edit rng)
+  outcome = solve(puzzle, Options {}.max_steps)
+  expect outcome.is_finished()
+  expect_sound(puzzle, outcome, sweep.verdict(puzzle))
+}
+
+test "one payment has a rival for each other group that fits it, up to twenty" (seed: u32) {
+  set_time_limit(120s)
+  var rng = random.new(seed)
+  puzzle = shapes.round(1, edit rng)
+  expect solve(puzzle).rivals.size == min(sweep.verdict(puzzle).sometimes.size - 1, 20)
+}
+
+test "a customer has the same rivals beside another as alone" (seed: u32) {
+  set_time_limit(120s)
+  var rng = random.new(seed)
+  (a, b) = (shapes.round(rng.between(1, 2), edit rng), shapes.round(rng.between(1, 2), edit rng))
+  var both = Puzzle { ..a, left: a.left + b.left, right: a.right + b.right }
+  (first, second) = (a.everything(), both.everything().without(a.everything()))
+  for l in 0..both.left.size {
+    for r in 0..both.right.size {
+      if first.left.has(l) != first.right.has(r) { both.apart.add((l, r)) }
+    }
+  }
+
+  expect solve(both).rivals == [first, second].flat_map(own => {
+    solve(limited_to(both, Positions { left: own.left, right: own.right })).rivals
+  })
 }
 
 // These are large enough that the choice takes several passes, and its bounds drop readings.

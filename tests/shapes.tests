@@ -72,6 +72,15 @@ pub fn repeats(edit rng: random.Rng) -> Puzzle {
   }
 }
 
+// The bills are 10, 20, 30 and so on, so a payment fits from one group to several dozen.
+pub fn round(payments: Size, edit rng: random.Rng) -> Puzzle {
+  Puzzle {
+    left: List.filled_by(payments, _ => 10 * rng.between(1, 30)),
+    right: List.filled_by(rng.between(10, 12), at => 10 * (at + 1)),
+    max_left: 1,
+  }
+}
+
 // One list's amounts are positive, and the reading matches each exactly and one to one. The other
 // list also has records that cancel out, and stray amounts of any sign.
 pub fn settled(edit rng: random.Rng) -> (Puzzle, List<Groups>) {
