@@ -1,5 +1,8 @@
 # Notes
 
+## Open questions
+- **May a contested match use the room for rivals that an unrelated one leaves?** It may not. Each set of overlapping groups gets 20 rivals for each of its own contested matches. So a match with one rival, beside an unrelated one with thousands, gives 21 and not 40, even for one customer. Sharing the room would make one customer's rivals depend on another's wherever the test links them, as a payment with no name does.
+
 ## Rules that must always hold
 1. No record is lost or used twice: each is in exactly one match, or among the leftovers.
 2. A match's two totals never differ by more than my tolerance, however large the amounts are.
@@ -10,6 +13,7 @@
 7. No match, and none in a rival, has more records than I allow.
 8. Two records that would match are never both left over, even if the search didn't finish.
 9. If one list's amounts are all positive, and a reading matches every one of its records exactly and one to one, then no match outside that reading is certain, whatever else the other list holds.
+10. An outcome never has more than 20 times as many rivals as contested matches. Leaving a rival out never makes a match certain, and one customer's rivals don't depend on another's records.
 
 ## Other rules
 - Amount counts, and not records. A match explains the smaller of its two totals, without their signs, and nothing if either is zero or their signs differ.
@@ -23,4 +27,4 @@
 - Which of several equally good readings is returned means nothing, but the same input always gives the same one.
 - A cluster with too many groups to list gets a quick reading instead, which takes small matches before large ones and exact before near. Its one-to-one matches are found whatever the limit on steps.
 - Rivals show at least one alternative to each contested match, and not every equally good reading. Records with the same amount that pass the test with the same others are exchanged one pair at a time, and a rival that makes some other change leaves the rest of them where they are.
-- Rivals count against the limit on steps. If there aren't enough to give each contested match one, the search is unfinished. Further rivals get a tenth of the steps that are left, and the rest are left out without notice.
+- Rivals count against the limit on steps. If there aren't enough to give each contested match one, the search is unfinished. Further rivals are shown up to the limit in rule 10, as far as a tenth of the remaining steps allows, and the rest are left out without notice.

@@ -46,7 +46,7 @@ Records are named by their positions in your lists. A `Match` has `left` and `ri
 | `contested` | Matches that an equally good reading does without |
 | `unconfirmed` | Matches whose search ran out of steps. They add up, but may be there by chance |
 | `leftovers` | The `left` and `right` records that are in no match. A rival may use some of them |
-| `rivals` | Competing readings, at least one for each contested match. Each gives `matches` to use `instead_of` some contested ones |
+| `rivals` | Competing readings. Each gives `matches` to use `instead_of` some contested ones. Each contested match has at least one, and there are at most 20 times as many rivals as contested matches. Any others are left out without notice |
 | `unfinished` | The `left` and `right` records, matched or not, whose search ran out of steps |
 
 `matches()` joins the first three, and `is_finished()` says whether `unfinished` is empty.
@@ -77,9 +77,9 @@ These times are from bench/main.stet, on one core:
 | 200 and 216, all of one amount | Nothing | 0.04 s | Yes, all contested |
 | 10,009 and 15,994 | Nothing | 8 s | No |
 
-A step is an estimate, of 5 to 20 nanoseconds or about a byte. With the default, a cluster that has too many groups to list takes two searches, and the slowest seen took about 20 s. The most memory seen in one cluster was 940 MB, for one payment and 900,000 equal bills. 900 payments and 1,000 bills of one amount take a second or two and 300 MB.
+A step is an estimate, of 5 to 20 nanoseconds or about a byte. With the default, a cluster that has too many groups to list takes two searches, and the slowest seen took about 20 s. The most memory seen in one cluster was about 1 GB, for one payment and 900,000 equal bills. 900 payments and 1,000 bills of one amount take a second or two and 340 MB.
 
-**Time and memory add up over a call.** Each cluster takes its own steps, as does each set of overlapping groups within one, and their rivals are all kept. 280 payments and 2,800 bills in 31 hard clusters took up to a minute. 400 customers, each with one payment and 40 bills of round amounts, gave 930,000 rivals in 440 MB. And if a cluster has too many groups to list, all of it is unfinished, so one very busy day can leave a year of records that are linked by date unconfirmed.
+**Time adds up over a call.** Each cluster takes its own steps, as does each set of overlapping groups within one. 280 payments and 2,800 bills in 31 hard clusters took up to a minute. 400 customers, each with one payment and 40 bills of round amounts, took about 20 s. And if a cluster has too many groups to list, all of it is unfinished, so one very busy day can leave a year of records that are linked by date unconfirmed.
 
 If a search doesn't finish, tighten the test, lower `max_records` or raise `max_steps`. With hundreds of thousands of records, testing every pair is the slow part, so make one call for each customer.
 
@@ -89,16 +89,18 @@ These rules are **checked on every call**, against your own records and test:
 - Each match, and each that a rival offers, has records from both lists, no more than you allow, and no pair that your test keeps apart. Its totals differ by just what it says, which is within the tolerance.
 - A certain match has no unfinished record. No rival replaces it or uses its records, and no leftover with the same amount could take the place of one of them.
 - A contested match has no unfinished record either, and has a rival that does without it. An unconfirmed match's records are all unfinished, so a finished outcome has none.
+- There are at most 20 times as many rivals as contested matches.
 - You can book any one rival. It only replaces contested matches, uses no record twice, and takes none from a match that stays. It explains the same amount, in as many matches, with the same sum of differences.
 - Two records that would match one to one are never both left over, however few steps you allow.
 
 It's **proved** that `reconcile` never returns an outcome that breaks them. If a bug in the search produced one, it would panic instead. rules.stet has their exact terms. The proof is for a record type with any amounts and any test of pairs (proved.stet).
 
 The proof stops at what an outcome shows. A search that overlooked a rival, a better reading or a group of three or more could still pass, and so could one that gave up early or wrongly said that it had finished. So these are **only tested**:
-- A match is only certain if no equally good reading lacks it, wherever the steps run out.
+- A match is only certain if no equally good reading lacks it, wherever the steps run out, and whichever rivals are left out.
 - A finished search gives a best reading, and in an unfinished one, only the unfinished records could do better.
 - If one list is all positive, and a reading matches all of it exactly and one to one, no other match is certain, whatever else the other list holds.
 - No match has a part that balances by itself, or can be split in two.
+- Further rivals are shown up to their limit, and one customer's don't depend on another's records.
 - A rival exchanges interchangeable records one pair at a time, and doesn't move the others along.
 - Ordinary searches finish, and none panics, even on the largest amounts.
 - `max_steps` holds each search's time and memory down. test/limits.stet measures that on five hard clusters, and test/pace.stet compares the time of a step in a dozen more.

@@ -281,6 +281,10 @@ test "a payment that six equal bills fit has a rival for each other bill" {
   expect shown.flat_map(each => each.right).sorted() == [0, 1, 2, 3, 4, 5]
 }
 
+test "equal bills give no more than twenty rivals either" {
+  expect of_amounts([100], List.filled(each(21, 22, 500), 100)).rivals.size == 20
+}
+
 test "a rival among equal payments and bills changes two matches at most" {
   (left, right) = (List.filled(10, 100), List.filled(12, 100))
   outcome =

@@ -12,6 +12,7 @@ pub table Flaw      | message: Str {
   unusable_rival    | "a rival can't be booked"
   unequal_rival     | "a rival isn't equally good"
   missing_rival     | "a contested match has no rival"
+  too_many_rivals   | "there are too many rivals"
   wrong_finish      | "a match is at odds with the unfinished records"
 }
 
@@ -28,6 +29,7 @@ pub fn complete(take found: Outcome, left: [Int], right: [Int], limits: Options)
       and rules.rivals_can_be_booked(result, left, right)
       and rules.rivals_spare_the_rest(result)
       and rules.each_contested_has_a_rival(result)
+      and rules.rivals_are_few(result)
       and rules.no_certain_has_a_rival(result)
       and rules.agrees_with_unfinished(result)
   }
@@ -51,6 +53,7 @@ pub fn complete(take found: Outcome, left: [Int], right: [Int], limits: Options)
   }
 
   if not check_contested(found.contested, found.rivals) { fail Flaw.missing_rival }
+  if found.rivals.size > 20 * found.contested.size { fail Flaw.too_many_rivals }
   if not check_unfinished(found) { fail Flaw.wrong_finish }
 
   prove if found.unconfirmed.first() is some(each) {

@@ -129,6 +129,14 @@ test "a good answer only gains its leftovers, and each kind of bad one is refuse
   expect completed(Outcome { ..mixed, unfinished: Positions {} }) fails :wrong_finish
 }
 
+test "twenty rivals for a contested match pass, and no more" {
+  expect completed(Outcome { ..mixed, rivals: List.filled(20, mixed.rivals[0]) }) succeeds
+  expect completed(Outcome {
+    ..mixed,
+    rivals: List.filled(21, mixed.rivals[0]),
+  }) fails :too_many_rivals
+}
+
 test "two leftovers that would match don't pass" {
   (left, right) = ([500, 100], [103, 7, 98])
   spare = Positions { left: [0, 1], right: [0, 1, 2] }

@@ -21,7 +21,7 @@ pub data Outcome {
   // These add up, but the search ran out of steps, so there may be better readings.
   unconfirmed: List<Match> = [],
   leftovers: Positions = Positions {},
-  // At least one for each contested match.
+  // At least one for each contested match, and at most 20 times as many as there are of those.
   rivals: List<Rival> = [],
   // The records, matched or left over, whose search ran out of steps.
   unfinished: Positions = Positions {},

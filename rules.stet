@@ -52,7 +52,9 @@ pub spec fn each_contested_has_a_rival(found: Outcome) -> Bool {
   }
 }
 
-pub spec fn rivals_are_few(found: Outcome) -> Bool { found.rivals.size <= 20 * found.contested.size }
+pub spec fn rivals_are_few(found: Outcome) -> Bool {
+  found.rivals.size <= 20 * found.contested.size
+}
 
 // No rival replaces a certain match, or uses any of its records.
 pub spec fn no_certain_has_a_rival(found: Outcome) -> Bool {

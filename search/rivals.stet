@@ -14,6 +14,9 @@ const steps_to_show_a_match = 300
 // When many readings tie, further rivals would fill any budget, so they get a tenth of what's left.
 const parts_for_further_rivals = 10
 
+// Each tangle keeps to this by itself, so that its rivals don't depend on another's records.
+const rivals_for_a_contested_match = 20
+
 // `chosen` is the first reading of `edges`, which come from an exhaustive pass.
 pub fn find(
   kinds: [Record],
@@ -88,7 +91,10 @@ fn Found.is_new_doubt(
   })
 }
 
-// Adds every exchange of twins, and a swap for each candidate that isn't shown yet.
+// The rivals that come first always fit, since each puts another match in doubt.
+fn Found.has_room(self) -> Bool { @swaps.size < @in_doubt.size * rivals_for_a_contested_match }
+
+// While there's room, adds each exchange of twins, and a swap for each candidate that isn't shown.
 fn Found.add_further(
   edit self,
   exchanges: [Swap],
@@ -97,8 +103,13 @@ fn Found.add_further(
   tangle: [Candidate],
   edit budget: Budget,
 ) {
-  for swap in exchanges { @add(swap, edit budget) }
+  for swap in exchanges {
+    if @has_room() { @add(swap, edit budget) }
+  }
+
   ties.each_fork(fork => {
-    if not @shown.has(fork.candidate) { @follow(fork, ties, families, tangle, edit budget) }
+    if @has_room() and not @shown.has(fork.candidate) {
+      @follow(fork, ties, families, tangle, edit budget)
+    }
   })
 }
