@@ -81,6 +81,8 @@ A step is an estimate, of 5 to 20 nanoseconds or about a byte. With the default,
 
 **Time adds up over a call.** Each cluster takes its own steps, as does each set of overlapping groups within one. 280 payments and 2,800 bills in 31 hard clusters took up to a minute. 400 customers, each with one payment and 40 bills of round amounts, took about 20 s. And if a cluster has too many groups to list, all of it is unfinished, so one very busy day can leave a year of records that are linked by date unconfirmed.
 
+Picking the best is hardest when both lists have an amount that nothing explains, since a chance reading might explain a little more. A voided bill is such an amount, as is the part of a bill that a credit note covers. With no test, 40 paid bills and a voided one finish in about 0.1 s. With a stray payment or a reversed one as well, 28 finish and 35 don't.
+
 If a search doesn't finish, tighten the test, lower `max_records` or raise `max_steps`. With hundreds of thousands of records, testing every pair is the slow part, so make one call for each customer.
 
 ## What's proved, checked and tested
