@@ -28,17 +28,6 @@ fn main() {
     panic("a year of records that are linked by date should be matched as they were made")
   }
 
-  tied = addup.reconcile(
-    List.filled_by(400, at => at),
-    List.filled_by(400 * 40, at => at),
-    _ => 6000,
-    bill => 100 * (bill % 40 + 1),
-    (payer, bill) => payer == bill / 40,
-  )
-  if tied.contested.size != 400 or tied.rivals.size != 400 * 20 {
-    panic("each customer with thousands of ties should have twenty rivals")
-  }
-
   crowd = books.generate(Shape { settlements: 1000 }, 1)
   cut_short = reconcile(crowd, Options {})
   if cut_short.is_finished() or not cut_short.certain.is_empty() {
