@@ -1,7 +1,7 @@
 # Notes
 
 ## Open questions
-- **May a contested match use the room for rivals that an unrelated one leaves?** It may not. Each set of overlapping groups gets 20 rivals for each of its own contested matches. So a match with one rival, beside an unrelated one with thousands, gives 21 and not 40, even for one customer. Sharing the room would make one customer's rivals depend on another's wherever the test links them, as a payment with no name does.
+None.
 
 ## Rules that must always hold
 1. No record is lost or used twice: each is in exactly one match, or among the leftovers.
@@ -14,6 +14,9 @@
 8. Two records that would match are never both left over, even if the search didn't finish.
 9. If one list's amounts are all positive, and a reading matches every one of its records exactly and one to one, then no match outside that reading is certain, whatever else the other list holds.
 10. An outcome never has more than 20 times as many rivals as contested matches. Leaving a rival out never makes a match certain, and one customer's rivals don't depend on another's records.
+11. Whatever the costs and the limit on steps, the certain matches, the unconfirmed ones and the unfinished records are the same as with no cost, and the reading is equally good.
+12. A match is only preferred if every best reading without it costs more than the one I'm given.
+13. Unless I'm told that steps ran out, no best reading is cheaper than mine, and each contested match that isn't preferred has a rival that's just as good and just as cheap.
 
 ## Other rules
 - Amount counts, and not records. A match explains the smaller of its two totals, without their signs, and nothing if either is zero or their signs differ.
@@ -24,7 +27,10 @@
 - One very busy day may leave its whole chain of dates unconfirmed.
 - A match of more than two records has no part that balances exactly by itself, and can't be split into two matches. Otherwise two unrelated matches could be passed off as one, and a bill and its credit note could both be attached to any one match.
 - So a record of zero is only ever matched one to one, and records that cancel out within one list aren't matched with each other.
-- Which of several equally good readings is returned means nothing, but the same input always gives the same one.
+- Which of several equally good and equally cheap readings is returned means nothing, but the same input always gives the same one.
 - A cluster with too many groups to list gets a quick reading instead, which takes small matches before large ones and exact before near. Its one-to-one matches are found whatever the limit on steps.
-- Rivals show at least one alternative to each contested match, and not every equally good reading. Records with the same amount that pass the test with the same others are exchanged one pair at a time, and a rival that makes some other change leaves the rest of them where they are.
+- Rivals show at least one alternative to each contested match, and not every equally good reading. Records with the same amount that pass the test with the same others are exchanged one pair at a time, and a rival that makes some other change leaves the rest of them where they are, unless moving several at once costs less.
+- Each set of overlapping groups gets 20 rivals for each of its own contested matches. A contested match doesn't use the room that an unrelated one leaves.
 - Rivals count against the limit on steps. If there aren't enough to give each contested match one, the search is unfinished. Further rivals are shown up to the limit in rule 10, as far as a tenth of the remaining steps allows, and the rest are left out without notice.
+- Choosing by cost has its own steps, for each set of overlapping groups, and they cover its rivals in the same way. If they run out, that set keeps the reading and the rivals that it has with no cost. All of its records are then named, even those of its certain matches.
+- A set with no contested match, or whose groups all cost 0, has nothing to choose, so it never runs out of those steps.
