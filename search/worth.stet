@@ -1,0 +1,49 @@
+// What a match or a reading is worth, when both how good it is and what it costs count.
+import ./budget { OutOfSteps }
+
+// More is better, and the first field counts most. So cost only tells equally good readings apart.
+pub data Worth {
+  explained: i128 = 0,
+  matches: i128 = 0,
+  negated_differences: i128 = 0,
+  negated_cost: i128 = 0,
+}
+
+Worth is Ordered
+
+pub fn Worth.plus(self, other: Worth) -> Worth {
+  Worth {
+    explained: @explained + other.explained,
+    matches: @matches + other.matches,
+    negated_differences: @negated_differences + other.negated_differences,
+    negated_cost: @negated_cost + other.negated_cost,
+  }
+}
+
+pub fn Worth.minus(self, other: Worth) -> Worth { @plus(other.map(part => -part)) }
+
+pub fn Worth.times(self, factor: Int) -> Worth {
+  if factor == 1 { return self }
+  @map(part => part.checked_mul(factor) else fail OutOfSteps {}).checked()
+}
+
+// Any match is worth far less than this, and millions of these add up within an i128.
+const max_part: i128 = i128(1) << 104
+
+// Only a fraction with a huge denominator is too large. It ends the search, as if its steps had run
+// out, so that nothing is ever rounded.
+pub fn Worth.checked(self) -> Worth {
+  if @parts().any(part => part < -max_part or part > max_part) { fail OutOfSteps {} }
+  self
+}
+
+pub fn Worth.parts(self) -> [i128; 4] { [@explained, @matches, @negated_differences, @negated_cost] }
+
+pub fn Worth.map<E>(self, f: fn(i128) -> i128 fails E) -> Worth fails E {
+  Worth {
+    explained: f(@explained),
+    matches: f(@matches),
+    negated_differences: f(@negated_differences),
+    negated_cost: f(@negated_cost),
+  }
+}
