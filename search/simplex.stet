@@ -20,7 +20,7 @@ type Row { capacity: Int, users: List<Size> = [], place: Size? = none, is_due: B
 
 pub type Packing {
   // The caller's columns, and then one for each row, which holds its unused room.
-  columns: List<Column>,
+  pub readonly columns: List<Column>,
   is_banned: List<Bool>,
   line_of: List<Size?>,
   rows: List<Row>,
@@ -82,6 +82,14 @@ pub fn Packing.improve(edit self, edit budget: Budget) {
       @make_due(row)
     }
   }
+}
+
+pub fn Packing.row_count(self) -> Size { @rows.size }
+
+// The caller's columns that take room in a row.
+pub fn Packing.users_of(self, row: Size) -> [Size] {
+  users = @rows[row].users[..]
+  users[..users.size - 1]
 }
 
 pub fn Packing.portions(self) -> List<Portion> {

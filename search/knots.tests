@@ -1,0 +1,74 @@
+import random
+
+// Every set of candidates that share no record.
+fn all_readings(tangle: [Candidate]) -> List<List<Size>> {
+  var readings: List<List<Size>> = [[]]
+  for next, candidate in tangle {
+    readings += readings
+      .filter(
+        reading => not reading.any(at => tangle[at].records.any(r => candidate.records.has(r)))
+      )
+      .map(reading => reading + [next])
+  }
+
+  readings
+}
+
+fn total(worths: [Worth], reading: [Size]) -> Worth {
+  var sum = Worth {}
+  for at in reading { sum = sum.plus(worths[at]) }
+  sum
+}
+
+// Any groups may overlap here, so most packings use some in part.
+test "a knot finds a cheapest best reading, and each tie with it" (seed: u32) {
+  set_time_limit(120s)
+  var rng = random.new(seed), budget = Budget.new(10_000_000)
+  groups = List.filled_by(rng.between(1, 30), _ => {
+    Set.of(List.filled_by(3, _ => Record(rng.below(11)))).keys().sorted()
+  })
+
+  tangle = Set.of(groups).keys().map(records => Candidate { records, difference: 0 })
+  spread = [0, 2, 50, Int.max_value() / 2][rng.below(4)]
+  worths = tangle.map(each => Worth {
+    explained: each.records.size - 1,
+    matches: 1,
+    negated_cost: rng.between(-spread, spread),
+  })
+
+  readings = all_readings(tangle)
+  most = readings.map(reading => total(worths, reading)).max() else panic("one is empty")
+  ties = readings.filter(reading => total(worths, reading) == most)
+  start = readings.first_where(reading => {
+    Worth { ..total(worths, reading), negated_cost: most.negated_cost } == most
+  }) else panic("one is best")
+
+  members = List.filled_by(tangle.size, at => Size(at))
+  var knot = Knot.new(tangle, worths, members, Set.of(start), edit budget)
+  found = knot.cheapest(edit budget)
+  expect ties.has(found.chosen.sorted())
+  expect ties.all(reading => reading.all(at => found.contenders.has(at)))
+  for at in found.chosen {
+    if knot.tie_without(at, edit budget) is some(tie) {
+      expect ties.has(tie.sorted()) and not tie.has(at)
+    } else {
+      expect ties.all(reading => reading.has(at))
+    }
+  }
+}
+
+test "an odd number of equal halves doesn't need every way of pairing them tried" {
+  var tangle = List<Candidate>(), budget = Budget.new(1_000_000)
+  for a in 0..21 {
+    for b in a + 1..21 { tangle.push(Candidate { records: [a, b], difference: 0 }) }
+  }
+
+  members = List.filled_by(tangle.size, at => Size(at))
+  worths = tangle.map(each => Worth { matches: 1, negated_cost: each.records.sum() })
+  start = members.filter(
+    at => tangle[at].records[0] % 2 == 0 and tangle[at].records[1] == tangle[at].records[0] + 1
+  )
+  var knot = Knot.new(tangle, worths, members, Set.of(start), edit budget)
+  paired = knot.cheapest(edit budget).chosen.flat_map(at => tangle[at].records)
+  expect paired.sorted() == List.filled_by(20, at => Record(at + 1))
+}
