@@ -33,6 +33,9 @@ pub type Steps = options.Steps
 //
 // Each left record of a match has to pass may_match with each right one, so it's called for every
 // pair. The stricter it is, the sooner the search finishes, and the fewer totals agree by chance.
+//
+// `cost` says how unlikely a pair is, and is only asked of pairs that pass may_match. A match costs
+// the sum over each of its left records with each of its right ones.
 pub fn reconcile<L: Any, R: Any>(
   left: [L],
   right: [R],
@@ -40,6 +43,7 @@ pub fn reconcile<L: Any, R: Any>(
   right_amount: pure fn(R) -> Int,
   may_match: pure fn(L, R) -> Bool,
   options: Options = Options {},
+  cost: pure fn(L, R) -> Int = no_cost,
 ) -> Outcome {
   // No record is lost or used twice.
   claim rules.is_partition(left.size, result.matches().flat_map(m => m.left), result.leftovers.left)
@@ -57,6 +61,9 @@ pub fn reconcile<L: Any, R: Any>(
   claim rules.each_contested_has_a_rival(result)
   claim rules.rivals_can_be_booked(result, left.map(left_amount), right.map(right_amount))
   claim rules.rivals_spare_the_rest(result)
+
+  // Each rival says exactly how much more it costs.
+  claim rules.rivals_give_their_cost(result, (l, r) => cost(left[l], right[r]))
 
   // Rivals never swamp the outcome.
   claim rules.rivals_are_few(result)
@@ -87,7 +94,7 @@ pub fn reconcile<L: Any, R: Any>(
   right_amounts = right.map(right_amount)
   ledger = Ledger.new(left_amounts, right_amounts, (l, r) => may_match(left[l], right[r]))
   found = audit.complete(
-    search.run(ledger, options),
+    search.run(ledger, options, (l, r) => cost(left[l], right[r])),
     left_amounts,
     right_amounts,
     options,
@@ -97,6 +104,10 @@ pub fn reconcile<L: Any, R: Any>(
 
   if not audit.check_links(found, (l, r) => may_match(left[l], right[r])) {
     panic("the search matched records that the test keeps apart")
+  }
+
+  if not audit.check_extra_costs(found.rivals, (l, r) => cost(left[l], right[r])) {
+    panic("the search gave a rival the wrong cost")
   }
 
   if not audit.check_certain(
@@ -118,3 +129,6 @@ pub fn reconcile<L: Any, R: Any>(
   if not has_every_pair { panic("the search left over two records that match") }
   found
 }
+
+// The default cost, which prefers nothing.
+pub fn no_cost<L: Any, R: Any>(_left: L, _right: R) -> Int { 0 }

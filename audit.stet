@@ -248,6 +248,23 @@ pub fn check_links(found: Outcome, may_match: pure fn(Size, Size) -> Bool) -> Bo
     })
 }
 
+// `cost` is given positions, so the pairs have to have passed check_links.
+pub fn check_extra_costs(rivals: [Rival], cost: pure fn(Size, Size) -> Int) -> Bool {
+  claim result == every rival in rivals {
+    rival.extra_cost == rules.cost_of(rival.matches, cost) - rules.cost_of(rival.instead_of, cost)
+  }
+
+  rivals.all(
+    rival => rival.extra_cost == cost_of(rival.matches, cost) - cost_of(rival.instead_of, cost)
+  )
+}
+
+fn cost_of(matches: [Match], cost: pure fn(Size, Size) -> Int) -> i128 {
+  claim result == rules.cost_of(matches, cost)
+
+  matches.sum(each => each.left.sum(l => each.right.sum(r => i128(cost(l, r)))))
+}
+
 pub fn check_certain(
   found: Outcome,
   left: [Int],

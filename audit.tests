@@ -137,6 +137,14 @@ test "twenty rivals for a contested match pass, and no more" {
   }) fails :too_many_rivals
 }
 
+test "a rival's extra cost has to be exact, and counts each pair of a group" {
+  rival = Rival { instead_of: [pair(0, 0)], matches: [Match { left: [0, 1], right: [1, 2] }] }
+  extra = 3 * i128(Int.max_value())
+  expect check_extra_costs([Rival { ..rival, extra_cost: extra }], (_, _) => Int.max_value())
+  wrong = Rival { ..rival, extra_cost: each(extra - 1, extra + 1, -extra, 0) }
+  expect not check_extra_costs([wrong], (_, _) => Int.max_value())
+}
+
 test "two leftovers that would match don't pass" {
   (left, right) = ([500, 100], [103, 7, 98])
   spare = Positions { left: [0, 1], right: [0, 1, 2] }

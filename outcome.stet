@@ -9,7 +9,12 @@ pub data Match { left: List<Size>, right: List<Size>, difference: Int = 0 }
 
 // A competing reading. Using `matches` in place of `instead_of` would be exactly as good. It may
 // take up leftovers, and leave others. Two rivals may overlap, so each is an alternative by itself.
-pub data Rival { instead_of: List<Match>, matches: List<Match> }
+pub data Rival {
+  instead_of: List<Match>,
+  matches: List<Match>,
+  // What `matches` cost, less what `instead_of` do.
+  extra_cost: i128 = 0,
+}
 
 // Each record is in exactly one of the three lists of matches, or among the leftovers. Each list of
 // matches is in order of their first left records.

@@ -9,6 +9,7 @@ pub fn reconcile_any(
   right: [Entry],
   allowed: [(Int, Int)],
   options: Options,
+  costs: Map<(Int, Int), Int>,
 ) -> Outcome {
   addup.reconcile(
     left,
@@ -17,5 +18,6 @@ pub fn reconcile_any(
     r => r.amount,
     (l, r) => allowed.has((l.id, r.id)),
     options,
+    (l, r) => costs.get((l.id, r.id)) else 0,
   )
 }

@@ -56,6 +56,13 @@ pub spec fn rivals_are_few(found: Outcome) -> Bool {
   found.rivals.size <= 20 * found.contested.size
 }
 
+// `cost` is given positions too.
+pub spec fn rivals_give_their_cost(found: Outcome, cost: pure fn(Size, Size) -> Int) -> Bool {
+  every rival in found.rivals {
+    rival.extra_cost == cost_of(rival.matches, cost) - cost_of(rival.instead_of, cost)
+  }
+}
+
 // No rival replaces a certain match, or uses any of its records.
 pub spec fn no_certain_has_a_rival(found: Outcome) -> Bool {
   opaque
@@ -201,6 +208,10 @@ pub spec fn explained_by(a: Int, b: Int) -> Int {
 }
 
 pub spec fn differences(matches: [Match]) -> Int { matches.sum(each => magnitude(each.difference)) }
+
+pub spec fn cost_of(matches: [Match], cost: pure fn(Size, Size) -> Int) -> Int {
+  matches.sum(each => each.left.sum(l => each.right.sum(r => cost(l, r))))
+}
 
 pub spec fn are_near(a: Int, b: Int, tolerance: Int) -> Bool { -tolerance <= a - b <= tolerance }
 

@@ -79,6 +79,13 @@ pub fn Ledger.explained(self, records: [Record]) -> i128 {
   if (left < 0) == (right < 0) { min(left.abs(), right.abs()) } else { 0 }
 }
 
+// Adds up the cost of each left record with each right one. The records have to be in order, and
+// `cost` is given positions.
+pub fn Ledger.cost_of(self, records: [Record], cost: fn(Size, Size) -> Int) -> i128 {
+  middle = records.partition_point(record => @is_left(record))
+  records[..middle].sum(l => records[middle..].sum(r => i128(cost(l, r - @left_count))))
+}
+
 // Whether each left record may belong with each right one.
 pub fn Ledger.are_linked(self, records: [Record]) -> Bool {
   records.all(a => not @is_left(a) or records.all(b => @is_left(b) or @links[a].has(b)))

@@ -15,6 +15,10 @@ pub data Edge { from: Size, to: Size, candidate: Size? }
 // in order.
 pub data Swap { removed: List<Size>, added: List<Size> }
 
+pub fn Swap.extra_cost(self, cost_of: fn(Size) -> i128) -> i128 {
+  @added.sum(cost_of) - @removed.sum(cost_of)
+}
+
 // The candidates of one of the readings.
 pub fn first(edges: [List<Edge>]) -> List<Size> {
   first_path(edges).filter_map(edge => edge.candidate)

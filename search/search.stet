@@ -7,10 +7,10 @@ import ./ledger { Cluster, Ledger, Record }
 import ./options { Options }
 import ./tangles
 
-// Fills in all but the leftovers.
-pub fn run(ledger: Ledger, options: Options) -> Outcome {
+// Fills in all but the leftovers. `cost` is given positions.
+pub fn run(ledger: Ledger, options: Options, cost: fn(Size, Size) -> Int) -> Outcome {
   var outcome = Outcome {}
-  for cluster in ledger.clusters() { add_cluster(edit outcome, ledger, cluster, options) }
+  for cluster in ledger.clusters() { add_cluster(edit outcome, ledger, cluster, options, cost) }
 
   outcome.certain.sort_by(each => each.left[0])
   outcome.contested.sort_by(each => each.left[0])
@@ -21,7 +21,13 @@ pub fn run(ledger: Ledger, options: Options) -> Outcome {
   outcome
 }
 
-fn add_cluster(edit outcome: Outcome, ledger: Ledger, cluster: Cluster, options: Options) {
+fn add_cluster(
+  edit outcome: Outcome,
+  ledger: Ledger,
+  cluster: Cluster,
+  options: Options,
+  cost: fn(Size, Size) -> Int,
+) {
   all = candidates.find_all(ledger, cluster, options) catch OutOfSteps {
     found = candidates.find_greedily(ledger, cluster, options)
     outcome.unconfirmed += found.map(candidate => to_match(ledger, candidate))
@@ -30,11 +36,17 @@ fn add_cluster(edit outcome: Outcome, ledger: Ledger, cluster: Cluster, options:
   }
 
   for positions in tangles.split(all) {
-    add_tangle(edit outcome, ledger, positions.map(at => all[at]), options)
+    add_tangle(edit outcome, ledger, positions.map(at => all[at]), options, cost)
   }
 }
 
-fn add_tangle(edit outcome: Outcome, ledger: Ledger, tangle: [Candidate], options: Options) {
+fn add_tangle(
+  edit outcome: Outcome,
+  ledger: Ledger,
+  tangle: [Candidate],
+  options: Options,
+  cost: fn(Size, Size) -> Int,
+) {
   best = choice.choose(ledger, tangle, options.max_steps)
   swaps = best.rivals else {
     outcome.unconfirmed += matches_at(ledger, tangle, best.chosen)
@@ -49,6 +61,7 @@ fn add_tangle(edit outcome: Outcome, ledger: Ledger, tangle: [Candidate], option
   outcome.rivals += swaps.map(swap => Rival {
     instead_of: matches_at(ledger, tangle, swap.removed),
     matches: matches_at(ledger, tangle, swap.added),
+    extra_cost: swap.extra_cost(at => ledger.cost_of(tangle[at].records, cost)),
   })
 }
 

@@ -37,7 +37,9 @@ pub fn Worth.checked(self) -> Worth {
   self
 }
 
-pub fn Worth.parts(self) -> [i128; 4] { [@explained, @matches, @negated_differences, @negated_cost] }
+pub fn Worth.parts(self) -> [i128; 4] {
+  [@explained, @matches, @negated_differences, @negated_cost]
+}
 
 pub fn Worth.map<E>(self, f: fn(i128) -> i128 fails E) -> Worth fails E {
   Worth {
