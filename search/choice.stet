@@ -27,6 +27,8 @@ Cost is Ordered
 pub data Choice {
   chosen: List<Size>,   // Positions in the tangle.
   rivals: List<Swap>?,  // None if the search didn't finish.
+  // If it did, these have the best readings.
+  edges: List<List<Edge>> = [],
 }
 
 const first_width = 32
@@ -56,7 +58,7 @@ pub fn choose(ledger: Ledger, tangle: [Candidate], max_steps: Int) -> Choice {
         return Choice { chosen, rivals: none }
       }
 
-      return Choice { chosen, rivals: swaps }
+      return Choice { chosen, rivals: swaps, edges: take pass.edges }
     }
 
     width *= 8

@@ -24,6 +24,28 @@ pub fn first(edges: [List<Edge>]) -> List<Size> {
   first_path(edges).filter_map(edge => edge.candidate)
 }
 
+// Every candidate of every reading.
+pub fn all_candidates(edges: [List<Edge>]) -> Set<Size> {
+  Set.of(without_dead_ends(edges).flat_map(turn => turn.edges.filter_map(edge => edge.candidate)))
+}
+
+// The same readings, with another one first. At each turn, it starts the first match that `accept`
+// takes, or else none.
+pub fn reordered(edges: [List<Edge>], accept: fn(Size) -> Bool) -> List<List<Edge>> {
+  var turns = without_dead_ends(edges).map(turn => turn.edges), node = 0
+  for edit turn in turns {
+    at = turn.find_where(
+      edge => edge.from == node and edge.candidate is some(each) and accept(each)
+    )
+      else turn.find_where(edge => edge.from == node and edge.candidate is none)
+      else panic("a best reading has a path")
+    node = turn[at].to
+    turn.swap(0, at)
+  }
+
+  turns
+}
+
 fn first_path(edges: [List<Edge>]) -> List<Edge> {
   var path = List<Edge>(), node = 0
   for turn in reverse edges {

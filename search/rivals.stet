@@ -25,11 +25,7 @@ pub fn find(
   edges: [List<Edge>],
   edit budget: Budget,
 ) -> List<Swap> {
-  var owners = Map<Record, Size>()
-  for at in chosen {
-    for record in tangle[at].records { owners[record] = at }
-  }
-
+  owners = twins.owners_of(tangle, chosen)
   families = Families.new(kinds, tangle, owners)
   exchanges = families.exchanges()
   ties = Ties.new(edges)

@@ -3,7 +3,7 @@
 // order of their turns, and the readings that it skips are found by exchanging twins afterward.
 import ./candidates { Candidate }
 import ./ledger { Record }
-import ./readings { Swap }
+import ./readings { Edge, Swap }
 
 // A record's turn, and its twin with the last turn before that.
 data Place { turn: Size, previous: Record? }
@@ -30,6 +30,21 @@ pub fn Queues.ahead_of(self, records: [Record], current: Record) -> List<Record>
 
 fn Queues.place(self, record: Record) -> Place {
   @places.get(record) else panic("each record of a tangle has a turn")
+}
+
+// Two candidates differ only in twins if this is the same for both.
+pub fn kinds_in(kinds: [Record], candidate: Candidate) -> List<Record> {
+  candidate.records.map(record => kinds[record]).sorted()
+}
+
+// Each matched record's chosen candidate.
+pub fn owners_of(tangle: [Candidate], chosen: [Size]) -> Map<Record, Size> {
+  var owners = Map<Record, Size>()
+  for at in chosen {
+    for record in tangle[at].records { owners[record] = at }
+  }
+
+  owners
 }
 
 // Where the twins of a tangle are in its chosen reading.
@@ -69,12 +84,13 @@ pub fn Families.new(kinds: [Record], tangle: [Candidate], owners: Map<Record, Si
 }
 
 // Returns an exchange for each record that has a twin somewhere else.
-pub fn Families.exchanges(self) -> List<Swap> {
-  @apart.map(((a, b)) => {
-    removed = [a, b].filter_map(record => @owners.get(record))
-    added = removed.map(at => @position_of(exchanged(@tangle[at].records, a, b)))
-    Swap { removed: removed.sorted(), added: added.sorted() }
-  })
+pub fn Families.exchanges(self) -> List<Swap> { @apart.map(((a, b)) => @exchange(a, b)) }
+
+// The twins can't be in the same match, or both left over.
+pub fn Families.exchange(self, a: Record, b: Record) -> Swap {
+  removed = [a, b].filter_map(record => @owners.get(record))
+  added = removed.map(at => @position_of(exchanged(@tangle[at].records, a, b)))
+  Swap { removed: removed.sorted(), added: added.sorted() }
 }
 
 fn exchanged(records: [Record], a: Record, b: Record) -> List<Record> {
@@ -118,10 +134,38 @@ fn Families.refilled(self, removed: [Size], wanted: [Size]) -> Swap {
   Swap { removed, added: added.sorted() }
 }
 
-// Two candidates differ only in twins if this is the same for both.
-fn Families.kinds_in(self, candidate: Size) -> List<Record> {
-  @tangle[candidate].records.map(record => @kinds[record]).sorted()
+// Makes the chosen reading the first of a pass's best ones. It has to be as good as they are. Then
+// one of them differs from it only in twins, so this puts that one first, and renames the twins.
+pub fn Families.put_first(self, edges: [List<Edge>]) -> List<List<Edge>> {
+  var wanted = Set.of(@owners.values()).keys().group_by(at => @kinds_in(at))
+  var names = Map<Record, Record>()
+  var turns = readings.reordered(edges, at => {
+    edit alike = wanted.get(@kinds_in(at)) else return false
+    chosen = alike.pop() else return false
+    new_names = @tangle[chosen].records.sorted_by(record => @kinds[record])
+    for place, record in @tangle[at].records.sorted_by(record => @kinds[record]) {
+      names[record] = new_names[place]
+    }
+
+    true
+  })
+
+  if @apart.is_empty() { return turns }
+  var spare = copy @spare
+  for edit turn in turns {
+    for edit edge in turn {
+      edge.candidate = edge.candidate.map(at => @position_of(@tangle[at].records.map(record => {
+        names.get_or_insert_by(record, () => {
+          spare.get_or_insert(@kinds[record], []).pop() else panic("as many twins are left over")
+        })
+      })))
+    }
+  }
+
+  turns
 }
+
+fn Families.kinds_in(self, candidate: Size) -> List<Record> { kinds_in(@kinds, @tangle[candidate]) }
 
 fn Families.position_of(self, records: [Record]) -> Size {
   @positions.get(records.sorted()) else panic("twins fit the same matches")
