@@ -16,13 +16,15 @@ pub data Rival {
   extra_cost: i128 = 0,
 }
 
-// Each record is in exactly one of the three lists of matches, or among the leftovers. Each list of
-// matches is in order of their first left records.
+// Each record is in exactly one certain, contested or unconfirmed match, or among the leftovers.
+// Each list of matches is in order of their first left records.
 pub data Outcome {
   // The search finished, and every best reading has these.
   certain: List<Match> = [],
   // The search finished, and found an equally good reading without each of these.
   contested: List<Match> = [],
+  // The contested matches that every cheapest best reading has. They're among the contested too.
+  preferred: List<Match> = [],
   // These add up, but the search ran out of steps, so there may be better readings.
   unconfirmed: List<Match> = [],
   leftovers: Positions = Positions {},
@@ -30,10 +32,19 @@ pub data Outcome {
   rivals: List<Rival> = [],
   // The records, matched or left over, whose search ran out of steps.
   unfinished: Positions = Positions {},
+  // The records whose search finished, but whose choice by cost ran out of steps. None of their
+  // matches is preferred, and a rival may be cheaper.
+  cost_unfinished: Positions = Positions {},
 }
 
 // The whole reading, whether certain or not.
 pub fn Outcome.matches(self) -> List<Match> { @certain + @contested + @unconfirmed }
+
+// The contested matches that aren't preferred, which are the ones still to ask about.
+pub fn Outcome.undecided(self) -> List<Match> {
+  preferred = Set.of(@preferred)
+  @contested.filter(each => not preferred.has(each))
+}
 
 // Whether every search finished, so that no reading is better than this one.
 pub fn Outcome.is_finished(self) -> Bool {

@@ -168,7 +168,7 @@ fn detour(turns: [Turn], path: [Edge], at: Size, through: Edge, edit budget: Bud
 
 // A detour may make changes that share no records. Each is a tie by itself, since otherwise making
 // just the best of them would beat a best reading. So this keeps only the one with the candidate.
-fn part_with(candidate: Size, tangle: [Candidate], swap: Swap) -> Swap {
+pub fn part_with(candidate: Size, tangle: [Candidate], swap: Swap) -> Swap {
   changed = swap.removed + swap.added
   for part in tangles.split(changed.map(at => tangle[at])) {
     if part.any(at => changed[at] == candidate) {
@@ -179,5 +179,5 @@ fn part_with(candidate: Size, tangle: [Candidate], swap: Swap) -> Swap {
     }
   }
 
-  panic("a detour adds the candidate that it goes through")
+  panic("the swap has the candidate")
 }

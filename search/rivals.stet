@@ -9,13 +9,13 @@ import ./readings { Edge, Fork, Swap, Ties }
 import ./twins { Families }
 
 // This covers the match that the caller gets, and checking it.
-const steps_to_show_a_match = 300
+pub const steps_to_show_a_match = 300
 
 // When many readings tie, further rivals would fill any budget, so they get a tenth of what's left.
 const parts_for_further_rivals = 10
 
 // Each tangle keeps to this by itself, so that its rivals don't depend on another's records.
-const rivals_for_a_contested_match = 20
+pub const rivals_for_a_contested_match = 20
 
 // `chosen` is the first reading of `edges`, which come from an exhaustive pass.
 pub fn find(

@@ -5,6 +5,7 @@ import ./candidates { Candidate }
 import ./choice
 import ./ledger { Cluster, Ledger, Record }
 import ./options { Options }
+import ./preference { Preference }
 import ./tangles
 
 // Fills in all but the leftovers. `cost` is given positions.
@@ -14,10 +15,13 @@ pub fn run(ledger: Ledger, options: Options, cost: fn(Size, Size) -> Int) -> Out
 
   outcome.certain.sort_by(each => each.left[0])
   outcome.contested.sort_by(each => each.left[0])
+  outcome.preferred.sort_by(each => each.left[0])
   outcome.unconfirmed.sort_by(each => each.left[0])
   outcome.rivals.sort_by(rival => rival.instead_of[0].left[0])
   outcome.unfinished.left.sort()
   outcome.unfinished.right.sort()
+  outcome.cost_unfinished.left.sort()
+  outcome.cost_unfinished.right.sort()
   outcome
 }
 
@@ -50,19 +54,41 @@ fn add_tangle(
   best = choice.choose(ledger, tangle, options.max_steps)
   swaps = best.rivals else {
     outcome.unconfirmed += matches_at(ledger, tangle, best.chosen)
-    records = Set.of(tangle.flat_map(candidate => candidate.records))
-    add_positions(edit outcome.unfinished, ledger, records.keys())
+    add_positions(edit outcome.unfinished, ledger, records_in(tangle))
     return
   }
 
+  // Costs have no say in what's certain.
   in_doubt = Set.of(swaps.flat_map(swap => swap.removed))
-  outcome.certain += matches_at(ledger, tangle, best.chosen.filter(at => not in_doubt.has(at)))
-  outcome.contested += matches_at(ledger, tangle, in_doubt.keys())
-  outcome.rivals += swaps.map(swap => Rival {
+  certain = Set.of(best.chosen.filter(at => not in_doubt.has(at)))
+  outcome.certain += matches_at(ledger, tangle, certain.keys())
+  if in_doubt.is_empty() { return }
+
+  var reading = Preference { chosen: best.chosen, rivals: swaps }
+  if tangle.any(candidate => ledger.cost_of(candidate.records, cost) != 0) {
+    reading = preference.choose(
+      ledger,
+      tangle,
+      best,
+      at => ledger.cost_of(tangle[at].records, cost),
+      options.max_steps,
+    ) catch OutOfSteps {
+      add_positions(edit outcome.cost_unfinished, ledger, records_in(tangle))
+      reading
+    }
+  }
+
+  outcome.contested += matches_at(ledger, tangle, reading.chosen.filter(at => not certain.has(at)))
+  outcome.preferred += matches_at(ledger, tangle, reading.preferred)
+  outcome.rivals += reading.rivals.map(swap => Rival {
     instead_of: matches_at(ledger, tangle, swap.removed),
     matches: matches_at(ledger, tangle, swap.added),
     extra_cost: swap.extra_cost(at => ledger.cost_of(tangle[at].records, cost)),
   })
+}
+
+fn records_in(tangle: [Candidate]) -> List<Record> {
+  Set.of(tangle.flat_map(candidate => candidate.records)).keys()
 }
 
 fn matches_at(ledger: Ledger, tangle: [Candidate], positions: [Size]) -> List<Match> {

@@ -1,0 +1,173 @@
+// Picks the cheapest of a tangle's best readings, and finds its rivals.
+//
+// A contested match is called preferred if no rival that costs the same removes it. So each match
+// that some cheapest reading lacks has to get such a rival, or the choice isn't finished.
+import random
+
+import ./budget { Budget }
+import ./candidates { Candidate }
+import ./choice { Choice }
+import ./knots { Cheapest, Knot }
+import ./ledger { Ledger, Record }
+import ./readings { Edge, Swap }
+import ./rivals { rivals_for_a_contested_match, steps_to_show_a_match }
+import ./tangles
+import ./twins { Families }
+import ./worth { Worth }
+
+pub data Preference { chosen: List<Size>, rivals: List<Swap>, preferred: List<Size> = [] }
+
+// This covers a candidate's worth, and sorting it among its twins and into its knot.
+const steps_to_weigh_a_candidate = 150
+const steps_to_rename_an_edge = 50
+const steps_to_try_an_exchange = 30
+
+// `best` comes from a search that finished. `cost_of` is given a position in the tangle.
+pub fn choose(
+  ledger: Ledger,
+  tangle: [Candidate],
+  best: Choice,
+  cost_of: fn(Size) -> i128,
+  max_steps: Int,
+) -> Preference {
+  var budget = Budget.new(max_steps)
+  budget.spend(tangle.size * steps_to_weigh_a_candidate)
+  worths = List.filled_by(tangle.size, at => Worth {
+    explained: ledger.explained(tangle[at].records),
+    matches: 1,
+    negated_differences: -i128(tangle[at].difference).abs(),
+    negated_cost: -cost_of(at),
+  })
+
+  var cheapest = Cheapest { chosen: [], contenders: [] }
+  start = Set.of(best.chosen)
+  for members in knots_of(tangle, in_best_readings(ledger.kinds, tangle, best.edges)) {
+    if members.size == 1 {
+      cheapest.chosen += members
+    } else {
+      var knot = Knot.new(tangle, worths, members, start, edit budget)
+      found = knot.cheapest(edit budget)
+      cheapest.chosen += found.chosen
+      cheapest.contenders += found.contenders
+    }
+  }
+
+  plain = plain_rivals(ledger.kinds, tangle, worths, cheapest.chosen, best.edges, edit budget)
+  var shown = Shown {}
+  for swap in plain {
+    if extra_cost(worths, swap) == 0 { shown.add_if_new_doubt(swap) }
+  }
+
+  shown.add_ties(tangle, worths, cheapest, edit budget)
+  tied = copy shown.in_doubt
+  for swap in plain { shown.add_if_new_doubt(swap) }
+  for swap in plain {
+    if shown.swaps.size < shown.in_doubt.size * rivals_for_a_contested_match {
+      shown.swaps.add(swap)
+    }
+  }
+
+  Preference {
+    chosen: cheapest.chosen,
+    rivals: shown.swaps.keys(),
+    preferred: shown.in_doubt.difference(tied).keys(),
+  }
+}
+
+// The candidates that some best reading has. The pass only shows one of each choice of twins.
+fn in_best_readings(kinds: [Record], tangle: [Candidate], edges: [List<Edge>]) -> List<Size> {
+  seen = Set.of(readings.all_candidates(edges).map(at => twins.kinds_in(kinds, tangle[at])))
+  List
+    .filled_by(tangle.size, at => Size(at))
+    .filter(at => seen.has(twins.kinds_in(kinds, tangle[at])))
+}
+
+// Splits some of a tangle's candidates into sets that share no records, and keeps their order.
+fn knots_of(tangle: [Candidate], positions: [Size]) -> List<List<Size>> {
+  tangles.split(positions.map(at => tangle[at])).map(part => part.map(at => positions[at]))
+}
+
+fn extra_cost(worths: [Worth], swap: Swap) -> i128 {
+  swap.extra_cost(at => -worths[at].negated_cost)
+}
+
+// The rivals that the reading would have with no cost, and each match's cheapest exchange of twins.
+// The cheapest come first.
+fn plain_rivals(
+  kinds: [Record],
+  tangle: [Candidate],
+  worths: [Worth],
+  chosen: [Size],
+  edges: [List<Edge>],
+  edit budget: Budget,
+) -> List<Swap> {
+  owners = twins.owners_of(tangle, chosen)
+  families = Families.new(kinds, tangle, owners)
+  by_kind = Set.of(tangle.flat_map(each => each.records)).keys().group_by(record => kinds[record])
+
+  var swaps = List<Swap>()
+  for at in chosen {
+    var least: Swap? = none
+    for record in tangle[at].records {
+      for twin in by_kind.get(kinds[record]) else panic("a record is of its own kind") {
+        if least is some(swap) and extra_cost(worths, swap) == 0 { break }
+        if owners.get(twin) == at { continue }
+        budget.spend(steps_to_try_an_exchange)
+        swap = families.exchange(record, twin)
+        if least is some(other) and extra_cost(worths, other) <= extra_cost(worths, swap) {
+          continue
+        }
+
+        least = swap
+      }
+    }
+
+    if least is some(swap) {
+      budget.spend((swap.removed.size + swap.added.size) * steps_to_show_a_match)
+      swaps.push(swap)
+    }
+  }
+
+  budget.spend(edges.sum(turn => turn.size) * steps_to_rename_an_edge)
+  swaps += rivals.find(kinds, tangle, chosen, families.put_first(edges), edit budget)
+  swaps.sorted_by(swap => extra_cost(worths, swap))
+}
+
+// The rivals so far, and the chosen candidates that they remove. Those that cost the same are all
+// added first. Until the further rivals, each puts another match in doubt, so they always fit.
+type Shown { swaps: Set<Swap> = Set(), in_doubt: Set<Size> = Set() }
+
+fn Shown.add_if_new_doubt(edit self, swap: Swap) {
+  if swap.removed.all(at => @in_doubt.has(at)) { return }
+  @swaps.add(swap)
+  @in_doubt.extend(swap.removed)
+}
+
+// Searches for a tie without each match that has none yet.
+fn Shown.add_ties(
+  edit self,
+  tangle: [Candidate],
+  worths: [Worth],
+  cheapest: Cheapest,
+  edit budget: Budget,
+) {
+  chosen = Set.of(cheapest.chosen)
+  var rng = random.new(1)
+  for members in knots_of(tangle, cheapest.contenders) {
+    own = Set.of(members.filter(at => chosen.has(at)))
+    var open = own.filter(at => not @in_doubt.has(at)).keys()
+    if members.size == 1 or open.is_empty() { continue }
+
+    // If a chain's matches can all move along, taking them in order could give a tie of each
+    // length.
+    rng.shuffle(edit open)
+    var knot = Knot.new(tangle, worths, members, chosen, edit budget)
+    for at in open {
+      if @in_doubt.has(at) { continue }
+      tie = Set.of(knot.tie_without(at, edit budget) else continue)
+      change = Swap { removed: own.difference(tie).keys(), added: tie.difference(own).keys() }
+      budget.spend((change.removed.size + change.added.size) * steps_to_show_a_match)
+      @add_if_new_doubt(readings.part_with(at, tangle, change))
+    }
+  }
+}
