@@ -210,3 +210,25 @@ test "so does a choice among two hundred equal payments" {
     steps => numbered(steps, addup.no_cost),
   ) > 0
 }
+
+test "one customer's hard ties don't spoil another's" {
+  hard = List.filled_by(30, at => Entry { day: at + 1, tenant: 1 })
+  outcome = addup.reconcile(
+    on_days([32]) + hard,
+    on_days([0, 30, 60]) + hard,
+    payment => payment.cents,
+    bill => bill.cents,
+    (payment, bill) => payment.tenant == bill.tenant,
+    Options { max_steps: 480_000 },
+    (payment, bill) => if payment.tenant == 0 {
+      by_days(payment, bill)
+    } else {
+      by_products(payment, bill)
+    },
+  )
+
+  expect outcome.is_finished() and outcome.contested.size == 31
+  expect outcome.preferred == [pair(0, 1)]
+  expect outcome.cost_unfinished
+    == Positions { left: List.filled_by(30, at => at + 1), right: List.filled_by(30, at => at + 3) }
+}

@@ -10,6 +10,7 @@ pub data Puzzle {
   max_left: Size = 5,
   max_right: Size = 5,
   max_records: Size = 7,
+  costs: Map<(Size, Size), Int> = Map(),  // A pair that isn't here costs 0.
 }
 
 // Positions in the two lists, in order.
@@ -56,6 +57,35 @@ pub fn Puzzle.magnified(self, edit rng: random.Rng) -> Puzzle {
 fn magnify(number: Int, unit: Int, edit rng: random.Rng) -> Int {
   exact = i128(number) * unit + [0, 0, 0, 0, 1, -1][rng.below(6)]
   Int(exact.clamp(Int.min_value(), Int.max_value()))
+}
+
+// The same puzzle with a cost for each pair that may belong together. Some kinds of cost leave many
+// ties, and some are as large as can be.
+pub fn Puzzle.priced(self, edit rng: random.Rng) -> Puzzle {
+  var priced = self
+  kind = rng.below(7)
+  for l in 0..@left.size {
+    for r in 0..@right.size {
+      if @apart.has((l, r)) { continue }
+      priced.costs[(l, r)] = match kind {
+        0 => rng.between(-100, 100)
+        1 => -Int(rng.chance(0.2))
+        2 => (l - r).abs()
+        3 => r
+        4 => 7
+        5 => Int.max_value() - rng.below(3)
+        else => [Int.min_value(), -1, 0, Int.max_value()][rng.below(4)]
+      }
+    }
+  }
+
+  priced
+}
+
+pub fn Puzzle.cost(self, reading: [Groups]) -> i128 {
+  reading.sum(groups => {
+    groups.left.sum(l => groups.right.sum(r => i128(@costs.get((l, r)) else 0)))
+  })
 }
 
 pub fn Puzzle.difference(self, groups: Groups) -> i128 {
@@ -127,7 +157,8 @@ fn subsets(positions: [Size]) -> List<List<Size>> {
   all
 }
 
-// How good the best readings are, the matches that all of them have, and those that any has.
+// How good the best readings are, the matches that all of them have, and those that any has. If
+// the puzzle has costs, that's of the cheapest best readings.
 pub data Verdict { rank: Rank, always: Set<Groups>, sometimes: Set<Groups> }
 
 pub fn Puzzle.verdict(self) -> Verdict {
@@ -152,19 +183,20 @@ fn Puzzle.best_readings(self) -> List<List<Groups>> {
   List.filled_by(readings.size, at => at).filter(at => ranks[at] == best).map(at => readings[at])
 }
 
-// Less is better: more explained, then more matches, then smaller differences.
-pub type Rank = (i128, Int, i128)
+// Less is better: more explained, then more matches, then smaller differences, then a lower cost.
+pub type Rank = (i128, Int, i128, i128)
 
 pub fn Puzzle.rank(self, reading: [Groups]) -> Rank {
   (
     -reading.sum(groups => @explained(groups)),
     -reading.size,
     reading.sum(groups => @difference(groups).abs()),
+    @cost(reading),
   )
 }
 
 // The rank of two readings together, if they share no records.
-pub fn joined(a: Rank, b: Rank) -> Rank { (a.0 + b.0, a.1 + b.1, a.2 + b.2) }
+pub fn joined(a: Rank, b: Rank) -> Rank { (a.0 + b.0, a.1 + b.1, a.2 + b.2, a.3 + b.3) }
 
 fn Puzzle.explained(self, groups: Groups) -> i128 {
   left = groups.left.sum(l => i128(@left[l]))

@@ -21,6 +21,10 @@ fn solve(puzzle: Puzzle, max_steps: Size = 10_000_000) -> Outcome {
       max_records: puzzle.max_records,
       max_steps,
     },
+    (l, r) => {
+      if puzzle.apart.has((l, r)) { panic("the cost was asked of a pair that fails the test") }
+      puzzle.costs.get((l, r)) else 0
+    },
   )
 }
 
@@ -28,8 +32,9 @@ fn groups_of(matches: [Match]) -> List<Groups> {
   matches.map(each => Groups { left: each.left, right: each.right })
 }
 
-// What has to hold whether or not the search finished.
-fn expect_sound(puzzle: Puzzle, outcome: Outcome, verdict: Verdict) {
+// What has to hold whether or not the search finished. The puzzle and its verdict have no costs,
+// even if the outcome was chosen by some.
+fn expect_sound(puzzle: Puzzle, outcome: Outcome, verdict: Verdict, has_costs: Bool = false) {
   reading = groups_of(outcome.matches())
   expect puzzle.is_reading(reading)
   expect puzzle.leftovers(reading)
@@ -52,7 +57,14 @@ fn expect_sound(puzzle: Puzzle, outcome: Outcome, verdict: Verdict) {
     kept = reading.filter(groups => not groups_of(rival.instead_of).has(groups))
     other = kept + groups_of(rival.matches)
     expect puzzle.is_reading(other) and puzzle.rank(other) == puzzle.rank(reading)
-    expect_no_needless_change(puzzle, rival)
+
+    // Showing a tie in cost may take a move of several twins.
+    if not has_costs or rival.extra_cost != 0 { expect_no_needless_change(puzzle, rival) }
+  }
+
+  if not has_costs {
+    expect outcome.preferred.is_empty() and outcome.cost_unfinished == Positions {}
+    expect outcome.rivals.all(rival => rival.extra_cost == 0)
   }
 
   if outcome.is_finished() {
@@ -90,15 +102,22 @@ fn limited_to(puzzle: Puzzle, records: Positions) -> Puzzle {
 }
 
 fn expect_in_order(outcome: Outcome) {
-  var lists: List<List<Match>> = [outcome.certain, outcome.contested, outcome.unconfirmed]
+  var lists: List<List<Match>> = [
+    outcome.certain,
+    outcome.contested,
+    outcome.preferred,
+    outcome.unconfirmed,
+  ]
   for rival in outcome.rivals { lists += [rival.instead_of, rival.matches] }
   for matches in lists {
     expect matches.all(each => each.left.is_sorted() and each.right.is_sorted())
     expect matches.map(each => each.left[0]).is_sorted()
   }
 
-  for positions in [outcome.unfinished.left, outcome.unfinished.right] {
-    expect positions == Set.of(positions).keys().sorted()
+  for records in [outcome.unfinished, outcome.cost_unfinished] {
+    for positions in [records.left, records.right] {
+      expect positions == Set.of(positions).keys().sorted()
+    }
   }
 }
 
@@ -250,4 +269,92 @@ test "a crowd of near amounts, which takes the widest passes, agrees with the sw
   outcome = solve(puzzle, Options {}.max_steps)
   expect outcome.is_finished()
   expect_sound(puzzle, outcome, sweep.verdict(puzzle))
+}
+
+// What has to hold of a choice by cost, wherever the steps run out. `best` is the verdict on the
+// puzzle with no costs, and `cheapest` is with them. Returns whether both searches finished.
+fn expect_sound_by_cost(priced: Puzzle, max_steps: Size, best: Verdict, cheapest: Verdict) -> Bool {
+  plain = Puzzle { ..priced, costs: Map() }
+  (outcome, without) = (solve(priced, max_steps), solve(plain, max_steps))
+  expect_sound(plain, outcome, best, has_costs: true)
+  expect outcome.certain == without.certain and outcome.unconfirmed == without.unconfirmed
+  expect outcome.unfinished == without.unfinished
+  expect plain.rank(groups_of(outcome.matches())) == plain.rank(groups_of(without.matches()))
+
+  for rival in outcome.rivals {
+    expect rival.extra_cost
+      == priced.cost(groups_of(rival.matches)) - priced.cost(groups_of(rival.instead_of))
+  }
+
+  named = Groups { left: outcome.cost_unfinished.left, right: outcome.cost_unfinished.right }
+  expect not named.left.any(l => outcome.unfinished.left.has(l))
+  expect outcome.preferred.all(each => outcome.contested.has(each))
+  for each in outcome.contested {
+    groups = Groups { left: each.left, right: each.right }
+    extras =
+      outcome.rivals.filter(rival => rival.instead_of.has(each)).map(rival => rival.extra_cost)
+    if groups.without(named).size() == 0 {
+      expect not outcome.preferred.has(each)
+    } else {
+      expect groups.without(named) == groups and cheapest.sometimes.has(groups)
+      expect outcome.preferred.has(each) == cheapest.always.has(groups)
+      expect extras.all(extra => extra >= 0) and extras.has(0) != outcome.preferred.has(each)
+    }
+  }
+
+  if not outcome.is_finished() or named.size() > 0 { return false }
+  expect priced.rank(groups_of(outcome.matches())) == cheapest.rank
+  true
+}
+
+test "a cost gives a cheapest best reading, and tells preferred from undecided" (seed: u32) {
+  set_time_limit(120s)
+  var rng = random.new(seed)
+  for _ in 0..10 {
+    var puzzle = model.random_puzzle(edit rng)
+    if rng.chance(0.2) { puzzle = puzzle.magnified(edit rng) }
+    priced = puzzle.priced(edit rng)
+    expect expect_sound_by_cost(priced, 10_000_000, puzzle.verdict(), priced.verdict())
+  }
+}
+
+// Raises the limit on steps by a part of itself until both searches finish.
+fn expect_sound_by_cost_at_any_limit(
+  puzzle: Puzzle,
+  first_limit: Size,
+  growth: Size,
+  edit rng: random.Rng,
+) {
+  priced = puzzle.priced(edit rng)
+  (best, cheapest) = (sweep.verdict(puzzle), sweep.verdict(priced))
+  var max_steps = first_limit
+  while not expect_sound_by_cost(priced, max_steps, best, cheapest) {
+    expect max_steps < Options {}.max_steps
+    max_steps += 1000 + rng.below(growth * max_steps + 1)
+  }
+}
+
+test "a choice by cost among twins agrees with the sweep, wherever it's cut short" (seed: u32) {
+  set_time_limit(120s)
+  var rng = random.new(seed)
+  expect_sound_by_cost_at_any_limit(shapes.repeats(edit rng), 0, 1, edit rng)
+}
+
+test "so does one among round amounts, with more ties than can be shown" (seed: u32) {
+  set_time_limit(120s)
+  var rng = random.new(seed)
+  expect_sound_by_cost_at_any_limit(shapes.round(rng.between(1, 3), edit rng), 300_000, 6, edit rng)
+}
+
+test "so does one along a chain of dates" (seed: u32) {
+  set_time_limit(120s)
+  var rng = random.new(seed)
+  expect_sound_by_cost_at_any_limit(shapes.chain(edit rng), 100_000, 6, edit rng)
+}
+
+test "with a cost too, one payment has a rival for each other group, up to twenty" (seed: u32) {
+  set_time_limit(120s)
+  var rng = random.new(seed)
+  puzzle = shapes.round(1, edit rng)
+  expect solve(puzzle.priced(edit rng)).rivals.size == solve(puzzle).rivals.size
 }
