@@ -4,6 +4,8 @@
 // The best packing of the candidates may use some of them in part, so no reading is worth more. If
 // it doesn't, it's a reading itself, as it always is when each match is one to one. Otherwise two
 // records are together in just part of it, and the search tries both joining and parting them.
+import bitset { BitSet }
+
 import ./budget { Budget }
 import ./candidates { Candidate }
 import ./ledger { Record }
@@ -49,10 +51,36 @@ pub data Cheapest { chosen: List<Size>, contenders: List<Size> }
 pub fn Knot.cheapest(edit self, edit budget: Budget) -> Cheapest {
   @chosen = @search(just_above(@worth_of(@chosen)), :best, edit budget) else @chosen
   @packing.improve(edit budget)
-  Cheapest {
-    chosen: @positions(@chosen),
-    contenders: @positions(@packing.contenders(@worth_of(@chosen))),
+  Cheapest { chosen: @positions(@chosen), contenders: @positions(@contenders()) }
+}
+
+// If a record has to be matched, and only one contender has it, that rules out the contenders that
+// overlap it, and so on. This usually leaves few ties to search for, each in a small knot.
+fn Knot.contenders(self) -> List<Size> {
+  target = @worth_of(@chosen)
+  var alive = BitSet.of(@packing.contenders(target)), counts = List.filled(@packing.row_count(), 0)
+  for column in alive.list() {
+    for row in @rows_of(column) { counts[row] += 1 }
   }
+
+  full = BitSet.of(@packing.full_rows(target))
+  var is_cleared = BitSet.of([match_row]), forced = full.list().filter(row => counts[row] == 1)
+  while forced.pop() is some(row) {
+    if is_cleared.has(row) { continue }
+    only = @packing.users_of(row).first_where(at => alive.has(at)) else panic("a reading fills it")
+    for taken in @rows_of(only) {
+      if not is_cleared.add(taken) { continue }
+      for column in @packing.users_of(taken) {
+        if column == only or not alive.remove(column) { continue }
+        for other in @rows_of(column) {
+          counts[other] -= 1
+          if counts[other] == 1 and full.has(other) { forced.push(other) }
+        }
+      }
+    }
+  }
+
+  alive.list()
 }
 
 // Returns a reading that lacks a candidate, and is worth as much as the knot's, if there is one.

@@ -72,3 +72,19 @@ test "an odd number of equal halves doesn't need every way of pairing them tried
   paired = knot.cheapest(edit budget).chosen.flat_map(at => tangle[at].records)
   expect paired.sorted() == List.filled_by(20, at => Record(at + 1))
 }
+
+// Half of these pairs are worth just what their records' prices come to.
+test "if one way of pairing is cheapest, its pairs are the only contenders" {
+  var tangle = List<Candidate>(), worths = List<Worth>(), budget = Budget.new(10_000_000)
+  for l in 0..40 {
+    for r in 0..40 {
+      tangle.push(Candidate { records: [l, 40 + r], difference: 0 })
+      worths.push(Worth { matches: 1, negated_cost: -(l - r).abs() })
+    }
+  }
+
+  members = List.filled_by(tangle.size, at => Size(at))
+  start = Set.of(List.filled_by(40, l => Size(40 * l + 39 - l)))
+  var knot = Knot.new(tangle, worths, members, start, edit budget)
+  expect knot.cheapest(edit budget).contenders == List.filled_by(40, l => Size(41 * l))
+}

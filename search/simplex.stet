@@ -113,6 +113,12 @@ pub fn Packing.contenders(self, target: Worth) -> List<Size> {
   columns
 }
 
+// After `improve`, every packing of whole columns that's worth this much fills these rows.
+pub fn Packing.full_rows(self, target: Worth) -> List<Size> {
+  surplus = @surplus(target)
+  @placed.filter(row => @prices[row] > surplus)
+}
+
 // Returns false if the column was banned already.
 pub fn Packing.ban(edit self, column: Size, edit budget: Budget) -> Bool {
   if replace(edit @is_banned[column], true) { return false }
