@@ -65,6 +65,18 @@ pub fn choose(ledger: Ledger, tangle: [Candidate], max_steps: Int) -> Choice {
   }
 }
 
+// The edges of every reading that's as good as `best`, which has to be a best one.
+pub fn all_best(
+  ledger: Ledger,
+  tangle: [Candidate],
+  best: [Size],
+  edit budget: Budget,
+) -> List<List<Edge>> {
+  stages = plan(ledger, tangle)
+  (to_beat, _) = smallest_first(ledger, tangle, stages, best)
+  run_pass(stages, to_beat, Int.max_value(), edit budget).edges
+}
+
 // A turn, as a pass needs it. Each record has a bit from when a candidate first reaches it until
 // its turn. Bits are then reused, so a long tangle needs no more of them than a short one.
 type Stage { balance: Balance, share: Int, bit: Size, moves: List<Move> }

@@ -5,10 +5,13 @@
 // it doesn't, it's a reading itself, as it always is when each match is one to one. Otherwise two
 // records are together in just part of it, and the search tries both joining and parting them.
 import bitset { BitSet }
+import random
 
 import ./budget { Budget }
 import ./candidates { Candidate }
 import ./ledger { Record }
+import ./readings { Swap }
+import ./rivals { steps_to_show_a_match }
 import ./simplex { Column, Packing, Portion }
 import ./worth { Worth }
 
@@ -83,8 +86,35 @@ fn Knot.contenders(self) -> List<Size> {
   alive.list()
 }
 
+// The knot's reading has to be a cheapest one. Between them, these swaps remove each of the `open`
+// candidates that a reading which is worth as much does without.
+pub fn Knot.ties(
+  edit self,
+  tangle: [Candidate],
+  take open: List<Size>,
+  edit budget: Budget,
+) -> List<Swap> {
+  // If a chain's matches can all move along, taking them in order could give a tie of each length.
+  var rng = random.new(1)
+  rng.shuffle(edit open)
+
+  own = Set.of(@positions(@chosen))
+  var swaps = List<Swap>(), removed = Set<Size>()
+  for at in open {
+    if removed.has(at) { continue }
+    tie = Set.of(@tie_without(at, edit budget) else continue)
+    change = Swap { removed: own.difference(tie).keys(), added: tie.difference(own).keys() }
+    budget.spend((change.removed.size + change.added.size) * steps_to_show_a_match)
+    swap = readings.part_with(at, tangle, change)
+    removed.extend(swap.removed)
+    swaps.push(swap)
+  }
+
+  swaps
+}
+
 // Returns a reading that lacks a candidate, and is worth as much as the knot's, if there is one.
-pub fn Knot.tie_without(edit self, candidate: Size, edit budget: Budget) -> List<Size>? {
+fn Knot.tie_without(edit self, candidate: Size, edit budget: Budget) -> List<Size>? {
   column = @members.partition_point(at => at < candidate)
   banned = @ban_all([column], edit budget)
   tie = @search(@worth_of(@chosen), :first, edit budget)

@@ -44,6 +44,17 @@ pub fn Ledger.new(left: [Int], right: [Int], may_match: fn(Size, Size) -> Bool) 
   Ledger { left_count: left.size, amounts, links, kinds }
 }
 
+// A ledger of just these records, which have to be in order, and are numbered afresh. None has a
+// twin. It has no links either, so it's only for choosing among candidates.
+pub fn Ledger.excerpt(self, records: [Record]) -> Ledger {
+  Ledger {
+    left_count: records.count(record => @is_left(record)),
+    amounts: records.map(record => @amounts[record]),
+    links: [],
+    kinds: List.filled_by(records.size, at => Record(at)),
+  }
+}
+
 pub fn Ledger.is_left(self, record: Record) -> Bool { record < @left_count }
 
 // Some records' left total less their right, for the caller's positive amounts and for the negative

@@ -2,13 +2,12 @@
 //
 // A contested match is called preferred if no rival that costs the same removes it. So each match
 // that some cheapest reading lacks has to get such a rival, or the choice isn't finished.
-import random
-
 import ./budget { Budget }
 import ./candidates { Candidate }
 import ./choice { Choice }
 import ./knots { Cheapest, Knot }
 import ./ledger { Ledger, Record }
+import ./narrow
 import ./readings { Edge, Swap }
 import ./rivals { rivals_for_a_contested_match, steps_to_show_a_match }
 import ./tangles
@@ -21,6 +20,10 @@ pub data Preference { chosen: List<Size>, rivals: List<Swap>, preferred: List<Si
 const steps_to_weigh_a_candidate = 150
 const steps_to_rename_an_edge = 50
 const steps_to_try_an_exchange = 30
+
+// Packing suits a knot with many twins, and a pass suits a narrow one with many groups, so they
+// take turns. Packing goes first, and this is usually enough for it.
+const first_steps_for_a_candidate = 4000
 
 // `best` comes from a search that finished. `cost_of` is given a position in the tangle.
 pub fn choose(
@@ -45,8 +48,15 @@ pub fn choose(
     if members.size == 1 {
       cheapest.chosen += members
     } else {
-      var knot = Knot.new(tangle, worths, members, start, edit budget)
-      found = knot.cheapest(edit budget)
+      found = budget.either(
+        members.size * first_steps_for_a_candidate,
+        (edit part) => {
+          var knot = Knot.new(tangle, worths, members, start, edit part)
+          knot.cheapest(edit part)
+        },
+        (edit part) => narrow.cheapest(ledger, tangle, worths, members, start, edit part),
+      )
+
       cheapest.chosen += found.chosen
       cheapest.contenders += found.contenders
     }
@@ -58,7 +68,7 @@ pub fn choose(
     if extra_cost(worths, swap) == 0 { shown.add_if_new_doubt(swap) }
   }
 
-  shown.add_ties(tangle, worths, cheapest, edit budget)
+  shown.add_ties(ledger, tangle, worths, cheapest, edit budget)
   tied = copy shown.in_doubt
   for swap in plain { shown.add_if_new_doubt(swap) }
   for swap in plain {
@@ -146,28 +156,25 @@ fn Shown.add_if_new_doubt(edit self, swap: Swap) {
 // Searches for a tie without each match that has none yet.
 fn Shown.add_ties(
   edit self,
+  ledger: Ledger,
   tangle: [Candidate],
   worths: [Worth],
   cheapest: Cheapest,
   edit budget: Budget,
 ) {
   chosen = Set.of(cheapest.chosen)
-  var rng = random.new(1)
   for members in knots_of(tangle, cheapest.contenders) {
-    own = Set.of(members.filter(at => chosen.has(at)))
-    var open = own.filter(at => not @in_doubt.has(at)).keys()
+    open = members.filter(at => chosen.has(at) and not @in_doubt.has(at))
     if members.size == 1 or open.is_empty() { continue }
+    ties = budget.either(
+      members.size * first_steps_for_a_candidate,
+      (edit part) => {
+        var knot = Knot.new(tangle, worths, members, chosen, edit part)
+        knot.ties(tangle, open, edit part)
+      },
+      (edit part) => narrow.ties(ledger, tangle, worths, members, chosen, edit part),
+    )
 
-    // If a chain's matches can all move along, taking them in order could give a tie of each
-    // length.
-    rng.shuffle(edit open)
-    var knot = Knot.new(tangle, worths, members, chosen, edit budget)
-    for at in open {
-      if @in_doubt.has(at) { continue }
-      tie = Set.of(knot.tie_without(at, edit budget) else continue)
-      change = Swap { removed: own.difference(tie).keys(), added: tie.difference(own).keys() }
-      budget.spend((change.removed.size + change.added.size) * steps_to_show_a_match)
-      @add_if_new_doubt(readings.part_with(at, tangle, change))
-    }
+    for swap in ties { @add_if_new_doubt(swap) }
   }
 }

@@ -29,6 +29,30 @@ pub fn all_candidates(edges: [List<Edge>]) -> Set<Size> {
   Set.of(without_dead_ends(edges).flat_map(turn => turn.edges.filter_map(edge => edge.candidate)))
 }
 
+// Leaves only the cheapest readings, by keeping the cheapest ways into each node.
+pub fn cheapest(edges: [List<Edge>], cost_of: fn(Size) -> i128) -> List<List<Edge>> {
+  var least = Map<Size, i128>.of_pairs([(0, 0)])
+  without_dead_ends(edges).map(turn => {
+    totals = turn.edges.map(edge => {
+      before = least.get(edge.from) else panic("a live node has a way in")
+      if edge.candidate is some(at) { before + cost_of(at) } else { before }
+    })
+
+    least.clear()
+    for at, edge in turn.edges {
+      edit total = least.get_or_insert(edge.to, totals[at])
+      total = min(total, totals[at])
+    }
+
+    var kept = List<Edge>()
+    for at, edge in turn.edges {
+      if least.get(edge.to) == totals[at] { kept.push(edge) }
+    }
+
+    kept
+  })
+}
+
 // The same readings, with another one first. At each turn, it starts the first match that `accept`
 // takes, or else none.
 pub fn reordered(edges: [List<Edge>], accept: fn(Size) -> Bool) -> List<List<Edge>> {

@@ -352,6 +352,12 @@ test "so does one along a chain of dates" (seed: u32) {
   expect_sound_by_cost_at_any_limit(shapes.chain(edit rng), 100_000, 6, edit rng)
 }
 
+test "so does a tenant's, with missed months, double payments and halves" (seed: u32) {
+  set_time_limit(120s)
+  var rng = random.new(seed)
+  expect_sound_by_cost_at_any_limit(shapes.tenancy(30, edit rng), 100_000, 6, edit rng)
+}
+
 test "with a cost too, one payment has a rival for each other group, up to twenty" (seed: u32) {
   set_time_limit(120s)
   var rng = random.new(seed)

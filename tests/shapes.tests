@@ -81,6 +81,32 @@ pub fn round(payments: Size, edit rng: random.Rng) -> Puzzle {
   }
 }
 
+// A tenant's monthly bills, some of which are missed, paid two at a time or paid in halves. Such
+// groups overlap in odd circles, which a packing would use in part.
+pub fn tenancy(months: Size, edit rng: random.Rng) -> Puzzle {
+  var left = List<Int>(), paid = List<Int>()
+  for month in 0..months {
+    amounts: List<Int> = match rng.below(10) {
+      0..=2 => []
+      3 | 4 => [1800]
+      5 | 6 => [450, 450]
+      7 => [450]
+      else => [900]
+    }
+
+    left += amounts
+    paid.grow_to(left.size, month)
+  }
+
+  Puzzle {
+    left,
+    right: List.filled(months, 900),
+    apart: pairs_where(paid, List.filled_by(months, at => at), (l, r) => not (-1 <= l - r <= 3)),
+    max_left: 2,
+    max_records: 3,
+  }
+}
+
 // One list's amounts are positive, and the reading matches each exactly and one to one. The other
 // list also has records that cancel out, and stray amounts of any sign.
 pub fn settled(edit rng: random.Rng) -> (Puzzle, List<Groups>) {
