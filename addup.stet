@@ -35,7 +35,8 @@ pub type Steps = options.Steps
 // pair. The stricter it is, the sooner the search finishes, and the fewer totals agree by chance.
 //
 // `cost` says how unlikely a pair is, and is only asked of pairs that pass may_match. A match costs
-// the sum over each of its left records with each of its right ones.
+// the sum over each of its left records with each of its right ones. The reading is a cheapest
+// one of the best, and the contested matches that all of those have are also listed as preferred.
 pub fn reconcile<L: Any, R: Any>(
   left: [L],
   right: [R],
@@ -63,7 +64,13 @@ pub fn reconcile<L: Any, R: Any>(
   claim rules.rivals_spare_the_rest(result)
 
   // Each rival says exactly how much more it costs.
-  claim rules.rivals_give_their_cost(result, (l, r) => cost(left[l], right[r]))
+  claim rules.rivals_give_their_cost(result.rivals, left, right, cost)
+
+  // A match is never preferred over a rival that's as cheap, or by a choice that ran out of steps.
+  claim rules.preferred_beat_their_rivals(result)
+
+  // Unless the caller is told of that, no rival is cheaper, and each undecided match has a tie.
+  claim rules.costs_are_settled_or_named(result)
 
   // Rivals never swamp the outcome.
   claim rules.rivals_are_few(result)
@@ -106,8 +113,12 @@ pub fn reconcile<L: Any, R: Any>(
     panic("the search matched records that the test keeps apart")
   }
 
-  if not audit.check_extra_costs(found.rivals, (l, r) => cost(left[l], right[r])) {
+  if not audit.check_extra_costs(found.rivals, left, right, cost) {
     panic("the search gave a rival the wrong cost")
+  }
+
+  if not (audit.check_preferred(found) and audit.check_settled(found)) {
+    panic("the search's preferred matches are at odds with their rivals")
   }
 
   if not audit.check_certain(

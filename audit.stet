@@ -219,9 +219,11 @@ fn check_unfinished(found: Outcome) -> Bool {
   (left, right) = (Set.of(found.unfinished.left), Set.of(found.unfinished.right))
   found.certain.all(each => is_outside(each, left, right))
     and found.contested.all(each => is_outside(each, left, right))
-    and found.unconfirmed.all(
-      each => each.left.all(l => left.has(l)) and each.right.all(r => right.has(r))
-    )
+    and found.unconfirmed.all(each => is_inside(each, left, right))
+}
+
+fn is_inside(each: Match, left: Set<Size>, right: Set<Size>) -> Bool {
+  each.left.all(l => left.has(l)) and each.right.all(r => right.has(r))
 }
 
 fn is_outside(each: Match, left: Set<Size>, right: Set<Size>) -> Bool {
@@ -248,21 +250,66 @@ pub fn check_links(found: Outcome, may_match: pure fn(Size, Size) -> Bool) -> Bo
     })
 }
 
-// `cost` is given positions, so the pairs have to have passed check_links.
-pub fn check_extra_costs(rivals: [Rival], cost: pure fn(Size, Size) -> Int) -> Bool {
-  claim result == every rival in rivals {
-    rival.extra_cost == rules.cost_of(rival.matches, cost) - rules.cost_of(rival.instead_of, cost)
-  }
+// The rivals have to have passed check_links, so that `cost` is only asked of pairs that may match.
+pub fn check_extra_costs<L: Any, R: Any>(
+  rivals: [Rival],
+  left: [L],
+  right: [R],
+  cost: pure fn(L, R) -> Int,
+) -> Bool {
+  claim result == rules.rivals_give_their_cost(rivals, left, right, cost)
 
-  rivals.all(
-    rival => rival.extra_cost == cost_of(rival.matches, cost) - cost_of(rival.instead_of, cost)
-  )
+  rivals.all(rival => {
+    rival.extra_cost
+      == cost_of(rival.matches, left, right, cost) - cost_of(rival.instead_of, left, right, cost)
+  })
 }
 
-fn cost_of(matches: [Match], cost: pure fn(Size, Size) -> Int) -> i128 {
-  claim result == rules.cost_of(matches, cost)
+fn cost_of<L: Any, R: Any>(
+  matches: [Match],
+  left: [L],
+  right: [R],
+  cost: pure fn(L, R) -> Int,
+) -> i128 {
+  claim result == rules.cost_of(matches, left, right, cost)
 
-  matches.sum(each => each.left.sum(l => each.right.sum(r => i128(cost(l, r)))))
+  matches.sum(each => each.left.sum(l => each.right.sum(r => i128(cost(left[l], right[r])))))
+}
+
+pub fn check_preferred(found: Outcome) -> Bool {
+  claim result == rules.preferred_beat_their_rivals(found)
+
+  if found.preferred.is_empty() { return true }
+  (contested, preferred) = (Set.of(found.contested), Set.of(found.preferred))
+  (left, right) = (Set.of(found.cost_unfinished.left), Set.of(found.cost_unfinished.right))
+  found.preferred.all(each => contested.has(each) and is_outside(each, left, right))
+    and found.rivals.all(rival => {
+      rival.instead_of.all(each => rival.extra_cost > 0 or not preferred.has(each))
+    })
+}
+
+pub fn check_settled(found: Outcome) -> Bool {
+  claim result == rules.costs_are_settled_or_named(found)
+
+  (left, right) = (Set.of(found.cost_unfinished.left), Set.of(found.cost_unfinished.right))
+  preferred = Set.of(found.preferred)
+  var tied = Set<Match>()
+  for done, rival in found.rivals {
+    invariant every each in found.contested {
+      tied.has(each) == any other in found.rivals[..done] {
+        other.extra_cost == 0 and other.instead_of.has(each)
+      }
+    }
+
+    if rival.extra_cost == 0 { tied.extend(rival.instead_of) }
+  }
+
+  found.rivals.all(rival => {
+    rival.extra_cost >= 0 or rival.instead_of.all(each => is_inside(each, left, right))
+  })
+    and found.contested.all(
+      each => preferred.has(each) or is_inside(each, left, right) or tied.has(each)
+    )
 }
 
 pub fn check_certain(

@@ -139,10 +139,36 @@ test "twenty rivals for a contested match pass, and no more" {
 
 test "a rival's extra cost has to be exact, and counts each pair of a group" {
   rival = Rival { instead_of: [pair(0, 0)], matches: [Match { left: [0, 1], right: [1, 2] }] }
-  extra = 3 * i128(Int.max_value())
-  expect check_extra_costs([Rival { ..rival, extra_cost: extra }], (_, _) => Int.max_value())
-  wrong = Rival { ..rival, extra_cost: each(extra - 1, extra + 1, -extra, 0) }
-  expect not check_extra_costs([wrong], (_, _) => Int.max_value())
+  (records, exact) = (List.filled(3, Int.max_value()), 3 * i128(Int.max_value()))
+  extra_cost = each(exact, exact - 1, exact + 1, -exact, 0)
+  expect check_extra_costs([Rival { ..rival, extra_cost }], records, records, (l, _) => l)
+    == (extra_cost == exact)
+}
+
+fn costing(extra_cost: i128, preferred: [Match], named: Positions = Positions {}) -> Outcome {
+  Outcome {
+    ..mixed,
+    preferred,
+    cost_unfinished: named,
+    rivals: [Rival { ..mixed.rivals[0], extra_cost }],
+  }
+}
+
+const cut_short = Positions { left: [1], right: [1, 3] }
+
+test "a preferred match has to be contested, settled, and cheaper than its rivals" {
+  expect check_preferred(costing(1, [pair(1, 1)]))
+  expect not check_preferred(costing(each(0, -1), [pair(1, 1)]))
+  expect not check_preferred(costing(1, [each(pair(0, 0), pair(2, 2))]))
+  expect not check_preferred(costing(1, [pair(1, 1)], cut_short))
+}
+
+test "a cheaper rival, or an undecided match with no tie, needs its records named" {
+  expect check_settled(costing(0, [])) and check_settled(costing(1, [pair(1, 1)]))
+  extra_cost = each(1, -1)
+  expect check_settled(costing(extra_cost, [], cut_short))
+  expect not check_settled(costing(extra_cost, [], each(Positions {}, Positions { left: [1] })))
+  expect not check_settled(costing(-1, [pair(1, 1)]))
 }
 
 test "two leftovers that would match don't pass" {

@@ -42,6 +42,9 @@ pub fn Outcome.matches(self) -> List<Match> { @certain + @contested + @unconfirm
 
 // The contested matches that aren't preferred, which are the ones still to ask about.
 pub fn Outcome.undecided(self) -> List<Match> {
+  claim every each in result { @contested.has(each) and not @preferred.has(each) }
+  claim every each in @contested { @preferred.has(each) or result.has(each) }
+
   preferred = Set.of(@preferred)
   @contested.filter(each => not preferred.has(each))
 }

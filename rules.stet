@@ -56,11 +56,44 @@ pub spec fn rivals_are_few(found: Outcome) -> Bool {
   found.rivals.size <= 20 * found.contested.size
 }
 
-// `cost` is given positions too.
-pub spec fn rivals_give_their_cost(found: Outcome, cost: pure fn(Size, Size) -> Int) -> Bool {
-  every rival in found.rivals {
-    rival.extra_cost == cost_of(rival.matches, cost) - cost_of(rival.instead_of, cost)
+// Here `left` and `right` are the caller's own records.
+pub spec fn rivals_give_their_cost<L: Any, R: Any>(
+  rivals: [Rival],
+  left: [L],
+  right: [R],
+  cost: pure fn(L, R) -> Int,
+) -> Bool {
+  opaque
+  every rival in rivals {
+    rival.extra_cost
+      == cost_of(rival.matches, left, right, cost) - cost_of(rival.instead_of, left, right, cost)
   }
+}
+
+// A preferred match is a contested one, whose choice by cost finished, and whose rivals cost more.
+pub spec fn preferred_beat_their_rivals(found: Outcome) -> Bool {
+  opaque
+  (every each in found.preferred {
+    found.contested.has(each) and has_none_of(each, found.cost_unfinished)
+  })
+    and every rival in found.rivals {
+      every each in rival.instead_of { rival.extra_cost > 0 or not found.preferred.has(each) }
+    }
+}
+
+// Except among the records whose choice by cost ran out of steps, no rival is cheaper, and each
+// contested match is preferred or has a rival that costs the same.
+pub spec fn costs_are_settled_or_named(found: Outcome) -> Bool {
+  opaque
+  (every rival in found.rivals {
+    rival.extra_cost >= 0
+      or every each in rival.instead_of { has_only(each, found.cost_unfinished) }
+  })
+    and every each in found.contested {
+      found.preferred.has(each)
+        or has_only(each, found.cost_unfinished)
+        or any rival in found.rivals { rival.extra_cost == 0 and rival.instead_of.has(each) }
+    }
 }
 
 // No rival replaces a certain match, or uses any of its records.
@@ -209,8 +242,15 @@ pub spec fn explained_by(a: Int, b: Int) -> Int {
 
 pub spec fn differences(matches: [Match]) -> Int { matches.sum(each => magnitude(each.difference)) }
 
-pub spec fn cost_of(matches: [Match], cost: pure fn(Size, Size) -> Int) -> Int {
-  matches.sum(each => each.left.sum(l => each.right.sum(r => cost(l, r))))
+pub spec fn cost_of<L: Any, R: Any>(
+  matches: [Match],
+  left: [L],
+  right: [R],
+  cost: pure fn(L, R) -> Int,
+) -> Int {
+  matches.sum(each => each.left.sum(l => each.right.sum(r => {
+    if l < left.size and r < right.size { cost(left[l], right[r]) } else { 0 }
+  })))
 }
 
 pub spec fn are_near(a: Int, b: Int, tolerance: Int) -> Bool { -tolerance <= a - b <= tolerance }
