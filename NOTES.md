@@ -29,8 +29,9 @@ None.
 - So a record of zero is only ever matched one to one, and records that cancel out within one list aren't matched with each other.
 - Which of several equally good and equally cheap readings is returned means nothing, but the same input always gives the same one.
 - A cluster with too many groups to list gets a quick reading instead, which takes small matches before large ones and exact before near. Its one-to-one matches are found whatever the limit on steps.
-- Rivals show at least one alternative to each contested match, and not every equally good reading. Records with the same amount that pass the test with the same others are exchanged one pair at a time, and a rival that makes some other change leaves the rest of them where they are, unless moving several at once costs less.
+- Rivals show at least one alternative to each contested match, and not every equally good reading. Records with the same amount that pass the test with the same others are exchanged one pair at a time, and a rival that makes some other change leaves the rest of them where they are. Several only move at once to show a tie in cost that none of those rivals shows.
 - Each set of overlapping groups gets 20 rivals for each of its own contested matches. A contested match doesn't use the room that an unrelated one leaves.
 - Rivals count against the limit on steps. If there aren't enough to give each contested match one, the search is unfinished. Further rivals are shown up to the limit in rule 10, as far as a tenth of the remaining steps allows, and the rest are left out without notice.
 - Choosing by cost has its own steps, for each set of overlapping groups, and they cover its rivals in the same way. If they run out, that set keeps the reading and the rivals that it has with no cost. All of its records are then named, even those of its certain matches.
+- Choosing by cost never rounds. If the fractions that it works with grow too large, that counts as running out of steps.
 - A set with no contested match, or whose groups all cost 0, has nothing to choose, so it never runs out of those steps.

@@ -44,12 +44,14 @@ Records are named by their positions in your lists. A `Match` has `left` and `ri
 |-|-|
 | `certain` | Matches that are in every best reading |
 | `contested` | Matches that an equally good reading does without |
+| `preferred` | The contested matches that your cost prefers, listed again by themselves |
 | `unconfirmed` | Matches whose search ran out of steps. They add up, but may be there by chance |
 | `leftovers` | The `left` and `right` records that are in no match. A rival may use some of them |
-| `rivals` | Competing readings. Each gives `matches` to use `instead_of` some contested ones. Each contested match has at least one, and there are at most 20 times as many rivals as contested matches. Any others are left out without notice |
+| `rivals` | Competing readings. Each gives `matches` to use `instead_of` some contested ones, and their `extra_cost` over those, as an i128. Each contested match has at least one, and there are at most 20 times as many rivals as contested matches. Any others are left out without notice |
 | `unfinished` | The `left` and `right` records, matched or not, whose search ran out of steps |
+| `cost_unfinished` | The `left` and `right` records whose search finished, but whose choice by cost ran out of steps |
 
-`matches()` joins the first three, and `is_finished()` says whether `unfinished` is empty.
+`matches()` joins the certain, the contested and the unconfirmed. `undecided()` gives the contested matches that aren't preferred, and `is_finished()` says whether `unfinished` is empty.
 
 A *reading* is a set of matches that share no records. A match *explains* the smaller of its two totals, without their signs, and nothing if either is zero or their signs differ. So 100 = 250 - 150 explains 100, just as 100 = 100 does. The best reading explains the most in all. Ties go to the one with more matches, and then to the smaller sum of differences. Readings that are equal in those three are equally good. In a match, each left record passes your test with each right one. NOTES.md has the finer rules.
 
@@ -62,7 +64,55 @@ A *reading* is a set of matches that share no records. A match *explains* the sm
 | `tolerance` | 0 | How far apart a match's totals may be. It can't be negative |
 | `max_left`, `max_right` | 5 | A match's records from each list |
 | `max_records` | 7 | A match's records in all |
-| `max_steps` | 500,000,000 | Each search's work and memory, including its rivals. The default usually allows a few seconds, and a few hundred MB |
+| `max_steps` | 500,000,000 | Each search's work and memory, including its rivals, and likewise each choice by cost. The default usually allows a few seconds, and a few hundred MB |
+
+## Saying which tied reading you prefer
+When amounts repeat, many matches are contested. To settle such ties, give a `cost` for a left record and a right one, where less is likelier. This prefers the nearest due date:
+
+```stet
+import local/addup
+
+data Entry { day: Int, cents: Int }
+
+fn main() {
+  payments = [Entry { day: 15, cents: 100 }, Entry { day: 92, cents: 100 }]
+  bills = [
+    Entry { day: 0, cents: 100 },
+    Entry { day: 30, cents: 100 },
+    Entry { day: 90, cents: 100 },
+  ]
+
+  outcome = addup.reconcile(
+    payments,
+    bills,
+    payment => payment.cents,
+    bill => bill.cents,
+    (_, _) => true,
+    cost: (payment, bill) => (payment.day - bill.day).abs(),
+  )
+
+  for each in outcome.preferred { Console.print("Payments {each.left} likely settle {each.right}") }
+  for each in outcome.undecided() + outcome.unconfirmed { Console.print("Ask about {each.left}") }
+  if not outcome.cost_unfinished.left.is_empty() { Console.print("Some ties were too hard") }
+}
+```
+```text
+Payments [1] likely settle [2]
+Ask about [0]
+```
+
+| To favor | Let a pair cost |
+|-|-|
+| The oldest bill | `bill.day`. That says which bills are paid, but equal payments still tie over which pays which |
+| The oldest bill, and the earliest payment for it | `-(last_day - payment.day) * (last_day - bill.day)`, where `last_day` is after every record |
+| A quoted reference | `if payment.memo.contains(bill.number) { -1 } else { 0 }` |
+| A quoted reference, and then the nearest date | The days between them, less 1,000,000 if the reference is quoted |
+
+A cost may be negative, and is only asked of pairs that pass your test, perhaps more than once. A match costs the sum over each of its left records with each of its right ones, so positive costs count against larger groups, and negative ones favor them. A reading costs the sum over its matches, and sums are exact. The cost only chooses among the best readings: you get a cheapest one, and a match is *preferred* if it isn't certain and every cheapest one has it. Every rival that replaces it costs more, though those shown needn't be the next cheapest. Any other contested match has a rival that costs the same. With no cost, nothing is preferred, and each rival costs 0 more.
+
+**Preferred isn't certain.** A cost is only your opinion, and the amounts allow a preferred match's rivals just as well. A tenant who skips a month, and then pays each bill a month late, looks like one who pays on time. So a preferred match stays among the contested, with its rivals.
+
+Each set of overlapping groups has its own `max_steps` for the choice by cost. If they run out, you get the reading that you'd get there with no cost, and its records are in `cost_unfinished`. None of its matches is preferred, a rival may be cheaper, and the outcome still counts as finished. An unconfirmed match is never preferred, and needn't be cheapest.
 
 ## How it works, and how fast
 Your test is called on every pair, which splits the records into clusters that are searched apart. In each, it lists the groups that add up by meeting in the middle. It then picks the best of those that overlap, and keeps the ties. Each of those searches has its own `max_steps`, and there's no limit on the whole call. Steps are counted and not timed, so every machine gives the same answer.
@@ -83,7 +133,9 @@ A step is an estimate, of 5 to 20 nanoseconds or about a byte. With the default,
 
 Picking the best is hardest when both lists have an amount that nothing explains, since a chance reading might explain a little more. A voided bill is such an amount, as is the part of a bill that a credit note covers. With no test, 40 paid bills and a voided one finish in about 0.1 s. With a stray payment or a reversed one as well, 28 finish and 35 don't.
 
-If a search doesn't finish, tighten the test, lower `max_records` or raise `max_steps`. With hundreds of thousands of records, testing every pair is the slow part, so make one call for each customer.
+The choice by cost comes after a search has finished, and only looks at the groups that some best reading has. It packs them by the simplex method, and where few records are in play at once, it may list every best reading instead. 200 payments and 216 bills of one amount take under a second, and 900 and 1,000 take about 5 s by days. Steps ran out for those 900 with each pair costing the product of its numbers, and for a chain of 2,000 equal daily payments. They can also run out for a few dozen records of repeated amounts that no test keeps apart, if many are paid in parts or together.
+
+If a search or a choice by cost doesn't finish, tighten the test, lower `max_records` or raise `max_steps`. With hundreds of thousands of records, testing every pair is the slow part, so make one call for each customer.
 
 ## What's proved, checked and tested
 These rules are **checked on every call**, against your own records and test:
@@ -94,17 +146,23 @@ These rules are **checked on every call**, against your own records and test:
 - There are at most 20 times as many rivals as contested matches.
 - You can book any one rival. It only replaces contested matches, uses no record twice, and takes none from a match that stays. It explains the same amount, in as many matches, with the same sum of differences.
 - Two records that would match one to one are never both left over, however few steps you allow.
+- A rival's `extra_cost` is exactly what its matches cost, less what those that it replaces do.
+- A preferred match is a contested one, with no record in `cost_unfinished`, and each rival shown that replaces it costs more.
+- Outside `cost_unfinished`, no rival shown is cheaper, and each contested match that isn't preferred has a rival that costs the same.
 
 It's **proved** that `reconcile` never returns an outcome that breaks them. If a bug in the search produced one, it would panic instead. rules.stet has their exact terms. The proof is for a record type with any amounts and any test of pairs (proved.stet).
 
-The proof stops at what an outcome shows. A search that overlooked a rival, a better reading or a group of three or more could still pass, and so could one that gave up early or wrongly said that it had finished. So these are **only tested**:
+The proof stops at what an outcome shows. A search that overlooked a rival, a better or cheaper reading, or a group of three or more could still pass, and so could one that gave up early or wrongly said that it had finished. So these are **only tested**:
 - A match is only certain if no equally good reading lacks it, wherever the steps run out, and whichever rivals are left out.
 - A finished search gives a best reading, and in an unfinished one, only the unfinished records could do better.
 - If one list is all positive, and a reading matches all of it exactly and one to one, no other match is certain, whatever else the other list holds.
+- Whatever the costs and the limit on steps, the certain matches, the unconfirmed ones and the unfinished records are as with no cost, and the reading is equally good.
+- A match is only preferred if every best reading without it costs more. Unless steps ran out, no best reading is cheaper than yours.
+- A cost is only asked of pairs that pass your test, and one customer's hard ties don't spoil another's.
 - No match has a part that balances by itself, or can be split in two.
 - Further rivals are shown up to their limit, and one customer's don't depend on another's records.
-- A rival exchanges interchangeable records one pair at a time, and doesn't move the others along.
-- Ordinary searches finish, and none panics, even on the largest amounts.
-- `max_steps` holds each search's time and memory down. test/limits.stet measures that on five hard clusters, and test/pace.stet compares the time of a step in a dozen more.
+- A rival exchanges interchangeable records one pair at a time, and doesn't move the others along, unless that's needed to show a tie in cost.
+- Ordinary searches and choices by cost finish, and none panics, even on the largest amounts and costs.
+- `max_steps` holds each search's time and memory down. test/limits.stet measures that on five hard clusters, test/costs.stet on six with a cost, and test/pace.stet compares the time of a step in a dozen more.
 
-Two models judge outcomes in those tests. One tries every reading, of up to 7 by 7 records, or 5 by 5 with amounts and tolerances of any size. The other sweeps through larger cases: chains of dates with about 100 records, tangles with more than 64 records in play at once, and 11 by 11 near amounts. Books of a real size are made up with a known answer.
+Two models judge outcomes in those tests. One tries every reading, of up to 7 by 7 records, or 5 by 5 with amounts, tolerances and costs of any size. The other sweeps through larger cases: chains of dates with about 100 records, tangles with more than 64 records in play at once, and 11 by 11 near amounts. It also judges costs, on chains of dates, on repeated and round amounts, and on tenants' books. Books of a real size are made up with a known answer.
