@@ -329,7 +329,13 @@ fn expect_sound_by_cost_at_any_limit(
   (best, cheapest) = (sweep.verdict(puzzle), sweep.verdict(priced))
   var max_steps = first_limit
   while not expect_sound_by_cost(priced, max_steps, best, cheapest) {
-    expect max_steps < Options {}.max_steps
+    // A few chains in ten thousand are too hard for the search itself, with or without a cost.
+    if max_steps >= Options {}.max_steps {
+      expect not solve(puzzle, max_steps).is_finished()
+      expect solve(priced, max_steps).cost_unfinished == Positions {}
+      return
+    }
+
     max_steps += 1000 + rng.below(growth * max_steps + 1)
   }
 }
