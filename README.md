@@ -150,7 +150,7 @@ These rules are **checked on every call**, against your own records and test:
 - A preferred match is a contested one, with no record in `cost_unfinished`, and each rival shown that replaces it costs more.
 - Outside `cost_unfinished`, no rival shown is cheaper, and each contested match that isn't preferred has a rival that costs the same.
 
-It's **proved** that `reconcile` never returns an outcome that breaks them. If a bug in the search produced one, it would panic instead. rules.stet has their exact terms. The proof is for a record type with any amounts and any test of pairs (proved.stet).
+It's **proved** that `reconcile` never returns an outcome that breaks them. If a bug in the search produced one, it would panic instead. rules.stet has their exact terms. The proof is for a record type with any amounts, and any test and cost of pairs (proved.stet).
 
 The proof stops at what an outcome shows. A search that overlooked a rival, a better or cheaper reading, or a group of three or more could still pass, and so could one that gave up early or wrongly said that it had finished. So these are **only tested**:
 - A match is only certain if no equally good reading lacks it, wherever the steps run out, and whichever rivals are left out.
