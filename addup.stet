@@ -85,6 +85,9 @@ pub fn reconcile<L: Any, R: Any>(
     (l, r) => may_match(left[l], right[r]),
   )
 
+  // An accepted match has no rival, and none of its records is said to have run out of steps.
+  claim rules.accepted_stand_apart(result)
+
   // A caller who's told that the search finished has no unconfirmed match.
   claim if result.is_finished() { result.unconfirmed.is_empty() }
 

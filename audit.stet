@@ -14,6 +14,7 @@ pub table Flaw      | message: Str {
   missing_rival     | "a contested match has no rival"
   too_many_rivals   | "there are too many rivals"
   wrong_finish      | "a match is at odds with the unfinished records"
+  accepted_in_doubt | "an accepted match has a rival, or a record that ran out of steps"
 }
 
 // Fills in the leftovers, and checks the rules that don't involve the caller's test.
@@ -32,6 +33,7 @@ pub fn complete(take found: Outcome, left: [Int], right: [Int], limits: Options)
       and rules.rivals_are_few(result)
       and rules.no_certain_has_a_rival(result)
       and rules.agrees_with_unfinished(result)
+      and rules.accepted_stand_apart(result)
   }
 
   claim if succeeds and result.is_finished() { result.unconfirmed.is_empty() }
@@ -55,6 +57,7 @@ pub fn complete(take found: Outcome, left: [Int], right: [Int], limits: Options)
   if not check_contested(found.contested, found.rivals) { fail Flaw.missing_rival }
   if found.rivals.size > 20 * found.contested.size { fail Flaw.too_many_rivals }
   if not check_unfinished(found) { fail Flaw.wrong_finish }
+  if not check_accepted(found) { fail Flaw.accepted_in_doubt }
 
   prove if found.unconfirmed.first() is some(each) {
     each.left.size > 0 and found.unfinished.left.has(each.left[0])
@@ -220,6 +223,17 @@ fn check_unfinished(found: Outcome) -> Bool {
   found.certain.all(each => is_outside(each, left, right))
     and found.contested.all(each => is_outside(each, left, right))
     and found.unconfirmed.all(each => is_inside(each, left, right))
+}
+
+fn check_accepted(found: Outcome) -> Bool {
+  claim result == rules.accepted_stand_apart(found)
+
+  if found.accepted.is_empty() { return true }
+  left = Set.of(found.unfinished.left + found.cost_unfinished.left)
+  right = Set.of(found.unfinished.right + found.cost_unfinished.right)
+  accepted = Set.of(found.accepted)
+  found.accepted.all(each => is_outside(each, left, right))
+    and found.rivals.all(rival => rival.instead_of.all(each => not accepted.has(each)))
 }
 
 fn is_inside(each: Match, left: Set<Size>, right: Set<Size>) -> Bool {

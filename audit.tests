@@ -25,6 +25,7 @@ test "a group that's too large doesn't pass" {
 test "one pair that the caller's test keeps apart is enough to refuse a match or a rival" {
   matches = [Match { left: [0], right: [0] }, Match { left: [1], right: [1, 2] }]
   found = each(
+    Outcome { accepted: matches },
     Outcome { certain: matches },
     Outcome { contested: matches },
     Outcome { unconfirmed: matches },
@@ -127,6 +128,22 @@ test "a good answer only gains its leftovers, and each kind of bad one is refuse
   expect completed(with_rival(pair(1, 4, -1))) fails :unequal_rival
   expect completed(Outcome { ..mixed, rivals: [] }) fails :missing_rival
   expect completed(Outcome { ..mixed, unfinished: Positions {} }) fails :wrong_finish
+}
+
+fn accepting(each: Match) -> Outcome { Outcome { ..mixed, accepted: [each], certain: [] } }
+
+test "an accepted match is part of the reading, and is held to the same rules" {
+  expect completed(accepting(pair(0, 0))).leftovers == Positions { right: [3, 4] }
+  expect completed(accepting(pair(1, 1))) fails :record_used_twice
+  expect completed(accepting(pair(0, 3, 2))) fails :bad_match
+}
+
+test "an accepted match has no rival, and no record that ran out of steps" {
+  good = accepting(pair(0, 0))
+  named = each(Positions { left: [0, 2], right: [2] }, Positions { left: [2], right: [0, 2] })
+  expect completed(Outcome { ..good, unfinished: named }) fails :accepted_in_doubt
+  expect completed(Outcome { ..good, cost_unfinished: named }) fails :accepted_in_doubt
+  expect not check_accepted(Outcome { ..good, accepted: good.contested })
 }
 
 test "twenty rivals for a contested match pass, and no more" {

@@ -5,7 +5,7 @@ import ./rules
 pub proof fn rivals_spare_the_rest(found: Outcome, all: [Match], left_size: Int, right_size: Int) {
   require rules.is_partition(left_size, all.flat_map(m => m.left), found.leftovers.left)
   require rules.is_partition(right_size, all.flat_map(m => m.right), found.leftovers.right)
-  require all == found.certain + found.contested + found.unconfirmed
+  require all == found.accepted + found.certain + found.contested + found.unconfirmed
   require every rival in found.rivals {
     rules.replaces_contested(rival, found.contested)
       and rules.uses_free_records(rival, found.leftovers)
@@ -29,7 +29,7 @@ pub proof fn rivals_spare_the_rest(found: Outcome, all: [Match], left_size: Int,
 }
 
 pub proof fn certain_is_not_contested(found: Outcome, all: [Match], left_size: Int) {
-  require all == found.certain + found.contested + found.unconfirmed
+  require all == found.accepted + found.certain + found.contested + found.unconfirmed
   require rules.is_partition(left_size, all.flat_map(m => m.left), found.leftovers.left)
   require every each in all { each.left.size > 0 }
   claim every sure in found.certain { not found.contested.has(sure) }

@@ -16,9 +16,11 @@ pub data Rival {
   extra_cost: i128 = 0,
 }
 
-// Each record is in exactly one certain, contested or unconfirmed match, or among the leftovers.
-// Each list of matches is in order of their first left records.
+// Each record is in exactly one accepted, certain, contested or unconfirmed match, or among the
+// leftovers. Each list of matches is in order of their first left records.
 pub data Outcome {
+  // The caller gave these. The rest of the outcome is judged as if their records weren't there.
+  accepted: List<Match> = [],
   // The search finished, and every best reading has these.
   certain: List<Match> = [],
   // The search finished, and found an equally good reading without each of these.
@@ -38,7 +40,7 @@ pub data Outcome {
 }
 
 // The whole reading, whether certain or not.
-pub fn Outcome.matches(self) -> List<Match> { @certain + @contested + @unconfirmed }
+pub fn Outcome.matches(self) -> List<Match> { @accepted + @certain + @contested + @unconfirmed }
 
 // The contested matches that aren't preferred, which are the ones still to ask about.
 pub fn Outcome.undecided(self) -> List<Match> {

@@ -9,7 +9,7 @@ import ./search/options { Options }
 // Each match, and each that a rival offers, is within the tolerance and the limits on size.
 pub spec fn all_fit(found: Outcome, left: [Int], right: [Int], limits: Options) -> Bool {
   opaque
-  (every each in found.certain + found.contested + found.unconfirmed {
+  (every each in found.accepted + found.certain + found.contested + found.unconfirmed {
     fits(each, left, right, limits)
   })
     and every rival in found.rivals {
@@ -19,7 +19,9 @@ pub spec fn all_fit(found: Outcome, left: [Int], right: [Int], limits: Options) 
 
 // None of them has a pair that the caller's test keeps apart.
 pub spec fn all_pass(found: Outcome, may_match: pure fn(Size, Size) -> Bool) -> Bool {
-  (every each in found.certain + found.contested + found.unconfirmed { passes(each, may_match) })
+  (every each in found.accepted + found.certain + found.contested + found.unconfirmed {
+    passes(each, may_match)
+  })
     and every rival in found.rivals {
       every each in rival.matches { passes(each, may_match) }
     }
@@ -39,7 +41,7 @@ pub spec fn rivals_can_be_booked(found: Outcome, left: [Int], right: [Int]) -> B
 pub spec fn rivals_spare_the_rest(found: Outcome) -> Bool {
   opaque
   every rival in found.rivals {
-    every kept in found.certain + found.contested + found.unconfirmed {
+    every kept in found.accepted + found.certain + found.contested + found.unconfirmed {
       rival.instead_of.has(kept) or every each in rival.matches { not overlap(each, kept) }
     }
   }
@@ -129,6 +131,16 @@ pub spec fn agrees_with_unfinished(found: Outcome) -> Bool {
   (every each in found.certain { has_none_of(each, found.unfinished) })
     and (every each in found.contested { has_none_of(each, found.unfinished) })
     and every each in found.unconfirmed { has_only(each, found.unfinished) }
+}
+
+// No record of an accepted match is named as having run out of steps, and no rival replaces it.
+pub spec fn accepted_stand_apart(found: Outcome) -> Bool {
+  opaque
+  every each in found.accepted {
+    has_none_of(each, found.unfinished)
+      and has_none_of(each, found.cost_unfinished)
+      and every rival in found.rivals { not rival.instead_of.has(each) }
+  }
 }
 
 // No two leftovers would make a match.
