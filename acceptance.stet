@@ -1,0 +1,86 @@
+// Checks the matches that the caller has accepted, and puts them in an outcome's form.
+import ./outcome { Match }
+import ./search/options { Options }
+
+// An accepted match that no reading may have. `at` is its position in the caller's list of them.
+pub data Refusal { at: Size, reason: Reason }
+
+pub table Reason    | message: Str {
+  empty_side        | "has no record from one of the lists"
+  no_such_record    | "names a record that doesn't exist"
+  record_used_twice | "uses a record that's already accepted"
+  too_many_records  | "has more records than max_left, max_right or max_records allows"
+  outside_tolerance | "has totals that differ by more than the tolerance"
+  kept_apart        | "has records that the test keeps apart"
+}
+
+Refusal is Shown {
+  fn text(self) -> Text { "accepted match {@at} {@reason.message}" }
+}
+
+// Returns the matches in order, each with its difference, or refuses the first that's at fault.
+// `left` and `right` are the lists' amounts, and `may_match` is given positions.
+pub fn admit(
+  given: [Match],
+  left: [Int],
+  right: [Int],
+  limits: Options,
+  may_match: pure fn(Size, Size) -> Bool,
+) -> List<Match> {
+  var admitted = List<Match>(), used_left = Set<Size>(), used_right = Set<Size>()
+  for at, each in given {
+    if fault_in(each, left, right, limits, may_match) is some(reason) {
+      fail Refusal { at, reason }
+    }
+
+    if not (add_new(edit used_left, each.left) and add_new(edit used_right, each.right)) {
+      fail Refusal { at, reason: :record_used_twice }
+    }
+
+    admitted.push(Match {
+      left: each.left.sorted(),
+      right: each.right.sorted(),
+      difference: Int(difference_of(each, left, right)),
+    })
+  }
+
+  admitted.sorted_by(each => each.left[0])
+}
+
+// What's wrong with a match by itself, if anything. Unlike one that the search finds, it may have
+// parts that balance.
+fn fault_in(
+  each: Match,
+  left: [Int],
+  right: [Int],
+  limits: Options,
+  may_match: pure fn(Size, Size) -> Bool,
+) -> Reason? {
+  if each.left.is_empty() or each.right.is_empty() { return :empty_side }
+  if each.left.any(l => l >= left.size) or each.right.any(r => r >= right.size) {
+    return :no_such_record
+  }
+
+  if each.left.size > limits.max_left
+      or each.right.size > limits.max_right
+      or each.left.size + each.right.size > limits.max_records {
+    return :too_many_records
+  }
+
+  if difference_of(each, left, right).abs() > limits.tolerance { return :outside_tolerance }
+  if not each.left.all(l => each.right.all(r => may_match(l, r))) { return :kept_apart }
+  none
+}
+
+fn difference_of(each: Match, left: [Int], right: [Int]) -> i128 {
+  each.left.sum(l => i128(left[l])) - each.right.sum(r => i128(right[r]))
+}
+
+// Returns false as soon as a position is already there.
+fn add_new(edit used: Set<Size>, positions: [Size]) -> Bool {
+  for at in positions {
+    if not used.add(at) { return false }
+  }
+
+  true
+}
