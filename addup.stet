@@ -46,69 +46,35 @@ pub fn reconcile<L: Any, R: Any>(
   options: Options = Options {},
   cost: pure fn(L, R) -> Int = no_cost,
 ) -> Outcome {
-  // No record is lost or used twice.
-  claim rules.is_partition(left.size, result.matches().flat_map(m => m.left), result.leftovers.left)
-  claim rules.is_partition(
-    right.size,
-    result.matches().flat_map(m => m.right),
-    result.leftovers.right,
-  )
+  claim rules.all_hold(result, left, right, left_amount, right_amount, may_match, options, cost)
+  claim result.accepted.is_empty()
 
-  // Each match, and each that a rival offers, is within the options and passes the caller's test.
-  claim rules.all_fit(result, left.map(left_amount), right.map(right_amount), options)
-  claim rules.all_pass(result, (l, r) => may_match(left[l], right[r]))
-
-  // A contested match has a rival that's just as good, and booking one never uses a record twice.
-  claim rules.each_contested_has_a_rival(result)
-  claim rules.rivals_can_be_booked(result, left.map(left_amount), right.map(right_amount))
-  claim rules.rivals_spare_the_rest(result)
-
-  // Each rival says exactly how much more it costs.
-  claim rules.rivals_give_their_cost(result.rivals, left, right, cost)
-
-  // A match is never preferred over a rival that's as cheap, or by a choice that ran out of steps.
-  claim rules.preferred_beat_their_rivals(result)
-
-  // Unless the caller is told of that, no rival is cheaper, and each undecided match has a tie.
-  claim rules.costs_are_settled_or_named(result)
-
-  // Rivals never swamp the outcome.
-  claim rules.rivals_are_few(result)
-
-  // A certain match has no unfinished record and no rival, and no leftover would do as well in it.
-  claim rules.agrees_with_unfinished(result)
-  claim rules.no_certain_has_a_rival(result)
-  claim rules.no_certain_has_a_stand_in(
-    result,
+  ledger = Ledger.new(
     left.map(left_amount),
     right.map(right_amount),
     (l, r) => may_match(left[l], right[r]),
   )
+  found = search.run(ledger, options, (l, r) => cost(left[l], right[r]))
+  audited(found, left, right, left_amount, right_amount, may_match, options, cost)
+}
 
-  // An accepted match has no rival, and none of its records is said to have run out of steps.
-  claim rules.accepted_stand_apart(result)
-
-  // A caller who's told that the search finished has no unconfirmed match.
-  claim if result.is_finished() { result.unconfirmed.is_empty() }
-
-  // However few steps there are, two records that would match are never both left over.
-  claim rules.no_pair_is_missed(
-    result.leftovers,
-    left.map(left_amount),
-    right.map(right_amount),
-    options.tolerance,
-    (l, r) => may_match(left[l], right[r]),
-  )
+// Fills in the leftovers, and panics if the answer breaks a rule.
+fn audited<L: Any, R: Any>(
+  take answer: Outcome,
+  left: [L],
+  right: [R],
+  left_amount: pure fn(L) -> Int,
+  right_amount: pure fn(R) -> Int,
+  may_match: pure fn(L, R) -> Bool,
+  options: Options,
+  cost: pure fn(L, R) -> Int,
+) -> Outcome {
+  claim rules.all_hold(result, left, right, left_amount, right_amount, may_match, options, cost)
+  claim result.accepted == old answer.accepted
 
   left_amounts = left.map(left_amount)
   right_amounts = right.map(right_amount)
-  ledger = Ledger.new(left_amounts, right_amounts, (l, r) => may_match(left[l], right[r]))
-  found = audit.complete(
-    search.run(ledger, options, (l, r) => cost(left[l], right[r])),
-    left_amounts,
-    right_amounts,
-    options,
-  ) catch flaw {
+  found = audit.complete(answer, left_amounts, right_amounts, options) catch flaw {
     panic("the search went wrong: {flaw.message}")
   }
 

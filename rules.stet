@@ -1,9 +1,63 @@
-// The terms that reconcile's claims are written in. None of this runs, and it shares no code with
+// The terms that the package's claims are written in. None of this runs, and it shares no code with
 // the search or with the checks in audit.stet.
 import ./outcome { Match, Outcome, Positions, Rival }
 import ./search/options { Options }
 
-// The rules about a whole outcome come first. `left` and `right` are the lists' amounts, and
+// All that's proved of every outcome, in terms of the caller's own records and functions.
+pub spec fn all_hold<L: Any, R: Any>(
+  found: Outcome,
+  left: [L],
+  right: [R],
+  left_amount: pure fn(L) -> Int,
+  right_amount: pure fn(R) -> Int,
+  may_match: pure fn(L, R) -> Bool,
+  limits: Options,
+  cost: pure fn(L, R) -> Int,
+) -> Bool {
+  (left_amounts, right_amounts) = (left.map(left_amount), right.map(right_amount))
+
+  // No record is lost or used twice.
+  is_partition(left.size, found.matches().flat_map(m => m.left), found.leftovers.left)
+    and is_partition(right.size, found.matches().flat_map(m => m.right), found.leftovers.right)
+    // Each match, and each that a rival offers, is within the options and passes the caller's test.
+    and all_fit(found, left_amounts, right_amounts, limits)
+    and all_pass(found, (l, r) => may_match(left[l], right[r]))
+    // A contested match has a rival that's just as good, and booking one never uses a record twice.
+    and each_contested_has_a_rival(found)
+    and rivals_can_be_booked(found, left_amounts, right_amounts)
+    and rivals_spare_the_rest(found)
+    // Each rival says exactly how much more it costs.
+    and rivals_give_their_cost(found.rivals, left, right, cost)
+    // No match is preferred over a rival that's as cheap, or by a choice that ran out of steps.
+    and preferred_beat_their_rivals(found)
+    // Unless the caller is told of that, no rival is cheaper, and each undecided match has a tie.
+    and costs_are_settled_or_named(found)
+    // Rivals never swamp the outcome.
+    and rivals_are_few(found)
+    // A certain match has no unfinished record and no rival, and no leftover would do as well.
+    and agrees_with_unfinished(found)
+    and no_certain_has_a_rival(found)
+    and no_certain_has_a_stand_in(
+      found,
+      left_amounts,
+      right_amounts,
+      (l, r) => may_match(left[l], right[r]),
+    )
+    // An accepted match has no rival, and none of its records is said to have run out of steps.
+    and accepted_stand_apart(found)
+    // A caller who's told that the search finished has no unconfirmed match.
+    and (not found.is_finished() or found.unconfirmed.is_empty())
+    // However few steps there are, two records that would match are never both left over.
+    and no_pair_is_missed(
+      found.leftovers,
+      left_amounts,
+      right_amounts,
+      limits.tolerance,
+      (l, r) => may_match(left[l], right[r]),
+    )
+}
+
+// The rules about a whole outcome come next. `left` and `right` are the lists' amounts, and
 // `may_match` is given positions.
 
 // Each match, and each that a rival offers, is within the tolerance and the limits on size.
