@@ -1,5 +1,6 @@
-// Checks the matches that the caller has accepted, and puts them in an outcome's form.
-import ./outcome { Match }
+// Checks the matches that the caller has accepted, sets their records aside, and joins them to the
+// answer for the others.
+import ./outcome { Match, Outcome, Positions, Rival }
 import ./search/options { Options }
 
 // An accepted match that no reading may have. `at` is its position in the caller's list of them.
@@ -83,4 +84,52 @@ fn add_new(edit used: Set<Size>, positions: [Size]) -> Bool {
   }
 
   true
+}
+
+// The records that are in none of these matches.
+pub fn others(accepted: [Match], left_size: Size, right_size: Size) -> Positions {
+  Positions {
+    left: all_but(accepted.flat_map(each => each.left), left_size),
+    right: all_but(accepted.flat_map(each => each.right), right_size),
+  }
+}
+
+fn all_but(positions: [Size], size: Size) -> List<Size> {
+  used = Set.of(positions)
+  List.filled_by(size, at => Size(at)).filter(at => not used.has(at))
+}
+
+// Makes an outcome for the whole lists, from one whose positions count just the `records`. Those
+// are in order, so whatever was in order still is.
+pub fn join(take accepted: List<Match>, part: Outcome, records: Positions) -> Outcome {
+  Outcome {
+    accepted,
+    certain: renumber_matches(part.certain, records),
+    contested: renumber_matches(part.contested, records),
+    preferred: renumber_matches(part.preferred, records),
+    unconfirmed: renumber_matches(part.unconfirmed, records),
+    leftovers: renumber(part.leftovers, records),
+    rivals: part.rivals.map(rival => Rival {
+      instead_of: renumber_matches(rival.instead_of, records),
+      matches: renumber_matches(rival.matches, records),
+      extra_cost: rival.extra_cost,
+    }),
+    unfinished: renumber(part.unfinished, records),
+    cost_unfinished: renumber(part.cost_unfinished, records),
+  }
+}
+
+fn renumber_matches(matches: [Match], records: Positions) -> List<Match> {
+  matches.map(each => Match {
+    left: each.left.map(l => records.left[l]),
+    right: each.right.map(r => records.right[r]),
+    difference: each.difference,
+  })
+}
+
+fn renumber(part: Positions, records: Positions) -> Positions {
+  Positions {
+    left: part.left.map(l => records.left[l]),
+    right: part.right.map(r => records.right[r]),
+  }
 }

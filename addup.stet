@@ -11,6 +11,7 @@
 
 pub module
 
+import ./acceptance
 import ./audit
 import ./outcome
 import ./rules
@@ -22,6 +23,9 @@ pub type Match = outcome.Match
 pub type Outcome = outcome.Outcome
 pub type Positions = outcome.Positions
 pub type Rival = outcome.Rival
+
+pub type Refusal = acceptance.Refusal
+pub type Reason = acceptance.Reason
 
 pub type Options = options.Options
 pub type Tolerance = options.Tolerance
@@ -56,6 +60,49 @@ pub fn reconcile<L: Any, R: Any>(
   )
   found = search.run(ledger, options, (l, r) => cost(left[l], right[r]))
   audited(found, left, right, left_amount, right_amount, may_match, options, cost)
+}
+
+// Keeps the `accepted` matches whole, and reconciles the other records as if those weren't in the
+// lists. Every position, given or returned, is in the whole lists. The matches and their positions
+// may be in any order, and their differences are worked out afresh.
+//
+// It fails if an accepted match reuses a record, or is outside the options or the test. That's why
+// this isn't a parameter of reconcile, whose callers have no failure to handle.
+pub fn reconcile_accepting<L: Any, R: Any>(
+  left: [L],
+  right: [R],
+  left_amount: pure fn(L) -> Int,
+  right_amount: pure fn(R) -> Int,
+  may_match: pure fn(L, R) -> Bool,
+  accepted: [Match],
+  options: Options = Options {},
+  cost: pure fn(L, R) -> Int = no_cost,
+) -> Outcome fails Refusal {
+  claim if succeeds {
+    rules.all_hold(result, left, right, left_amount, right_amount, may_match, options, cost)
+  }
+
+  admitted = acceptance.admit(
+    accepted,
+    left.map(left_amount),
+    right.map(right_amount),
+    options,
+    (l, r) => may_match(left[l], right[r]),
+  )
+
+  others = acceptance.others(admitted, left.size, right.size)
+  among_others = reconcile(
+    others.left,
+    others.right,
+    l => left_amount(left[l]),
+    r => right_amount(right[r]),
+    (l, r) => may_match(left[l], right[r]),
+    options,
+    (l, r) => cost(left[l], right[r]),
+  )
+
+  whole = acceptance.join(admitted, among_others, others)
+  audited(whole, left, right, left_amount, right_amount, may_match, options, cost)
 }
 
 // Fills in the leftovers, and panics if the answer breaks a rule.
