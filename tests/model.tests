@@ -104,13 +104,17 @@ pub fn Puzzle.possible_matches(self) -> List<Groups> {
 }
 
 pub fn Puzzle.is_match(self, groups: Groups) -> Bool {
-  size = groups.size()
+  @allows(groups)
+    and (groups.size() == 2 or not parts(groups).any(part => @comes_apart_at(groups, part)))
+}
+
+// Whether the groups are within the options and pass the test, even if they come apart.
+pub fn Puzzle.allows(self, groups: Groups) -> Bool {
   @adds_up(groups)
     and groups.left.size <= @max_left
     and groups.right.size <= @max_right
-    and size <= @max_records
+    and groups.size() <= @max_records
     and not groups.left.any(l => groups.right.any(r => @apart.has((l, r))))
-    and (size == 2 or not parts(groups).any(part => @comes_apart_at(groups, part)))
 }
 
 fn Puzzle.adds_up(self, groups: Groups) -> Bool {
@@ -213,9 +217,37 @@ pub fn Puzzle.leftovers(self, reading: [Groups]) -> Groups {
 
 // Whether these are all matches, and no record is in two of them.
 pub fn Puzzle.is_reading(self, reading: [Groups]) -> Bool {
+  reading.all(groups => @is_match(groups)) and are_disjoint(reading)
+}
+
+// Whether a caller may accept all of these.
+pub fn Puzzle.may_accept(self, notes: [Groups]) -> Bool {
+  notes.all(groups => groups.without(@everything()).size() == 0 and @allows(groups))
+    and are_disjoint(notes)
+}
+
+fn are_disjoint(reading: [Groups]) -> Bool {
   left = reading.flat_map(groups => groups.left)
   right = reading.flat_map(groups => groups.right)
-  reading.all(groups => @is_match(groups))
-    and Set.of(left).size == left.size
-    and Set.of(right).size == right.size
+  Set.of(left).size == left.size and Set.of(right).size == right.size
+}
+
+// The puzzle whose lists have just these records, numbered afresh.
+pub fn Puzzle.cut_to(self, records: Groups) -> Puzzle {
+  var cut = Puzzle {
+    ..self,
+    left: records.left.map(l => @left[l]),
+    right: records.right.map(r => @right[r]),
+    apart: Set(),
+    costs: Map(),
+  }
+
+  for new_l, l in records.left {
+    for new_r, r in records.right {
+      if @apart.has((l, r)) { cut.apart.add((new_l, new_r)) }
+      if @costs.get((l, r)) is some(cost) { cut.costs[(new_l, new_r)] = cost }
+    }
+  }
+
+  cut
 }

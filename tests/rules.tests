@@ -1,5 +1,5 @@
 // Tests the rules in NOTES.md against the model, through the package's public interface.
-import addup { Match, Options, Outcome, Positions, Rival }
+import addup { Match, Options, Outcome, Positions, Refusal, Rival }
 import random
 
 import ./model { Groups, Puzzle, Verdict }
@@ -14,18 +14,22 @@ fn solve(puzzle: Puzzle, max_steps: Size = 10_000_000) -> Outcome {
     l => puzzle.left[l],
     r => puzzle.right[r],
     (l, r) => not puzzle.apart.has((l, r)),
-    Options {
-      tolerance: puzzle.tolerance,
-      max_left: puzzle.max_left,
-      max_right: puzzle.max_right,
-      max_records: puzzle.max_records,
-      max_steps,
-    },
+    options_of(puzzle, max_steps),
     (l, r) => {
       if puzzle.apart.has((l, r)) { panic("the cost was asked of a pair that fails the test") }
       puzzle.costs.get((l, r)) else 0
     },
   )
+}
+
+fn options_of(puzzle: Puzzle, max_steps: Size) -> Options {
+  Options {
+    tolerance: puzzle.tolerance,
+    max_left: puzzle.max_left,
+    max_right: puzzle.max_right,
+    max_records: puzzle.max_records,
+    max_steps,
+  }
 }
 
 fn groups_of(matches: [Match]) -> List<Groups> {
@@ -103,6 +107,7 @@ fn limited_to(puzzle: Puzzle, records: Positions) -> Puzzle {
 
 fn expect_in_order(outcome: Outcome) {
   var lists: List<List<Match>> = [
+    outcome.accepted,
     outcome.certain,
     outcome.contested,
     outcome.preferred,
@@ -369,4 +374,128 @@ test "with a cost too, one payment has a rival for each other group, up to twent
   var rng = random.new(seed)
   puzzle = shapes.round(1, edit rng)
   expect solve(puzzle.priced(edit rng)).rivals.size == solve(puzzle).rivals.size
+}
+
+fn solve_accepting(puzzle: Puzzle, notes: [Groups], max_steps: Size = 10_000_000) -> Outcome {
+  all = puzzle.everything()
+  addup.reconcile_accepting(
+    all.left,
+    all.right,
+    l => puzzle.left[l],
+    r => puzzle.right[r],
+    (l, r) => not puzzle.apart.has((l, r)),
+    notes.map(groups => Match { left: groups.left, right: groups.right }),
+    options_of(puzzle, max_steps),
+    (l, r) => {
+      if puzzle.apart.has((l, r)) { panic("the cost was asked of a pair that fails the test") }
+      puzzle.costs.get((l, r)) else 0
+    },
+  )
+}
+
+// The outcome without its accepted matches, and with each position counted among the other records.
+fn cut_to(outcome: Outcome, others: Groups) -> Outcome {
+  Outcome {
+    certain: matches_among(outcome.certain, others),
+    contested: matches_among(outcome.contested, others),
+    preferred: matches_among(outcome.preferred, others),
+    unconfirmed: matches_among(outcome.unconfirmed, others),
+    leftovers: records_among(outcome.leftovers, others),
+    rivals: outcome.rivals.map(rival => Rival {
+      ..rival,
+      instead_of: matches_among(rival.instead_of, others),
+      matches: matches_among(rival.matches, others),
+    }),
+    unfinished: records_among(outcome.unfinished, others),
+    cost_unfinished: records_among(outcome.cost_unfinished, others),
+  }
+}
+
+fn matches_among(matches: [Match], others: Groups) -> List<Match> {
+  matches.map(each => {
+    Match { ..each, left: among(each.left, others.left), right: among(each.right, others.right) }
+  })
+}
+
+fn records_among(records: Positions, others: Groups) -> Positions {
+  Positions { left: among(records.left, others.left), right: among(records.right, others.right) }
+}
+
+fn among(positions: [Size], others: [Size]) -> List<Size> {
+  positions.map(at => others.find(at) else panic("record {at} is accepted, or doesn't exist"))
+}
+
+// The notes are listed as accepted, and the rest is just the answer for lists without their
+// records.
+fn expect_kept(puzzle: Puzzle, notes: [Groups], max_steps: Size = 10_000_000) -> Outcome {
+  outcome = solve_accepting(puzzle, notes, max_steps)
+  in_order =
+    notes.map(groups => Groups { left: groups.left.sorted(), right: groups.right.sorted() })
+  expect groups_of(outcome.accepted) == in_order.sorted_by(groups => groups.left[0])
+  expect outcome.accepted.map(each => i128(each.difference))
+    == groups_of(outcome.accepted).map(groups => puzzle.difference(groups))
+  expect_in_order(outcome)
+
+  others = puzzle.leftovers(notes)
+  expect cut_to(outcome, others) == solve(puzzle.cut_to(others), max_steps)
+  outcome
+}
+
+test "the records that aren't accepted get a best reading of their own" (seed: u32) {
+  set_time_limit(120s)
+  var rng = random.new(seed)
+  for _ in 0..10 {
+    var puzzle = model.random_puzzle(edit rng)
+    if rng.chance(0.2) { puzzle = puzzle.magnified(edit rng) }
+    notes = shapes.notes(puzzle, edit rng)
+    others = puzzle.leftovers(notes)
+    (outcome, rest) = (cut_to(expect_kept(puzzle, notes), others), puzzle.cut_to(others))
+    expect outcome.is_finished()
+    expect_sound(rest, outcome, rest.verdict())
+  }
+}
+
+test "they get the same answer as alone, at any cost and wherever the steps run out" (seed: u32) {
+  set_time_limit(120s)
+  var rng = random.new(seed)
+  shape = if rng.chance(0.5) { shapes.repeats(edit rng) } else { shapes.tenancy(12, edit rng) }
+  (puzzle, notes) = (shape.priced(edit rng), shapes.notes(shape, edit rng))
+  var max_steps = 0
+  while max_steps < 3_000_000 {
+    _ = expect_kept(puzzle, notes, max_steps)
+    max_steps += 1000 + rng.below(2 * max_steps + 1)
+  }
+}
+
+test "a choice by cost that's cut short names its own records, and no accepted one" {
+  var puzzle = Puzzle { left: List.filled(31, 100), right: List.filled(31, 100) }
+  for l in 0..31 {
+    for r in 0..31 { puzzle.costs[(l, r)] = (l + 1) * (r + 1) }
+  }
+
+  notes = [Groups { left: [3], right: [20] }]
+  others = puzzle.leftovers(notes)
+  expect expect_kept(puzzle, notes, 480_000).cost_unfinished
+    == Positions { left: others.left, right: others.right }
+}
+
+test "a note is refused just when the model won't have it" (seed: u32) {
+  set_time_limit(120s)
+  var rng = random.new(seed)
+  for _ in 0..20 {
+    puzzle = model.random_puzzle(edit rng)
+    var notes = shapes.notes(puzzle, edit rng)
+    notes.insert(rng.below(notes.size + 1), shapes.wild_note(puzzle, edit rng))
+    if puzzle.may_accept(notes) {
+      _ = expect_kept(puzzle, notes)
+    } else {
+      _ = solve_accepting(puzzle, notes) catch Refusal(refusal) {
+        expect puzzle.may_accept(notes[..refusal.at])
+          and not puzzle.may_accept(notes[..=refusal.at])
+        continue
+      }
+
+      panic("a bad note was accepted")
+    }
+  }
 }

@@ -139,6 +139,35 @@ pub fn settled(edit rng: random.Rng) -> (Puzzle, List<Groups>) {
   )
 }
 
+// A few matches that a caller may accept, in no order. They needn't be good, and may come apart.
+pub fn notes(puzzle: Puzzle, edit rng: random.Rng) -> List<Groups> {
+  var found = List<Groups>()
+  wanted = rng.below(4)
+  for _ in 0..60 {
+    if found.size == wanted { break }
+    free = puzzle.leftovers(found)
+    note = Groups { left: a_few(free.left, edit rng), right: a_few(free.right, edit rng) }
+    if puzzle.allows(note) { found.push(note) }
+  }
+
+  found
+}
+
+fn a_few(positions: [Size], edit rng: random.Rng) -> List<Size> {
+  var shuffled = copy positions
+  rng.shuffle(edit shuffled)
+  shuffled.first_items(rng.between(1, 3))
+}
+
+// It may be empty, repeat a record, or name one past the end of its list.
+pub fn wild_note(puzzle: Puzzle, edit rng: random.Rng) -> Groups {
+  sizes = [1, 1, 1, 1, 2, 2, 3, 0]
+  Groups {
+    left: List.filled_by(sizes[rng.below(8)], _ => Size(rng.below(puzzle.left.size + 1))),
+    right: List.filled_by(sizes[rng.below(8)], _ => Size(rng.below(puzzle.right.size + 1))),
+  }
+}
+
 fn pairs_where(left: [Int], right: [Int], is_apart: fn(Int, Int) -> Bool) -> Set<(Size, Size)> {
   var pairs = Set<(Size, Size)>()
   for l in 0..left.size {
