@@ -1,6 +1,7 @@
 // Checks the matches that the caller has accepted, sets their records aside, and joins them to the
 // answer for the others.
 import ./outcome { Match, Outcome, Positions, Rival }
+import ./rules
 import ./search/options { Options }
 
 // An accepted match that no reading may have. `at` is its position in the caller's list of them.
@@ -28,8 +29,20 @@ pub fn admit(
   limits: Options,
   may_match: pure fn(Size, Size) -> Bool,
 ) -> List<Match> {
+  claim succeeds == rules.may_be_accepted(given, left, right, limits, may_match)
+  claim if succeeds { rules.are_kept_whole(given, result) }
+
   var admitted = List<Match>(), used_left = Set<Size>(), used_right = Set<Size>()
   for at, each in given {
+    invariant rules.may_be_accepted(given[..at], left, right, limits, may_match)
+    invariant every l: Size {
+      used_left.has(l) == any before in 0..at { given[before].left.has(l) }
+    }
+
+    invariant every r: Size {
+      used_right.has(r) == any before in 0..at { given[before].right.has(r) }
+    }
+
     if fault_in(each, left, right, limits, may_match) is some(reason) {
       fail Refusal { at, reason }
     }
@@ -57,6 +70,9 @@ fn fault_in(
   limits: Options,
   may_match: pure fn(Size, Size) -> Bool,
 ) -> Reason? {
+  claim (result is none)
+    == (rules.is_allowed(each, left, right, limits) and rules.passes(each, may_match))
+
   if each.left.is_empty() or each.right.is_empty() { return :empty_side }
   if each.left.any(l => l >= left.size) or each.right.any(r => r >= right.size) {
     return :no_such_record
@@ -79,6 +95,12 @@ fn difference_of(each: Match, left: [Int], right: [Int]) -> i128 {
 
 // Returns false as soon as a position is already there.
 fn add_new(edit used: Set<Size>, positions: [Size]) -> Bool {
+  claim result
+    == (rules.has_no_repeats(positions) and every at in positions { not (old used).has(at) })
+  claim if result {
+    every at: Size { used.has(at) == ((old used).has(at) or positions.has(at)) }
+  }
+
   for at in positions {
     if not used.add(at) { return false }
   }

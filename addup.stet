@@ -82,6 +82,16 @@ pub fn reconcile_accepting<L: Any, R: Any>(
     rules.all_hold(result, left, right, left_amount, right_amount, may_match, options, cost)
   }
 
+  // What the caller accepts is listed whole, and is only refused if no reading may have it.
+  claim if succeeds { rules.are_kept_whole(accepted, result.accepted) }
+  claim succeeds == rules.may_be_accepted(
+    accepted,
+    left.map(left_amount),
+    right.map(right_amount),
+    options,
+    (l, r) => rules.pair_passes(l, r, left, right, may_match),
+  )
+
   admitted = acceptance.admit(
     accepted,
     left.map(left_amount),
@@ -129,6 +139,10 @@ fn audited<L: Any, R: Any>(
     panic("the search matched records that the test keeps apart")
   }
 
+  prove rules.all_pass(found, (l, r) => rules.pair_passes(l, r, left, right, may_match)) by {
+    unfold rules.all_fit(found, left_amounts, right_amounts, options)
+  }
+
   if not audit.check_extra_costs(found.rivals, left, right, cost) {
     panic("the search gave a rival the wrong cost")
   }
@@ -145,6 +159,13 @@ fn audited<L: Any, R: Any>(
   ) {
     panic("the search was certain of a match that a leftover fits as well")
   }
+
+  prove rules.no_certain_has_a_stand_in(
+    found,
+    left_amounts,
+    right_amounts,
+    (l, r) => rules.pair_passes(l, r, left, right, may_match),
+  )
 
   has_every_pair = audit.check_leftovers(
     found.leftovers,

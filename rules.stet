@@ -21,7 +21,7 @@ pub spec fn all_hold<L: Any, R: Any>(
     and is_partition(right.size, found.matches().flat_map(m => m.right), found.leftovers.right)
     // Each match, and each that a rival offers, is within the options and passes the caller's test.
     and all_fit(found, left_amounts, right_amounts, limits)
-    and all_pass(found, (l, r) => may_match(left[l], right[r]))
+    and all_pass(found, (l, r) => pair_passes(l, r, left, right, may_match))
     // A contested match has a rival that's just as good, and booking one never uses a record twice.
     and each_contested_has_a_rival(found)
     and rivals_can_be_booked(found, left_amounts, right_amounts)
@@ -41,7 +41,7 @@ pub spec fn all_hold<L: Any, R: Any>(
       found,
       left_amounts,
       right_amounts,
-      (l, r) => may_match(left[l], right[r]),
+      (l, r) => pair_passes(l, r, left, right, may_match),
     )
     // An accepted match has no rival, and none of its records is said to have run out of steps.
     and accepted_stand_apart(found)
@@ -53,7 +53,7 @@ pub spec fn all_hold<L: Any, R: Any>(
       left_amounts,
       right_amounts,
       limits.tolerance,
-      (l, r) => may_match(left[l], right[r]),
+      (l, r) => pair_passes(l, r, left, right, may_match),
     )
 }
 
@@ -171,10 +171,10 @@ pub spec fn no_certain_has_a_stand_in(
 ) -> Bool {
   every sure in found.certain {
     (every l in found.leftovers.left {
-      not (has_amount_of(sure.left, l, left) and sure.right.all(r => may_match(l, r)))
+      not (has_amount_of(sure.left, l, left) and every r in sure.right { may_match(l, r) })
     })
       and every r in found.leftovers.right {
-        not (has_amount_of(sure.right, r, right) and sure.left.all(l => may_match(l, r)))
+        not (has_amount_of(sure.right, r, right) and every l in sure.left { may_match(l, r) })
       }
   }
 }
@@ -194,6 +194,32 @@ pub spec fn accepted_stand_apart(found: Outcome) -> Bool {
     has_none_of(each, found.unfinished)
       and has_none_of(each, found.cost_unfinished)
       and every rival in found.rivals { not rival.instead_of.has(each) }
+  }
+}
+
+// The matches that are listed have just the records of those that were given, in any order.
+pub spec fn are_kept_whole(given: [Match], listed: [Match]) -> Bool {
+  listed.size == given.size and every each in given {
+    any kept in listed {
+      is_permutation(kept.left, each.left) and is_permutation(kept.right, each.right)
+    }
+  }
+}
+
+// These could all be in one reading, whatever differences they give.
+pub spec fn may_be_accepted(
+  given: [Match],
+  left: [Int],
+  right: [Int],
+  limits: Options,
+  may_match: pure fn(Size, Size) -> Bool,
+) -> Bool {
+  every at, each in given {
+    is_allowed(each, left, right, limits)
+      and passes(each, may_match)
+      and has_no_repeats(each.left)
+      and has_no_repeats(each.right)
+      and every before in 0..at { not overlap(each, given[before]) }
   }
 }
 
@@ -238,6 +264,16 @@ pub spec fn adds_up(each: Match, left: [Int], right: [Int], tolerance: Int) -> B
     and -tolerance <= each.difference <= tolerance
 }
 
+// A match is within all of the caller's options, whatever difference it gives.
+pub spec fn is_allowed(each: Match, left: [Int], right: [Int], limits: Options) -> Bool {
+  each.left.size > 0
+    and each.right.size > 0
+    and (every l in each.left { l < left.size })
+    and (every r in each.right { r < right.size })
+    and are_near(total(left, each.left), total(right, each.right), limits.tolerance)
+    and is_small(each, limits)
+}
+
 pub spec fn total(amounts: [Int], positions: [Size]) -> Int {
   positions.sum(at => amounts.get(at) else 0)
 }
@@ -252,6 +288,17 @@ pub spec fn passes(each: Match, may_match: pure fn(Size, Size) -> Bool) -> Bool 
   every l in each.left {
     every r in each.right { may_match(l, r) }
   }
+}
+
+// The records at these positions exist, and pass the caller's test.
+pub spec fn pair_passes<L: Any, R: Any>(
+  l: Size,
+  r: Size,
+  left: [L],
+  right: [R],
+  may_match: pure fn(L, R) -> Bool,
+) -> Bool {
+  l < left.size and r < right.size and may_match(left[l], right[r])
 }
 
 pub spec fn overlap(a: Match, b: Match) -> Bool {
