@@ -37,6 +37,8 @@ pub proof fn certain_is_not_contested(found: Outcome, all: [Match], left_size: I
   prove every sure in found.certain { not found.contested.has(sure) } by {
     prove all.has(sure)
     used_once(left_size, all.flat_map(m => m.left), found.leftovers.left, sure.left[0])
+
+    // A match that was in both lists would hold that record twice.
     holders_are_counted(all, sure.left[0])
   }
 }
