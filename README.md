@@ -42,6 +42,7 @@ Records are named by their positions in your lists. A `Match` has `left` and `ri
 
 | `Outcome` field | What it holds |
 |-|-|
+| `accepted` | Matches that you gave to `reconcile_accepting` |
 | `certain` | Matches that are in every best reading |
 | `contested` | Matches that an equally good reading does without |
 | `preferred` | The contested matches that your cost prefers, listed again by themselves |
@@ -51,7 +52,7 @@ Records are named by their positions in your lists. A `Match` has `left` and `ri
 | `unfinished` | The `left` and `right` records, matched or not, whose search ran out of steps |
 | `cost_unfinished` | The `left` and `right` records whose search finished, but whose choice by cost ran out of steps |
 
-`matches()` joins the certain, the contested and the unconfirmed. `undecided()` gives the contested matches that aren't preferred, and `is_finished()` says whether `unfinished` is empty.
+`matches()` joins the accepted, the certain, the contested and the unconfirmed. `undecided()` gives the contested matches that aren't preferred, and `is_finished()` says whether `unfinished` is empty.
 
 A *reading* is a set of matches that share no records. A match *explains* the smaller of its two totals, without their signs, and nothing if either is zero or their signs differ. So 100 = 250 - 150 explains 100, just as 100 = 100 does. The best reading explains the most in all. Ties go to the one with more matches, and then to the smaller sum of differences. Readings that are equal in those three are equally good. In a match, each left record passes your test with each right one. NOTES.md has the finer rules.
 
@@ -114,6 +115,52 @@ A cost may be negative, and is only asked of pairs that pass your test, perhaps 
 
 Each set of overlapping groups has its own `max_steps` for the choice by cost. If they run out, you get the reading that you'd get there with no cost, and its records are in `cost_unfinished`. None of its matches is preferred, a rival may be cheaper, and the outcome still counts as finished. An unconfirmed match is never preferred, and needn't be cheapest.
 
+## Keeping the matches that you've accepted
+When a customer tells you what a payment was for, give that match to `reconcile_accepting` and run again, since one answer often settles other ties. It takes what `reconcile` does, with a list of matches after the test. This accepts a rival's match:
+
+```stet
+import local/addup
+
+fn main() {
+  payments = [100, 100]
+  bills = [100, 100]
+
+  first = addup.reconcile(payments, bills, p => p, b => b, (_, _) => true)
+  for each in first.contested { Console.print("Ask whether {each.left} settle {each.right}") }
+
+  // The customer says that the first payment was for the other bill, as the rival has it.
+  accepted = [first.rivals[0].matches[0]]
+  second =
+    addup.reconcile_accepting(payments, bills, p => p, b => b, (_, _) => true, accepted) catch e {
+      Console.print("Check your notes: {e}")
+      return
+    }
+
+  for each in second.accepted { Console.print("You said that {each.left} settle {each.right}") }
+  for each in second.certain { Console.print("So payments {each.left} settle bills {each.right}") }
+}
+```
+```text
+Ask whether [0] settle [1]
+Ask whether [1] settle [0]
+You said that [0] settle [0]
+So payments [1] settle bills [1]
+```
+**What's certain then rests on what you accepted.** The other records are reconciled as if the accepted ones weren't in the lists, so best, certain and preferred are judged among those alone. If you accept a wrong match, a wrong one can become certain. Every position is still a position in your whole lists.
+
+For a remittance note, write the match yourself, as in `Match { left: [4], right: [9, 2] }`. Matches and positions may be in any order, and each `difference` is worked out for you. An accepted match needn't be in any best reading, and is kept whole even if it could be split. It's listed only in `accepted`, has no rivals and takes no steps.
+
+**It still has to be a match that your options and test allow.** Otherwise the call fails with a `Refusal`, whose `at` is the position in your list of the first match at fault:
+
+| Its `reason` | The accepted match |
+|-|-|
+| `:empty_side` | Has no record from one of the lists |
+| `:no_such_record` | Names a position past the end of its list |
+| `:record_used_twice` | Names a record twice, or one that an earlier accepted match has |
+| `:too_many_records` | Is larger than `max_left`, `max_right` or `max_records` allows |
+| `:outside_tolerance` | Has totals that differ by more than the tolerance |
+| `:kept_apart` | Has a pair that fails your test |
+
 ## How it works, and how fast
 Your test is called on every pair, which splits the records into clusters that are searched apart. In each, it lists the groups that add up by meeting in the middle. It then picks the best of those that overlap, and keeps the ties. Each of those searches has its own `max_steps`, and there's no limit on the whole call. Steps are counted and not timed, so every machine gives the same answer.
 
@@ -135,14 +182,17 @@ Picking the best is hardest when both lists have an amount that nothing explains
 
 The choice by cost comes after a search has finished, and only looks at the groups that some best reading has. It packs them by the simplex method, and where few records are in play at once, it may list every best reading instead. 200 payments and 216 bills of one amount take under a second, and 900 and 1,000 take about 5 s by days. Steps ran out for those 900 with each pair costing the product of its numbers, and for a chain of 2,000 equal daily payments. They can also run out for a few dozen records of repeated amounts that no test keeps apart, if many are paid in parts or together.
 
+Accepted records are set aside first, and are only tested within their own matches. A million accepted pairs take about a second.
+
 If a search or a choice by cost doesn't finish, tighten the test, lower `max_records` or raise `max_steps`. With hundreds of thousands of records, testing every pair is the slow part, so make one call for each customer.
 
 ## What's proved, checked and tested
 These rules are **checked on every call**, against your own records and test:
 - Every record is in exactly one match, or among the leftovers.
-- Each match, and each that a rival offers, has records from both lists, no more than you allow, and no pair that your test keeps apart. Its totals differ by just what it says, which is within the tolerance.
+- Each match, accepted or not, and each that a rival offers, has records from both lists, no more than you allow, and no pair that your test keeps apart. Its totals differ by just what it says, which is within the tolerance.
 - A certain match has no unfinished record. No rival replaces it or uses its records, and no leftover with the same amount could take the place of one of them.
 - A contested match has no unfinished record either, and has a rival that does without it. An unconfirmed match's records are all unfinished, so a finished outcome has none.
+- An accepted match has no record in `unfinished` or `cost_unfinished`. No rival replaces it or uses its records.
 - There are at most 20 times as many rivals as contested matches.
 - You can book any one rival. It only replaces contested matches, uses no record twice, and takes none from a match that stays. It explains the same amount, in as many matches, with the same sum of differences.
 - Two records that would match one to one are never both left over, however few steps you allow.
@@ -150,7 +200,9 @@ These rules are **checked on every call**, against your own records and test:
 - A preferred match is a contested one, with no record in `cost_unfinished`, and each rival shown that replaces it costs more.
 - Outside `cost_unfinished`, no rival shown is cheaper, and each contested match that isn't preferred has a rival that costs the same.
 
-It's **proved** that `reconcile` never returns an outcome that breaks them. If a bug in the search produced one, it would panic instead. rules.stet has their exact terms. The proof is for a record type with any amounts, and any test and cost of pairs (proved.stet).
+It's **proved** that neither `reconcile` nor `reconcile_accepting` ever returns an outcome that breaks them. If a bug in the search produced one, it would panic instead. rules.stet has their exact terms. The proof is for a record type with any amounts, and any test and cost of pairs (proved.stet).
+
+It's also **proved** that `accepted` holds just the matches that you gave, each whole, and that a call is only refused if one of the six reasons above applies.
 
 The proof stops at what an outcome shows. A search that overlooked a rival, a better or cheaper reading, or a group of three or more could still pass, and so could one that gave up early or wrongly said that it had finished. So these are **only tested**:
 - A match is only certain if no equally good reading lacks it, wherever the steps run out, and whichever rivals are left out.
@@ -159,10 +211,12 @@ The proof stops at what an outcome shows. A search that overlooked a rival, a be
 - Whatever the costs and the limit on steps, the certain matches, the unconfirmed ones and the unfinished records are as with no cost, and the reading is equally good.
 - A match is only preferred if every best reading without it costs more. Unless steps ran out, no best reading is cheaper than yours.
 - A cost is only asked of pairs that pass your test, and one customer's hard ties don't spoil another's.
-- No match has a part that balances by itself, or can be split in two.
+- With accepted matches, the other records get just the answer that they'd get from lists without those, apart from their positions. The rules above on best readings are about those records alone.
+- Accepted matches are listed in order, and a refusal names the first match at fault, and the right reason.
+- No match that the search finds has a part that balances by itself, or can be split in two.
 - Further rivals are shown up to their limit, and one customer's don't depend on another's records.
 - A rival exchanges interchangeable records one pair at a time, and doesn't move the others along, unless that's needed to show a tie in cost.
 - Ordinary searches and choices by cost finish, and none panics, even on the largest amounts and costs.
 - `max_steps` holds each search's time and memory down. test/limits.stet measures that on five hard clusters, test/costs.stet on six with a cost, and test/pace.stet compares the time of a step in a dozen more.
 
-Two models judge outcomes in those tests. One tries every reading, of up to 7 by 7 records, or 5 by 5 with amounts, tolerances and costs of any size. The other sweeps through larger cases: chains of dates with about 100 records, tangles with more than 64 records in play at once, and 11 by 11 near amounts. It also judges costs, on chains of dates, on repeated and round amounts, and on tenants' books. Books of a real size are made up with a known answer.
+Two models judge outcomes in those tests. One tries every reading, of up to 7 by 7 records, or 5 by 5 with amounts, tolerances and costs of any size. The other sweeps through larger cases: chains of dates with about 100 records, tangles with more than 64 records in play at once, and 11 by 11 near amounts. It also judges costs, on chains of dates, on repeated and round amounts, and on tenants' books. Accepted matches are judged against lists with their records cut out, at many costs and limits on steps. Books of a real size are made up with a known answer.
