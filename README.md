@@ -187,10 +187,12 @@ Accepted records are set aside first, and are only tested within their own match
 If a search or a choice by cost doesn't finish, tighten the test, lower `max_records` or raise `max_steps`. With hundreds of thousands of records, testing every pair is the slow part, so make one call for each customer.
 
 ## What's proved, checked and tested
+Every outcome is checked before you get it, and those checks are proved. The search itself isn't, so it's only tested that a reading is the best, and that a certain or preferred match has no tie that the search missed.
+
 These rules are **checked on every call**, against your own records and test:
 - Every record is in exactly one match, or among the leftovers.
 - Each match, accepted or not, and each that a rival offers, has records from both lists, no more than you allow, and no pair that your test keeps apart. Its totals differ by just what it says, which is within the tolerance.
-- A certain match has no unfinished record. No rival replaces it or uses its records, and no leftover with the same amount could take the place of one of them.
+- A certain match has no unfinished record. No rival shown replaces it or uses its records, and none of its records could be swapped for a leftover of the same amount.
 - A contested match has no unfinished record either, and has a rival that does without it. An unconfirmed match's records are all unfinished, so a finished outcome has none.
 - An accepted match has no record in `unfinished` or `cost_unfinished`. No rival replaces it or uses its records.
 - There are at most 20 times as many rivals as contested matches.
@@ -198,16 +200,16 @@ These rules are **checked on every call**, against your own records and test:
 - Two records that would match one to one are never both left over, however few steps you allow.
 - A rival's `extra_cost` is exactly what its matches cost, less what those that it replaces do.
 - A preferred match is a contested one, with no record in `cost_unfinished`, and each rival shown that replaces it costs more.
-- Outside `cost_unfinished`, no rival shown is cheaper, and each contested match that isn't preferred has a rival that costs the same.
+- Except among the records in `cost_unfinished`, no rival shown is cheaper than what it replaces, and each contested match that isn't preferred has a rival that costs the same.
 
-It's **proved** that neither `reconcile` nor `reconcile_accepting` ever returns an outcome that breaks them. If a bug in the search produced one, it would panic instead. rules.stet has their exact terms. The proof is for a record type with any amounts, and any test and cost of pairs (proved.stet).
+It's **proved** that neither `reconcile` nor `reconcile_accepting` ever returns an outcome that breaks them. If a bug in the search produced one, the call would panic instead. rules.stet has the rules' exact terms. The proof is made for one sample type of record, in proved.stet, and covers any amounts, options, test and cost.
 
-It's also **proved** that `accepted` holds just the matches that you gave, each whole, and that a call is only refused if one of the six reasons above applies.
+It's also **proved** that `accepted` holds just the matches that you gave, each whole, and that a call is refused if, and only if, one of the six reasons above applies.
 
-The proof stops at what an outcome shows. A search that overlooked a rival, a better or cheaper reading, or a group of three or more could still pass, and so could one that gave up early or wrongly said that it had finished. So these are **only tested**:
+The checks only see what's in the outcome. A search that overlooked a rival, a better or cheaper reading, or a group of three or more could still pass them, and so could one that gave up early or wrongly said that it had finished. So these are **only tested**:
 - A match is only certain if no equally good reading lacks it, wherever the steps run out, and whichever rivals are left out.
-- A finished search gives a best reading, and in an unfinished one, only the unfinished records could do better.
-- If one list is all positive, and a reading matches all of it exactly and one to one, no other match is certain, whatever else the other list holds.
+- A finished search gives a best reading. After an unfinished one, only the unfinished records could be matched better.
+- If one list is all positive, and a reading matches all of it exactly and one to one, no match outside that reading is certain, whatever else the other list holds.
 - Whatever the costs and the limit on steps, the certain matches, the unconfirmed ones and the unfinished records are as with no cost, and the reading is equally good.
 - A match is only preferred if every best reading without it costs more. Unless steps ran out, no best reading is cheaper than yours.
 - A cost is only asked of pairs that pass your test, and one customer's hard ties don't spoil another's.
@@ -218,5 +220,7 @@ The proof stops at what an outcome shows. A search that overlooked a rival, a be
 - A rival exchanges interchangeable records one pair at a time, and doesn't move the others along, unless that's needed to show a tie in cost.
 - Ordinary searches and choices by cost finish, and none panics, even on the largest amounts and costs.
 - `max_steps` holds each search's time and memory down. test/limits.stet measures that on five hard clusters, test/costs.stet on six with a cost, and test/pace.stet compares the time of a step in a dozen more.
+
+REVIEWS.md has inputs that break two of those: an account that finishes alone but not among others, and a small search of equal amounts that doesn't finish.
 
 Two models judge outcomes in those tests. One tries every reading, of up to 7 by 7 records, or 5 by 5 with amounts, tolerances and costs of any size. The other sweeps through larger cases: chains of dates with about 100 records, tangles with more than 64 records in play at once, and 11 by 11 near amounts. It also judges costs, on chains of dates, on repeated and round amounts, and on tenants' books. Accepted matches are judged against lists with their records cut out, at many costs and limits on steps. Books of a real size are made up with a known answer.
