@@ -70,3 +70,43 @@ README.md says that ordinary searches finish, and to tighten the test if one doe
 - **A year of weekly bills that are paid monthly doesn't finish.** With 52 bills of 100, 12 payments of 400 or 500, and no test within a customer, every match is unconfirmed.
 - **Near the limit on steps, order decides whether a search finishes.** Fewer than 1 in 100 of the finished books were unfinished once shuffled, negated and scaled. One, of 25 by 27 records, was unfinished once half of its certain matches were accepted.
 - **Time adds up over a call.** The slowest book took 70 s, for 2,531 payments and 7,315 bills of repeated amounts, with a cost.
+
+## 2027-01-08, of ab1cda7
+I called the built package from a program of my own, and looked where the review above didn't:
+- Books with a known answer, where payments are a little short or over, at tolerances from 0 to 500. That found bug 3.
+- 3,000 one-to-one books of up to 45 by 53 records, against the Hungarian method, and 4,000 books of up to 15 records that allow matches of nine or more, against a model that tries every subset. They had costs, tolerances and negative amounts. Of the first kind, 198 didn't finish in 30,000,000 steps. No other was wrong about the best reading, the cheapest, or what's certain or preferred. Both models take NOTES.md's rule on splitting as given.
+- The largest value of each option, hundreds of zeros, chains of 40,000 records and stars of 300,000. None panicked, and the slowest took 13 s.
+- README.md's table of costs, and records that borrow or can't be copied.
+
+### Bug 3: a tolerance hides an exact reading, so wrong matches are certain
+Input: four bills, of which one is paid a cent short, one a cent over, and two exactly.
+```stet
+payments = [37_315, 68_690, 19_434, 50_808]
+bills = [37_316, 68_689, 19_434, 50_808]
+outcome = addup.reconcile(payments, bills, p => p, b => b, (_, _) => true, Options { tolerance: 1 })
+```
+| Tolerance | Certain, as payments = bills | Explains | Matches | Differences |
+|-|-|-|-|-|
+| 0 | [0, 1] = [0, 1], [2] = [2], [3] = [3] | 176,247 | 3 | 0 |
+| 1 | **[0, 3] = [1, 2], [1, 2] = [0, 3]** | 176,247 | 2 | 0 |
+
+With a tolerance of 1, the outcome is finished and has no rivals, and both exactly paid bills are tied up with other bills' payments. Neither of those matches should be certain. The first row has neither, is within the options, and is better by README.md's measure, since it explains as much in more matches. SPEC.md calls a match certain only when there's "no equally good reading without it". `reconcile_accepting` takes [0, 1] = [0, 1] at a tolerance of 1, and then gives the first row.
+
+It's common. I made 1,000 books of each size, with bills drawn from 2,000 to 100,000. One was paid a cent short, one a cent over and the rest exactly, and there was no test. All of them finished. This many had a certain match whose payments weren't for its bills:
+
+| Bills | 8 | 10 | 12 | 15 | 20 |
+|-|-|-|-|-|-|
+| Tolerance 0 | 0 | 0 | 0 | 0 | 0 |
+| Tolerance 1 | 4 | 18 | 69 | 213 | 492 |
+
+A tie is lost in the same way. Take payments of 10,000 and 20,000, and bills of 10,001, 19,999 and 30,000. With no tolerance, the match is contested, since the payments add up exactly to the first two bills and to the third. With a tolerance of 1, the match with 30,000 is certain, with no rival, though the other is still exact.
+
+NOTES.md's rule that a match "can't be split into two matches" permits these answers, so mending them may change that rule. I count it as a bug because the rule is there to keep unrelated matches from being passed off as one, and here that's the result. It's also the harm that the ticket on voided bills (c2a8a86) called a fault, at about the same rate.
+
+### Known gaps, for the owner to decide
+- **README.md's cost for a quoted reference can prefer a bill that wasn't quoted.** A payment of 100 on day 40 has the memo "INV-12". The bills of 100 are INV-1 on day 0 and INV-12 on day 90. `memo.contains(bill.number)` is true of both, so with the table's last row, INV-1 is preferred.
+- **Its costs for the oldest bill can prefer the newest.** Take a payment of 300 on day 100, and bills of 100, 200 and 300 on days 0, 10 and 90. `bill.day` prefers the two oldest. Add 20,000 to each day, as when counting from 1970, and it prefers the newest. The table's second row prefers bills of 200 and 100 on days 30 and 40 to one of 300 on day 0. README.md does say that a cost's sign counts for or against larger groups.
+- **Two dozen near amounts rarely finish, even one to one.** With 24 bills from 9,900 to 10,100, each paid to within 20, a tolerance of 200 and `max_records: 2`, seven of eight books were wholly unconfirmed.
+- **A payment that settles 28 bills is left over, even if the options allow it and there are no other records.** The outcome says that it's unfinished. With 27 bills, the match is certain.
+- **Two ways to ask for one-to-one matches differ.** 17,000 exactly paid bills of distinct amounts, with no test, are all certain with `max_records: 2`, and all unconfirmed with `max_left: 1, max_right: 1`.
+- **A note that lists a bill twice is refused for its totals.** With a payment of 100 and a bill of 100, accepting `Match { left: [0], right: [0, 0] }` gives `:outside_tolerance`, and not `:record_used_twice`. That points the user to a wider tolerance.
