@@ -22,6 +22,7 @@ A match that I've accepted is a match like any other in rules 1, 2, 3 and 7. Rul
 14. The matches that I've accepted are kept whole, and listed by themselves. They have no rivals, and their records are never named as having run out of steps.
 15. The other records get just the answer that they'd get from lists without the accepted records, apart from their positions.
 16. A program that accepts nothing has no failure to handle, and its answers and speed owe nothing to accepting.
+17. Records that my test keeps apart from all the others get just the answer that they'd get alone, apart from their positions, whatever the limit on steps, and wherever the others lie between them.
 
 ## Other rules
 - Amount counts, and not records. A match explains the smaller of its two totals, without their signs, and nothing if either is zero or their signs differ.

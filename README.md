@@ -214,6 +214,7 @@ The checks only see what's in the outcome. A search that overlooked a rival, a b
 - A match is only preferred if every best reading without it costs more. Unless steps ran out, no best reading is cheaper than yours.
 - A cost is only asked of pairs that pass your test, and one customer's hard ties don't spoil another's.
 - With accepted matches, the other records get just the answer that they'd get from lists without those, apart from their positions. The rules above on best readings are about those records alone.
+- Records that your test keeps apart from all the others get just the answer that they'd get alone, apart from their positions, whatever the limit on steps, and wherever the others lie between them.
 - Accepted matches are listed in order, and a refusal names the first match at fault, and the right reason.
 - No match that the search finds has a part that balances by itself, or can be split in two.
 - Further rivals are shown up to their limit, and one customer's don't depend on another's records.
@@ -221,6 +222,6 @@ The checks only see what's in the outcome. A search that overlooked a rival, a b
 - Ordinary searches and choices by cost finish, and none panics, even on the largest amounts and costs.
 - `max_steps` holds each search's time and memory down. test/limits.stet measures that on five hard clusters, test/costs.stet on six with a cost, and test/pace.stet compares the time of a step in a dozen more.
 
-REVIEWS.md has inputs that break two of those: an account that finishes alone but not among others, and a small search of equal amounts that doesn't finish.
+REVIEWS.md has an input that breaks one of those: a small search of equal amounts that doesn't finish.
 
 Two models judge outcomes in those tests. One tries every reading, of up to 7 by 7 records, or 5 by 5 with amounts, tolerances and costs of any size. The other sweeps through larger cases: chains of dates with about 100 records, tangles with more than 64 records in play at once, and 11 by 11 near amounts. It also judges costs, on chains of dates, on repeated and round amounts, and on tenants' books. Accepted matches are judged against lists with their records cut out, at many costs and limits on steps. Books of a real size are made up with a known answer.

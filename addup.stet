@@ -15,7 +15,6 @@ import ./acceptance
 import ./audit
 import ./outcome
 import ./rules
-import ./search/ledger { Ledger }
 import ./search/options
 import ./search/search
 
@@ -53,12 +52,13 @@ pub fn reconcile<L: Any, R: Any>(
   claim rules.all_hold(result, left, right, left_amount, right_amount, may_match, options, cost)
   claim result.accepted.is_empty()
 
-  ledger = Ledger.new(
+  found = search.run(
     left.map(left_amount),
     right.map(right_amount),
     (l, r) => may_match(left[l], right[r]),
+    options,
+    (l, r) => cost(left[l], right[r]),
   )
-  found = search.run(ledger, options, (l, r) => cost(left[l], right[r]))
   audited(found, left, right, left_amount, right_amount, may_match, options, cost)
 }
 

@@ -7,7 +7,7 @@ import bitset { BitSet }
 
 import ./budget { Budget, OutOfSteps }
 import ./halves { Next, Slot, Window }
-import ./ledger { Cluster, Ledger, Record }
+import ./ledger { Ledger, Record }
 import ./options { Options, Tolerance }
 import ./sparse_set { SparseSet }
 
@@ -16,9 +16,9 @@ pub data Candidate { records: List<Record>, difference: Int }
 
 const steps_to_store_a_candidate = 500
 
-pub fn find_all(ledger: Ledger, cluster: Cluster, options: Options) -> List<Candidate> {
+pub fn find_all(ledger: Ledger, options: Options) -> List<Candidate> {
   var found = List<Candidate>(), budget = Budget.new(options.max_steps)
-  for anchor in anchors(cluster) {
+  for anchor in anchors(ledger) {
     partners = ledger.links[anchor].list()
     budget.spend(partners.size)
     for partner in partners {
@@ -29,7 +29,7 @@ pub fn find_all(ledger: Ledger, cluster: Cluster, options: Options) -> List<Cand
     }
 
     if options.max_records == 2 { continue }
-    pool = Pool.new(ledger, cluster, anchor, BitSet.new(), options, edit budget)
+    pool = Pool.new(ledger, anchor, BitSet.new(), options, edit budget)
     for size in 3..=min(options.max_records, pool.largest_match()) {
       _ = pool.each_match(ledger, size, options.tolerance, edit budget, (candidate, edit rest) => {
         rest.spend(steps_to_store_a_candidate)
@@ -44,13 +44,13 @@ pub fn find_all(ledger: Ledger, cluster: Cluster, options: Options) -> List<Cand
 
 // Finds disjoint matches in a cluster that has too many groups for find_all. It takes the first
 // that it sees, from small to large and exact before near, and each leaves less to search.
-pub fn find_greedily(ledger: Ledger, cluster: Cluster, options: Options) -> List<Candidate> {
+pub fn find_greedily(ledger: Ledger, options: Options) -> List<Candidate> {
   slacks: List<Tolerance> = if options.tolerance == 0 { [0] } else { [0, options.tolerance] }
   var found = List<Candidate>(), taken = BitSet.new()
 
   // Pairs cost about as much as the caller's test already has, so they're found whatever the limit.
   for slack in slacks {
-    for anchor in anchors(cluster) {
+    for anchor in anchors(ledger) {
       if taken.has(anchor) { continue }
       for partner in ledger.links[anchor].list() {
         if not taken.has(partner) and pair(ledger, anchor, partner, slack) is some(candidate) {
@@ -62,14 +62,14 @@ pub fn find_greedily(ledger: Ledger, cluster: Cluster, options: Options) -> List
     }
   }
 
-  largest = min(options.max_left, cluster.left.size) + min(options.max_right, cluster.right.size)
+  largest = min(options.max_left, ledger.left_count) + min(options.max_right, ledger.right_count())
   var budget = Budget.new(options.max_steps)
   for size in 3..=min(options.max_records, largest) {
     for slack in slacks {
-      for anchor in anchors(cluster) {
+      for anchor in anchors(ledger) {
         if taken.has(anchor) { continue }
         _ = {
-          pool = Pool.new(ledger, cluster, anchor, taken, options, edit budget)
+          pool = Pool.new(ledger, anchor, taken, options, edit budget)
           pool.each_match(ledger, size, slack, edit budget, (candidate, edit _rest) => {
             taken.add_all(BitSet.of(candidate.records))
             found.push(candidate)
@@ -85,8 +85,10 @@ pub fn find_greedily(ledger: Ledger, cluster: Cluster, options: Options) -> List
   found
 }
 
-fn anchors(cluster: Cluster) -> [Record] {
-  if cluster.left.size <= cluster.right.size { cluster.left } else { cluster.right }
+fn anchors(ledger: Ledger) -> List<Record> {
+  (left, right) = (ledger.left_count, ledger.right_count())
+  first = if left <= right { 0 } else { left }
+  List.filled_by(min(left, right), at => Record(first + at))
 }
 
 // Returns the match of two linked records, if their amounts are close enough.
@@ -110,7 +112,6 @@ type Pool {
 
 fn Pool.new(
   ledger: Ledger,
-  cluster: Cluster,
   anchor: Record,
   taken: BitSet,
   options: Options,
@@ -127,7 +128,7 @@ fn Pool.new(
 
   var reached = SparseSet.new()
   for partner in partners {
-    if max_mates == 0 or reached.count() == anchors(cluster).size { break }
+    if max_mates == 0 or reached.count() == min(ledger.left_count, ledger.right_count()) { break }
     reached = reached.union(ledger.links[partner])
     budget.spend(reached.word_count())
   }

@@ -1,10 +1,10 @@
 import random
 
 import ../tests/model { Puzzle }
+import ./clusters
 
 // The records of each candidate, in order.
 fn found(puzzle: Puzzle, max_steps: Size = 10_000_000) -> List<List<Record>> {
-  ledger = Ledger.new(puzzle.left, puzzle.right, (l, r) => not puzzle.apart.has((l, r)))
   options = Options {
     tolerance: puzzle.tolerance,
     max_left: puzzle.max_left,
@@ -14,8 +14,11 @@ fn found(puzzle: Puzzle, max_steps: Size = 10_000_000) -> List<List<Record>> {
   }
 
   var all = List<List<Record>>()
-  for cluster in ledger.clusters() {
-    for candidate in find_all(ledger, cluster, options) { all.push(candidate.records) }
+  for cluster in clusters.split(puzzle.left, puzzle.right, (l, r) => not puzzle.apart.has((l, r))) {
+    numbers = cluster.positions.left + cluster.positions.right.map(r => Size(puzzle.left.size + r))
+    for candidate in find_all(cluster.ledger, options) {
+      all.push(candidate.records.map(record => numbers[record]))
+    }
   }
 
   all.sorted()

@@ -1,6 +1,7 @@
 import random
 
 import ../tests/shapes
+import ./clusters
 import ./ledger { without_twins }
 import ./options { Options }
 
@@ -73,14 +74,14 @@ test "the hubs that the sweep judges do have more than 64 records in play" (seed
   set_time_limit(120s)
   var rng = random.new(seed)
   hub = shapes.hub(edit rng)
-  books = Ledger.new(hub.left, hub.right, (l, r) => not hub.apart.has((l, r)))
+  books = clusters.split(hub.left, hub.right, (l, r) => not hub.apart.has((l, r)))[0].ledger
   limits = Options {
     tolerance: hub.tolerance,
     max_left: hub.max_left,
     max_records: hub.max_records,
   }
 
-  all = candidates.find_all(books, books.clusters()[0], limits)
+  all = candidates.find_all(books, limits)
   tangle = tangles.split(all)[0].map(at => all[at])
   expect plan(books, tangle).any(stage => stage.bit >= 64)
 }

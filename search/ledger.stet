@@ -1,7 +1,5 @@
-// The caller's two lists as the search sees them: numbered records, their amounts, and which of
-// them may belong together.
-import graph { UnionFind }
-
+// A cluster as the search sees it: numbered records, their amounts, and which of them may belong
+// together.
 import ./sparse_set { SparseSet }
 
 // A record's number. The left list's records come first, and then the right list's.
@@ -19,19 +17,13 @@ pub type Ledger {
   pub readonly kinds: List<Record>,
 }
 
-// Records that are linked, directly or through others. No match reaches outside its cluster, so
-// each can be searched alone. Both lists are in order.
-pub data Cluster { left: List<Record> = [], right: List<Record> = [] }
-
-// Calls may_match once for each pair of positions.
-pub fn Ledger.new(left: [Int], right: [Int], may_match: fn(Size, Size) -> Bool) -> Ledger {
+// `partners_of` gives the right positions that may belong with a left one, in order.
+pub fn Ledger.new(left: [Int], right: [Int], partners_of: fn(Size) -> List<Size>) -> Ledger {
   var links = List.filled(left.size + right.size, SparseSet.new())
   for l in 0..left.size {
-    for r in 0..right.size {
-      if may_match(l, r) {
-        links[l].push(left.size + r)
-        links[left.size + r].push(l)
-      }
+    for r in partners_of(l) {
+      links[l].push(left.size + r)
+      links[left.size + r].push(l)
     }
   }
 
@@ -54,6 +46,8 @@ pub fn Ledger.excerpt(self, records: [Record]) -> Ledger {
     kinds: List.filled_by(records.size, at => Record(at)),
   }
 }
+
+pub fn Ledger.right_count(self) -> Size { @amounts.size - @left_count }
 
 pub fn Ledger.is_left(self, record: Record) -> Bool { record < @left_count }
 
@@ -91,7 +85,7 @@ pub fn Ledger.explained(self, records: [Record]) -> i128 {
 }
 
 // Adds up the cost of each left record with each right one. The records have to be in order, and
-// `cost` is given positions.
+// `cost` is given positions in the cluster.
 pub fn Ledger.cost_of(self, records: [Record], cost: fn(Size, Size) -> Int) -> i128 {
   middle = records.partition_point(record => @is_left(record))
   records[..middle].sum(l => records[middle..].sum(r => i128(cost(l, r - @left_count))))
@@ -100,21 +94,4 @@ pub fn Ledger.cost_of(self, records: [Record], cost: fn(Size, Size) -> Int) -> i
 // Whether each left record may belong with each right one.
 pub fn Ledger.are_linked(self, records: [Record]) -> Bool {
   records.all(a => not @is_left(a) or records.all(b => @is_left(b) or @links[a].has(b)))
-}
-
-// Leaves out the records that have no links.
-pub fn Ledger.clusters(self) -> List<Cluster> {
-  var sets = UnionFind.new()
-  for record in 0..@left_count {
-    for other in @links[record].list() { _ = sets.union(record, other) }
-  }
-
-  var clusters = Map<Size, Cluster>()
-  for record, links in @links {
-    if links.count() == 0 { continue }
-    edit cluster = clusters.get_or_insert(sets.find(record), Cluster {})
-    if @is_left(record) { cluster.left.push(record) } else { cluster.right.push(record) }
-  }
-
-  clusters.values()
 }

@@ -2,6 +2,7 @@ import random
 
 import ../tests/shapes
 import ./candidates
+import ./clusters
 import ./knots { Knot }
 import ./options { Options }
 import ./tangles
@@ -18,9 +19,9 @@ test "a pass and a packing find equally cheap readings, and the same ties" (seed
   set_time_limit(120s)
   var rng = random.new(seed), budget = Budget.new(1_000_000_000)
   puzzle = shapes.repeats(edit rng).priced(edit rng)
-  books = Ledger.new(puzzle.left, puzzle.right, (_, _) => true)
+  books = clusters.split(puzzle.left, puzzle.right, (_, _) => true)[0].ledger
   options = Options { tolerance: puzzle.tolerance, max_records: min(puzzle.max_records, 3) }
-  all = candidates.find_all(books, books.clusters()[0], options)
+  all = candidates.find_all(books, options)
   for positions in tangles.split(all) {
     tangle = positions.map(at => all[at])
     worths = tangle.map(each => Worth {

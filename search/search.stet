@@ -3,15 +3,26 @@ import ../outcome { Match, Outcome, Positions, Rival }
 import ./budget { OutOfSteps }
 import ./candidates { Candidate }
 import ./choice
-import ./ledger { Cluster, Ledger, Record }
+import ./clusters { Cluster }
+import ./ledger { Record }
 import ./options { Options }
 import ./preference { Preference }
 import ./tangles
 
-// Fills in all but the leftovers. `cost` is given positions.
-pub fn run(ledger: Ledger, options: Options, cost: fn(Size, Size) -> Int) -> Outcome {
+// Fills in all but the leftovers. `may_match` and `cost` are given positions.
+pub fn run(
+  left: [Int],
+  right: [Int],
+  may_match: fn(Size, Size) -> Bool,
+  options: Options,
+  cost: fn(Size, Size) -> Int,
+) -> Outcome {
   var outcome = Outcome {}
-  for cluster in ledger.clusters() { add_cluster(edit outcome, ledger, cluster, options, cost) }
+  for cluster in clusters.split(left, right, may_match) {
+    add_cluster(edit outcome, cluster, options, (l, r) => {
+      cost(cluster.positions.left[l], cluster.positions.right[r])
+    })
+  }
 
   outcome.certain.sort_by(each => each.left[0])
   outcome.contested.sort_by(each => each.left[0])
@@ -27,41 +38,42 @@ pub fn run(ledger: Ledger, options: Options, cost: fn(Size, Size) -> Int) -> Out
 
 fn add_cluster(
   edit outcome: Outcome,
-  ledger: Ledger,
   cluster: Cluster,
   options: Options,
   cost: fn(Size, Size) -> Int,
 ) {
-  all = candidates.find_all(ledger, cluster, options) catch OutOfSteps {
-    found = candidates.find_greedily(ledger, cluster, options)
-    outcome.unconfirmed += found.map(candidate => to_match(ledger, candidate))
-    add_positions(edit outcome.unfinished, ledger, cluster.left + cluster.right)
+  all = candidates.find_all(cluster.ledger, options) catch OutOfSteps {
+    found = candidates.find_greedily(cluster.ledger, options)
+    outcome.unconfirmed += found.map(candidate => to_match(cluster, candidate))
+    outcome.unfinished.left += cluster.positions.left
+    outcome.unfinished.right += cluster.positions.right
     return
   }
 
   for positions in tangles.split(all) {
-    add_tangle(edit outcome, ledger, positions.map(at => all[at]), options, cost)
+    add_tangle(edit outcome, cluster, positions.map(at => all[at]), options, cost)
   }
 }
 
 fn add_tangle(
   edit outcome: Outcome,
-  ledger: Ledger,
+  cluster: Cluster,
   tangle: [Candidate],
   options: Options,
   cost: fn(Size, Size) -> Int,
 ) {
+  ledger = cluster.ledger
   best = choice.choose(ledger, tangle, options.max_steps)
   swaps = best.rivals else {
-    outcome.unconfirmed += matches_at(ledger, tangle, best.chosen)
-    add_positions(edit outcome.unfinished, ledger, records_in(tangle))
+    outcome.unconfirmed += matches_at(cluster, tangle, best.chosen)
+    add_positions(edit outcome.unfinished, cluster, records_in(tangle))
     return
   }
 
   // Costs have no say in what's certain.
   in_doubt = Set.of(swaps.flat_map(swap => swap.removed))
   certain = Set.of(best.chosen.filter(at => not in_doubt.has(at)))
-  outcome.certain += matches_at(ledger, tangle, certain.keys())
+  outcome.certain += matches_at(cluster, tangle, certain.keys())
   if in_doubt.is_empty() { return }
 
   var reading = Preference { chosen: best.chosen, rivals: swaps }
@@ -73,16 +85,16 @@ fn add_tangle(
       at => ledger.cost_of(tangle[at].records, cost),
       options.max_steps,
     ) catch OutOfSteps {
-      add_positions(edit outcome.cost_unfinished, ledger, records_in(tangle))
+      add_positions(edit outcome.cost_unfinished, cluster, records_in(tangle))
       reading
     }
   }
 
-  outcome.contested += matches_at(ledger, tangle, reading.chosen.filter(at => not certain.has(at)))
-  outcome.preferred += matches_at(ledger, tangle, reading.preferred)
+  outcome.contested += matches_at(cluster, tangle, reading.chosen.filter(at => not certain.has(at)))
+  outcome.preferred += matches_at(cluster, tangle, reading.preferred)
   outcome.rivals += reading.rivals.map(swap => Rival {
-    instead_of: matches_at(ledger, tangle, swap.removed),
-    matches: matches_at(ledger, tangle, swap.added),
+    instead_of: matches_at(cluster, tangle, swap.removed),
+    matches: matches_at(cluster, tangle, swap.added),
     extra_cost: swap.extra_cost(at => ledger.cost_of(tangle[at].records, cost)),
   })
 }
@@ -91,22 +103,22 @@ fn records_in(tangle: [Candidate]) -> List<Record> {
   Set.of(tangle.flat_map(candidate => candidate.records)).keys()
 }
 
-fn matches_at(ledger: Ledger, tangle: [Candidate], positions: [Size]) -> List<Match> {
-  positions.map(at => to_match(ledger, tangle[at])).sorted_by(each => each.left[0])
+fn matches_at(cluster: Cluster, tangle: [Candidate], positions: [Size]) -> List<Match> {
+  positions.map(at => to_match(cluster, tangle[at])).sorted_by(each => each.left[0])
 }
 
-fn to_match(ledger: Ledger, candidate: Candidate) -> Match {
+fn to_match(cluster: Cluster, candidate: Candidate) -> Match {
   var groups = Positions {}
-  add_positions(edit groups, ledger, candidate.records)
+  add_positions(edit groups, cluster, candidate.records)
   Match { left: groups.left, right: groups.right, difference: candidate.difference }
 }
 
-fn add_positions(edit positions: Positions, ledger: Ledger, records: [Record]) {
+fn add_positions(edit positions: Positions, cluster: Cluster, records: [Record]) {
   for record in records {
-    if ledger.is_left(record) {
-      positions.left.push(record)
+    if cluster.ledger.is_left(record) {
+      positions.left.push(cluster.positions.left[record])
     } else {
-      positions.right.push(record - ledger.left_count)
+      positions.right.push(cluster.positions.right[record - cluster.ledger.left_count])
     }
   }
 }

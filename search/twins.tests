@@ -2,7 +2,7 @@ import random
 
 import ../tests/shapes
 import ./choice
-import ./ledger { Ledger }
+import ./clusters
 import ./options { Options }
 import ./tangles
 
@@ -28,9 +28,9 @@ test "any best reading can be put first, whichever twins it uses" (seed: u32) {
   set_time_limit(120s)
   var rng = random.new(seed)
   puzzle = shapes.repeats(edit rng)
-  books = Ledger.new(puzzle.left, puzzle.right, (_, _) => true)
+  books = clusters.split(puzzle.left, puzzle.right, (_, _) => true)[0].ledger
   options = Options { tolerance: puzzle.tolerance, max_records: puzzle.max_records }
-  all = candidates.find_all(books, books.clusters()[0], options)
+  all = candidates.find_all(books, options)
   for positions in tangles.split(all) {
     tangle = positions.map(at => all[at])
     best = choice.choose(books, tangle, options.max_steps)
