@@ -1,7 +1,7 @@
 # Notes
 
 ## Open questions
-Should I be able to accept a match that's outside my tolerance, my test or my limits on size, such as a remittance note that's paid short or lists nine bills? For now it's refused, since rules 2, 3 and 7 cover every match. To keep one, I have to widen those for the other records too.
+None.
 
 ## Rules that must always hold
 A match that I've accepted is a match like any other in rules 1, 2, 3 and 7. Rules 4, 5, 9, 12 and 13 are about the other records alone.
@@ -42,4 +42,5 @@ A match that I've accepted is a match like any other in rules 1, 2, 3 and 7. Rul
 - Choosing by cost never rounds. If the fractions that it works with grow too large, that counts as running out of steps.
 - A set with no contested match, or whose groups all cost 0, has nothing to choose, so it never runs out of those steps.
 - If a match that I accept would break rule 1, 2, 3 or 7, or has no record from one list, or names one that doesn't exist, the whole call is refused, and I'm told the first such match and why. Going on without it could make a match certain that goes against what I was told.
+- That includes a remittance note that's paid short or lists nine bills. To keep one, I have to widen my tolerance, test or limits on size for the other records too.
 - Accepting the same match twice uses its records twice, so that's refused too.
