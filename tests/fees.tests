@@ -1,5 +1,7 @@
-// The examples of a daily fee of 100. Payments are the left list, and a record is given as its day.
+// A daily fee of 100, tested by date. Payments are the left list, and a record is given as its day.
 import addup { Match, Outcome, Positions }
+import graph
+import random
 
 fn days(count: Size) -> List<Int> { List.filled_by(count, day => day) }
 
@@ -50,4 +52,60 @@ test "if a day's payment is missing, its bill is left over" {
   expect_all_contested(outcome, 364)
   expect outcome.preferred == with_own_bills(payments)
   expect outcome.leftovers == Positions { right: [100] }
+}
+
+// The days of one list, on which the fee may be missing or come twice. They may be out of order.
+fn some_days(count: Size, edit rng: random.Rng) -> List<Int> {
+  (missing, doubled) = ([0.0, 0.03, 0.3][rng.below(3)], [0.0, 0.0, 0.2][rng.below(3)])
+  var all = days(count).filter(_ => not rng.chance(missing))
+  all += all.filter(_ => rng.chance(doubled))
+  if rng.chance(0.5) { rng.shuffle(edit all) } else { all.sort() }
+  all
+}
+
+// This is more than the days between the pairs of any reading.
+const unmatched = 1_000_000
+
+// Asks the Hungarian method how many pairs a reading can have, and then how few days they can add
+// up to. No reading may have the `banned` match.
+fn best(payments: [Int], bills: [Int], reach: Int, banned: Match? = none) -> (Int, Int) {
+  costs = List.filled_by(payments.size * bills.size, at => {
+    (l, r) = (at / bills.size, at % bills.size)
+    gap = by_days(payments[l], bills[r])
+    u32(if gap > reach or banned == (Match { left: [l], right: [r] }) { unmatched } else { gap })
+  })
+
+  var gaps = List<Int>()
+  for l, column in graph.min_cost_assignment(payments.size, bills.size, costs) {
+    if column is some(r) { gaps.push(costs[l * bills.size + r]) }
+  }
+
+  gaps.retain(gap => gap != unmatched)
+  (gaps.size, gaps.sum())
+}
+
+test "a fee finishes with any window and any gaps, and agrees with the Hungarian method" (
+  seed: u32,
+) {
+  set_time_limit(120s)
+  var rng = random.new(seed)
+  (count, reach) = (rng.between(20, 100), rng.between(1, [8, 60][rng.below(2)]))
+  (payments, bills) = (some_days(count, edit rng), some_days(count, edit rng))
+  (plain, priced) =
+    (solve(payments, bills, reach, addup.no_cost), solve(payments, bills, reach, by_days))
+  expect plain.is_finished() and priced.is_finished() and priced.cost_unfinished == Positions {}
+  expect plain.certain == priced.certain
+
+  (most, least) = best(payments, bills, reach)
+  reading = priced.matches()
+  expect plain.matches().size == most and reading.size == most
+  expect reading.sum(each => by_days(payments[each.left[0]], bills[each.right[0]])) == least
+
+  // The package checks that the others have rivals.
+  var sure = priced.certain + priced.preferred
+  rng.shuffle(edit sure)
+  for each in sure.first_items(5) {
+    without = best(payments, bills, reach, each)
+    expect without != (most, least) and (without.0 < most) == priced.certain.has(each)
+  }
 }
