@@ -9,7 +9,7 @@ import bitset { BitSet }
 import ./budget { Budget, OutOfSteps }
 import ./candidates { Candidate }
 import ./ledger { Balance, Ledger, Record }
-import ./readings { Edge, Swap }
+import ./readings { Edge, Swap, Ties }
 import ./rivals
 import ./tangles
 import ./twins { Queues }
@@ -54,7 +54,8 @@ pub fn choose(ledger: Ledger, tangle: [Candidate], max_steps: Int) -> Choice {
     }
 
     if pass.is_exhaustive {
-      swaps = rivals.find(ledger.kinds, tangle, chosen, pass.edges, edit budget) catch OutOfSteps {
+      ties = Ties.new(pass.edges)
+      swaps = rivals.find(ledger.kinds, tangle, chosen, ties, edit budget) catch OutOfSteps {
         return Choice { chosen, rivals: none }
       }
 

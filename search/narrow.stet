@@ -6,7 +6,7 @@ import ./candidates { Candidate }
 import ./choice
 import ./knots { Cheapest }
 import ./ledger { Ledger, Record }
-import ./readings { Edge, Swap }
+import ./readings { Edge, Swap, Ties }
 import ./rivals
 import ./worth { Worth }
 
@@ -39,7 +39,8 @@ pub fn ties(
 ) -> List<Swap> {
   all = list_cheapest(ledger, tangle, worths, members, chosen, edit budget)
   edges = readings.reordered(all.edges, at => chosen.has(members[at]))
-  swaps = rivals.find(all.ledger.kinds, all.knot, readings.first(edges), edges, edit budget)
+  swaps =
+    rivals.find(all.ledger.kinds, all.knot, readings.first(edges), Ties.new(edges), edit budget)
   swaps.map(swap => Swap {
     removed: swap.removed.map(at => members[at]),
     added: swap.added.map(at => members[at]),

@@ -8,7 +8,7 @@ import ./choice { Choice }
 import ./knots { Cheapest, Knot }
 import ./ledger { Ledger, Record }
 import ./narrow
-import ./readings { Edge, Swap }
+import ./readings { Edge, Swap, Ties }
 import ./rivals { rivals_for_a_contested_match, steps_to_show_a_match }
 import ./tangles
 import ./twins { Families }
@@ -139,7 +139,7 @@ fn plain_rivals(
   }
 
   budget.spend(edges.sum(turn => turn.size) * steps_to_rename_an_edge)
-  swaps += rivals.find(kinds, tangle, chosen, families.put_first(edges), edit budget)
+  swaps += rivals.find(kinds, tangle, chosen, Ties.new(families.put_first(edges)), edit budget)
   swaps.sorted_by(swap => extra_cost(worths, swap))
 }
 

@@ -81,11 +81,21 @@ fn first_path(edges: [List<Edge>]) -> List<Edge> {
   path.reversed()
 }
 
-// The first reading's path, and the others that tie with it.
-pub type Ties { path: List<Edge>, turns: List<Turn> }
+// The best readings that there are beside a chosen one.
+pub trait Alternatives {
+  // Each candidate that one of them has, apart from the choice of twins. It may list chosen ones.
+  candidates(self) -> List<Size>
 
-// An edge that's on some path, and starts a match.
-pub data Fork { turn: Size, edge: Edge, candidate: Size }
+  // Returns a swap that adds one of those, which can't be a chosen one.
+  swap_with(self, candidate: Size, tangle: [Candidate], edit budget: Budget) -> Swap
+    fails OutOfSteps
+}
+
+// The first reading's path, and the others that tie with it.
+pub type Ties { path: List<Edge>, turns: List<Turn>, forks: Map<Size, Fork> }
+
+// The first edge that's on some path, and starts some candidate.
+data Fork { turn: Size, edge: Edge }
 
 const steps_to_follow_a_turn = 100
 
@@ -112,21 +122,25 @@ pub fn Ties.new(edges: [List<Edge>]) -> Ties {
     turns[at].out_of = out_of
   }
 
-  Ties { path, turns }
-}
-
-// Between them, these have every candidate of every path.
-pub fn Ties.each_fork(self, visit: fn(Fork) fails OutOfSteps) {
-  for at, turn in @turns {
+  var forks = Map<Size, Fork>()
+  for at, turn in turns {
     for edge in turn.edges {
-      if edge.candidate is some(candidate) { visit(Fork { turn: at, edge, candidate }) }
+      if edge.candidate is some(each) and not forks.has(each) {
+        forks[each] = Fork { turn: at, edge }
+      }
     }
   }
+
+  Ties { path, turns, forks }
 }
 
-// Returns a swap that adds the fork's candidate, which can't be one of the first reading's.
-pub fn Ties.swap_at(self, fork: Fork, tangle: [Candidate], edit budget: Budget) -> Swap {
-  part_with(fork.candidate, tangle, detour(@turns, @path, fork.turn, fork.edge, edit budget))
+pub Ties is Alternatives {
+  fn candidates(self) -> List<Size> { @forks.keys() }
+
+  fn swap_with(self, candidate: Size, tangle: [Candidate], edit budget: Budget) -> Swap {
+    fork = @forks.get(candidate) else panic("some path has the candidate")
+    part_with(candidate, tangle, detour(@turns, @path, fork.turn, fork.edge, edit budget))
+  }
 }
 
 // A turn's edges that are on some path, and for each node, its best routes from and to the first.

@@ -20,8 +20,7 @@ test "a long detour costs steps, even if its rival is short" {
     Candidate { records: [0, 2], difference: 0 },
   ]
   (short, long) = (two_ways(2), two_ways(1000))
-  fork = Fork { turn: 0, edge: short[0][1], candidate: 1 }
   var budget = Budget.new(1000)
-  expect Ties.new(short).swap_at(fork, tangle, edit budget) == Swap { removed: [0], added: [1] }
-  expect Ties.new(long).swap_at(fork, tangle, edit budget) fails OutOfSteps {}
+  expect Ties.new(short).swap_with(1, tangle, edit budget) == Swap { removed: [0], added: [1] }
+  expect Ties.new(long).swap_with(1, tangle, edit budget) fails OutOfSteps {}
 }

@@ -5,7 +5,7 @@
 import ./budget { Budget, OutOfSteps }
 import ./candidates { Candidate }
 import ./ledger { Record }
-import ./readings { Edge, Fork, Swap, Ties }
+import ./readings { Alternatives, Swap }
 import ./twins { Families }
 
 // This covers the match that the caller gets, and checking it.
@@ -17,18 +17,17 @@ const parts_for_further_rivals = 10
 // Each tangle keeps to this by itself, so that its rivals don't depend on another's records.
 pub const rivals_for_a_contested_match = 20
 
-// `chosen` is the first reading of `edges`, which come from an exhaustive pass.
+// `chosen` is a best reading, and `ties` has all of the others.
 pub fn find(
   kinds: [Record],
   tangle: [Candidate],
   chosen: [Size],
-  edges: [List<Edge>],
+  ties: any Alternatives,
   edit budget: Budget,
 ) -> List<Swap> {
   owners = twins.owners_of(tangle, chosen)
   families = Families.new(kinds, tangle, owners)
   exchanges = families.exchanges()
-  ties = Ties.new(edges)
   var found = Found { shown: Set.of(chosen) }
   for swap in exchanges {
     if swap.removed.any(at => not found.in_doubt.has(at)) { found.add(swap, edit budget) }
@@ -36,11 +35,11 @@ pub fn find(
 
   // A best reading would be better still with one more match, so one that lacks a chosen match must
   // have a candidate that overlaps it.
-  ties.each_fork(fork => {
-    if found.is_new_doubt(fork.candidate, tangle, owners) {
-      found.follow(fork, ties, families, tangle, edit budget)
+  for candidate in ties.candidates() {
+    if found.is_new_doubt(candidate, tangle, owners) {
+      found.follow(candidate, ties, families, tangle, edit budget)
     }
-  })
+  }
 
   var spare = budget.share(parts_for_further_rivals)
   found.add_further(exchanges, ties, families, tangle, edit spare) catch OutOfSteps {}
@@ -58,21 +57,21 @@ fn Found.add(edit self, swap: Swap, edit budget: Budget) {
   @shown.extend(swap.added)
 }
 
-// Adds the rival that a fork leads to. Its candidate then counts as shown, even if the rival has
-// other twins in its place.
+// Adds a rival for a candidate, which then counts as shown, even if the rival has other twins in
+// its place.
 fn Found.follow(
   edit self,
-  fork: Fork,
-  ties: Ties,
+  candidate: Size,
+  ties: any Alternatives,
   families: Families,
   tangle: [Candidate],
   edit budget: Budget,
 ) {
-  if families.shortened(ties.swap_at(fork, tangle, edit budget)) is some(swap) {
+  if families.shortened(ties.swap_with(candidate, tangle, edit budget)) is some(swap) {
     @add(swap, edit budget)
   }
 
-  @shown.add(fork.candidate)
+  @shown.add(candidate)
 }
 
 // Whether a candidate would take a record from a chosen match that no swap removes yet.
@@ -94,7 +93,7 @@ fn Found.has_room(self) -> Bool { @swaps.size < @in_doubt.size * rivals_for_a_co
 fn Found.add_further(
   edit self,
   exchanges: [Swap],
-  ties: Ties,
+  ties: any Alternatives,
   families: Families,
   tangle: [Candidate],
   edit budget: Budget,
@@ -103,9 +102,9 @@ fn Found.add_further(
     if @has_room() { @add(swap, edit budget) }
   }
 
-  ties.each_fork(fork => {
-    if @has_room() and not @shown.has(fork.candidate) {
-      @follow(fork, ties, families, tangle, edit budget)
+  for candidate in ties.candidates() {
+    if @has_room() and not @shown.has(candidate) {
+      @follow(candidate, ties, families, tangle, edit budget)
     }
-  })
+  }
 }
