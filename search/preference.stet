@@ -36,9 +36,7 @@ pub fn choose(
   var budget = Budget.new(max_steps)
   budget.spend(tangle.size * steps_to_weigh_a_candidate)
   worths = List.filled_by(tangle.size, at => Worth {
-    explained: ledger.explained(tangle[at].records),
-    matches: 1,
-    negated_differences: -i128(tangle[at].difference).abs(),
+    ..Worth.of(ledger, tangle[at]),
     negated_cost: -cost_of(at),
   })
 

@@ -1,5 +1,7 @@
 // What a match or a reading is worth, when both how good it is and what it costs count.
 import ./budget { OutOfSteps }
+import ./candidates { Candidate }
+import ./ledger { Ledger }
 
 // More is better, and the first field counts most. So cost only tells equally good readings apart.
 pub data Worth {
@@ -10,6 +12,15 @@ pub data Worth {
 }
 
 Worth is Ordered
+
+// What a candidate is worth before its cost is counted.
+pub fn Worth.of(ledger: Ledger, candidate: Candidate) -> Worth {
+  Worth {
+    explained: ledger.explained(candidate.records),
+    matches: 1,
+    negated_differences: -i128(candidate.difference).abs(),
+  }
+}
 
 pub fn Worth.plus(self, other: Worth) -> Worth {
   Worth {

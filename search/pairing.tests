@@ -1,0 +1,62 @@
+import random
+
+import ../tests/model { Groups, Puzzle }
+import ./candidates
+import ./clusters
+import ./options { Options }
+
+// Every set of candidates that share no record.
+fn all_readings(tangle: [Candidate]) -> List<List<Size>> {
+  var readings: List<List<Size>> = [[]]
+  for next, candidate in tangle {
+    with_room = readings.filter(reading => {
+      reading.all(at => not tangle[at].records.any(record => candidate.records.has(record)))
+    })
+
+    readings += with_room.map(reading => reading + [next])
+  }
+
+  readings
+}
+
+fn rank(puzzle: Puzzle, tangle: [Candidate], reading: [Size]) -> model.Rank {
+  puzzle.rank(reading.map(at => {
+    Groups { left: [tangle[at].records[0]], right: [tangle[at].records[1] - puzzle.left.size] }
+  }))
+}
+
+test "the reading is a best one, and the prices pick out just those" (seed: u32) {
+  set_time_limit(120s)
+  var rng = random.new(seed), budget = Budget.new(1_000_000)
+  var puzzle = Puzzle {
+    left: List.filled_by(rng.between(1, 5), _ => rng.between(-2, 9)),
+    right: List.filled_by(rng.between(1, 6), _ => rng.between(-2, 9)),
+    tolerance: rng.below(7),
+  }
+
+  if rng.chance(0.2) { puzzle = puzzle.magnified(edit rng) }
+  books = clusters.split(puzzle.left, puzzle.right, (_, _) => true)[0].ledger
+  options = Options { tolerance: puzzle.tolerance, max_records: 2 }
+  tangle = candidates.find_all(books, options).filter(_ => rng.chance(0.8))
+  (chosen, pairings) = solve(books, tangle, edit budget)
+
+  readings = all_readings(tangle)
+  best = readings.map(reading => rank(puzzle, tangle, reading)).min()
+  expect readings.has(chosen) and rank(puzzle, tangle, chosen) == best
+  for reading in readings {
+    records = Set.of(reading.flat_map(at => tangle[at].records))
+    expect (rank(puzzle, tangle, reading) == best)
+      == (reading.all(at => pairings.tight.has(at)) and records.has_all(pairings.needed))
+  }
+}
+
+test "payments that find no bill don't each search the whole chain" {
+  books = clusters.split(
+    List.filled(2000, 7),
+    List.filled(1000, 7),
+    (l, r) => (l / 2 - r).abs() <= 5,
+  )[0].ledger
+  tangle = candidates.find_all(books, Options {})
+  var budget = Budget.new(tangle.size * 300)
+  expect solve(books, tangle, edit budget).0.size == 1000
+}
