@@ -30,6 +30,7 @@ A match that I've accepted is a match like any other in rules 1, 2, 3 and 7. Rul
 - The test is about pairs. Each left record of a match has to pass it with each right record. Two records of the same list are never tested.
 - By default, a match has up to five records a side and seven in all.
 - A whole call has no limit on steps. Each search has its own, since a hard customer mustn't spoil an easy one.
+- A set of overlapping groups that are all one to one may get up to three searches, in different ways. It's only unfinished if each of them runs out.
 - One very busy day may leave its whole chain of dates unconfirmed.
 - Unless I accepted it, a match of more than two records has no part that balances exactly by itself, and can't be split into two matches. Otherwise two unrelated matches could be passed off as one, and a bill and its credit note could both be attached to any one match.
 - So the search only ever matches a record of zero one to one, and doesn't match records that cancel out within one list with each other.

@@ -162,7 +162,7 @@ For a remittance note, write the match yourself, as in `Match { left: [4], right
 | `:kept_apart` | Has a pair that fails your test |
 
 ## How it works, and how fast
-Your test is called on every pair, which splits the records into clusters that are searched apart. In each, it lists the groups that add up by meeting in the middle. It then picks the best of those that overlap, and keeps the ties. Each of those searches has its own `max_steps`, and there's no limit on the whole call. Steps are counted and not timed, so every machine gives the same answer.
+Your test is called on every pair, which splits the records into clusters that are searched apart. In each, it lists the groups that add up by meeting in the middle. It then picks the best of those that overlap, and keeps the ties. If they're all one to one, and many are in play at once, it does that by the Hungarian method. Each of those searches has its own `max_steps`, and there's no limit on the whole call. Steps are counted and not timed, so every machine gives the same answer.
 
 These times are from bench/main.stet, on one core:
 
@@ -177,6 +177,8 @@ These times are from bench/main.stet, on one core:
 A step is an estimate, of 5 to 20 nanoseconds or about a byte. With the default, a cluster that has too many groups to list takes two searches, and the slowest seen took about 20 s. The most memory seen in one cluster was about 1 GB, for one payment and 900,000 equal bills. 900 payments and 1,000 bills of one amount take a second or two and 340 MB.
 
 **Time adds up over a call.** Each cluster takes its own steps, as does each set of overlapping groups within one. 280 payments and 2,800 bills in 31 hard clusters took up to a minute. 400 customers, each with one payment and 40 bills of round amounts, took about 20 s. And if a cluster has too many groups to list, all of it is unfinished, so one very busy day can leave a year of records that are linked by date unconfirmed.
+
+A year of equal daily fees finishes in under a second, with any window of dates, with or without a cost, and with or without gaps. Ten thousand days with gaps may not. Nor may a wide window once some groups of three or more overlap those pairs, as when one payment covers two fees.
 
 Picking the best is hardest when both lists have an amount that nothing explains, since a chance reading might explain a little more. A voided bill is such an amount, as is the part of a bill that a credit note covers. With no test, 40 paid bills and a voided one finish in about 0.1 s. With a stray payment or a reversed one as well, 28 finish and 35 don't.
 
@@ -220,8 +222,6 @@ The checks only see what's in the outcome. A search that overlooked a rival, a b
 - Further rivals are shown up to their limit, and one customer's don't depend on another's records.
 - A rival exchanges interchangeable records one pair at a time, and doesn't move the others along, unless that's needed to show a tie in cost.
 - Ordinary searches and choices by cost finish, and none panics, even on the largest amounts and costs.
-- `max_steps` holds each search's time and memory down. test/limits.stet measures that on five hard clusters, test/costs.stet on six with a cost, and test/pace.stet compares the time of a step in a dozen more.
+- `max_steps` holds each search's time and memory down. test/limits.stet measures that on seven hard clusters, test/costs.stet on seven with a cost, and test/pace.stet compares the time of a step in a dozen more.
 
-REVIEWS.md has an input that breaks one of those: a small search of equal amounts that doesn't finish.
-
-Two models judge outcomes in those tests. One tries every reading, of up to 7 by 7 records, or 5 by 5 with amounts, tolerances and costs of any size. The other sweeps through larger cases: chains of dates with about 100 records, tangles with more than 64 records in play at once, and 11 by 11 near amounts. It also judges costs, on chains of dates, on repeated and round amounts, and on tenants' books. Accepted matches are judged against lists with their records cut out, at many costs and limits on steps. Books of a real size are made up with a known answer.
+Two models judge outcomes in those tests. One tries every reading, of up to 7 by 7 records, or 5 by 5 with amounts, tolerances and costs of any size. The other sweeps through larger cases: chains of dates with about 100 records, tangles with more than 64 records in play at once, and 11 by 11 near amounts. It also judges costs, on chains of dates, on fees, on repeated and round amounts, and on tenants' books. Daily fees of up to 100 days are judged by the standard library's Hungarian method. Accepted matches are judged against lists with their records cut out, at many costs and limits on steps. Books of a real size are made up with a known answer.

@@ -4,11 +4,16 @@
 // partial readings that have used the same later records can be finished in the same ways, so only
 // the better one is kept. A pass keeps a limited number of them, and if it never had to drop one
 // that could still be best, the search is finished. Otherwise a wider pass follows.
+//
+// Passes take exponential time if many records are in play at once. So if the first isn't wide
+// enough for a tangle whose candidates are all one to one, pairing.stet is tried before the others.
 import bitset { BitSet }
 
 import ./budget { Budget, OutOfSteps }
 import ./candidates { Candidate }
+import ./cycles { Cycles }
 import ./ledger { Balance, Ledger, Record }
+import ./pairing { Pairings }
 import ./readings { Edge, Swap, Ties }
 import ./rivals
 import ./tangles
@@ -27,9 +32,11 @@ Cost is Ordered
 pub data Choice {
   chosen: List<Size>,   // Positions in the tangle.
   rivals: List<Swap>?,  // None if the search didn't finish.
-  // If it did, these have the best readings.
-  edges: List<List<Edge>> = [],
+  // If it did, this has the best readings.
+  readings: BestReadings = :edges([]),
 }
+
+pub type BestReadings = edges(List<List<Edge>>) | pairings(Pairings)
 
 const first_width = 32
 const steps_to_offer_a_reading = 150
@@ -39,11 +46,34 @@ const bytes_in_a_node = 300
 const bytes_for_a_word = 16
 
 pub fn choose(ledger: Ledger, tangle: [Candidate], max_steps: Int) -> Choice {
+  if tangle.all(candidate => candidate.records.size == 2) {
+    narrow = by_passes(ledger, tangle, max_steps, may_drop: false)
+    if narrow.rivals is not none { return narrow }
+    if by_pairing(ledger, tangle, max_steps) is some(paired) { return paired }
+  }
+
+  by_passes(ledger, tangle, max_steps, may_drop: true)
+}
+
+// Returns none if the steps run out, as they can in a long tangle that passes would finish.
+fn by_pairing(ledger: Ledger, tangle: [Candidate], max_steps: Int) -> Choice? {
+  var budget = Budget.new(max_steps)
+  (chosen, pairings) = pairing.solve(ledger, tangle, edit budget) catch OutOfSteps { return none }
+  ties = Cycles.new(tangle, pairings, chosen)
+  swaps = rivals.find(ledger.kinds, tangle, chosen, ties, edit budget) catch OutOfSteps {
+    return none
+  }
+
+  Choice { chosen, rivals: swaps, readings: :pairings(pairings) }
+}
+
+// Unless it may drop readings, it gives up as soon as its first pass would have to.
+pub fn by_passes(ledger: Ledger, tangle: [Candidate], max_steps: Int, may_drop: Bool) -> Choice {
   stages = plan(ledger, tangle)
   var (best, chosen) = smallest_first(ledger, tangle, stages)
   var budget = Budget.new(max_steps), width = first_width
   loop {
-    pass = run_pass(stages, best, width, edit budget) catch OutOfSteps {
+    pass = run_pass(stages, best, width, edit budget, may_drop) catch OutOfSteps {
       // A pass that dropped readings may have left over all of some candidate's records.
       (_, filled) = smallest_first(ledger, tangle, stages, chosen)
       return Choice { chosen: filled, rivals: none }
@@ -59,7 +89,7 @@ pub fn choose(ledger: Ledger, tangle: [Candidate], max_steps: Int) -> Choice {
         return Choice { chosen, rivals: none }
       }
 
-      return Choice { chosen, rivals: swaps, edges: take pass.edges }
+      return Choice { chosen, rivals: swaps, readings: :edges(take pass.edges) }
     }
 
     width *= 8
@@ -258,7 +288,13 @@ fn Layer.offer(edit self, used: BitSet, partial: Partial, way: Way, edit budget:
 // `cost` is none if the pass kept no reading to the end.
 type Pass { cost: Cost?, edges: List<List<Edge>>, is_exhaustive: Bool }
 
-fn run_pass(stages: [Stage], to_beat: Cost, width: Int, edit budget: Budget) -> Pass {
+fn run_pass(
+  stages: [Stage],
+  to_beat: Cost,
+  width: Int,
+  edit budget: Budget,
+  may_drop: Bool = true,
+) -> Pass {
   start = Partial {
     cost: Cost {},
     shares: stages.sum(stage => stage.share),
@@ -273,6 +309,7 @@ fn run_pass(stages: [Stage], to_beat: Cost, width: Int, edit budget: Budget) -> 
   for stage in stages {
     var nodes = take_turn(stage, kept, to_beat, edit budget).nodes.entry_list()
     if nodes.size > width {
+      if not may_drop { fail OutOfSteps {} }
       nodes.sort_by(node => node.value.partial.rank())
       nodes.truncate(width)
       is_exhaustive = false

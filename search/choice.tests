@@ -86,6 +86,30 @@ test "the hubs that the sweep judges do have more than 64 records in play" (seed
   expect plan(books, tangle).any(stage => stage.bit >= 64)
 }
 
+// How good a finished choice's reading is, and the candidates that every best reading has.
+fn summary(books: Ledger, tangle: [Candidate], choice: Choice) -> (Cost, Set<Size>) {
+  swaps = choice.rivals else panic("the search should finish")
+  (cost, _) = smallest_first(books, tangle, plan(books, tangle), choice.chosen)
+  (cost, Set.of(choice.chosen).difference(Set.of(swaps.flat_map(swap => swap.removed))))
+}
+
+// The sweep judges these shapes too, but pairing settles most of them there, so this tries passes.
+test "the widest passes and pairing agree on what's best, and on what's certain" (seed: u32) {
+  set_time_limit(120s)
+  var rng = random.new(seed)
+  puzzle = if rng.chance(0.5) { shapes.crowd(edit rng) } else { shapes.fees(edit rng) }
+  limits = Options { tolerance: puzzle.tolerance, max_records: 2 }
+  for cluster in clusters.split(puzzle.left, puzzle.right, (l, r) => not puzzle.apart.has((l, r))) {
+    (books, all) = (cluster.ledger, candidates.find_all(cluster.ledger, limits))
+    for positions in tangles.split(all) {
+      tangle = positions.map(at => all[at])
+      passed = by_passes(books, tangle, limits.max_steps, may_drop: true)
+      paired = by_pairing(books, tangle, limits.max_steps) else panic("pairing should finish")
+      expect summary(books, tangle, passed) == summary(books, tangle, paired)
+    }
+  }
+}
+
 // The chosen candidates, and then each rival reading in full.
 fn all_readings(amounts: [i128], groups: [List<Record>]) -> List<List<Size>> {
   choice = choose(without_twins(amounts), tangle_of(amounts, groups), 1_000_000)

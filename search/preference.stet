@@ -4,11 +4,12 @@
 // that some cheapest reading lacks has to get such a rival, or the choice isn't finished.
 import ./budget { Budget }
 import ./candidates { Candidate }
-import ./choice { Choice }
+import ./choice { BestReadings, Choice }
+import ./cycles { Cycles }
 import ./knots { Cheapest, Knot }
 import ./ledger { Ledger, Record }
 import ./narrow
-import ./readings { Edge, Swap, Ties }
+import ./readings { Alternatives, Swap, Ties }
 import ./rivals { rivals_for_a_contested_match, steps_to_show_a_match }
 import ./tangles
 import ./twins { Families }
@@ -42,7 +43,7 @@ pub fn choose(
 
   var cheapest = Cheapest { chosen: [], contenders: [] }
   start = Set.of(best.chosen)
-  for members in knots_of(tangle, in_best_readings(ledger.kinds, tangle, best.edges)) {
+  for members in knots_of(tangle, in_best_readings(ledger.kinds, tangle, best)) {
     if members.size == 1 {
       cheapest.chosen += members
     } else {
@@ -60,7 +61,7 @@ pub fn choose(
     }
   }
 
-  plain = plain_rivals(ledger.kinds, tangle, worths, cheapest.chosen, best.edges, edit budget)
+  plain = plain_rivals(ledger.kinds, tangle, worths, cheapest.chosen, best.readings, edit budget)
   var shown = Shown {}
   for swap in plain {
     if extra_cost(worths, swap) == 0 { shown.add_if_new_doubt(swap) }
@@ -82,9 +83,14 @@ pub fn choose(
   }
 }
 
-// The candidates that some best reading has. The pass only shows one of each choice of twins.
-fn in_best_readings(kinds: [Record], tangle: [Candidate], edges: [List<Edge>]) -> List<Size> {
-  seen = Set.of(readings.all_candidates(edges).map(at => twins.kinds_in(kinds, tangle[at])))
+// The candidates that some best reading has. A pass only shows one of each choice of twins.
+fn in_best_readings(kinds: [Record], tangle: [Candidate], best: Choice) -> List<Size> {
+  shown = match best.readings {
+    :edges(edges) => readings.all_candidates(edges).keys()
+    :pairings(pairings) => best.chosen + Cycles.new(tangle, pairings, best.chosen).candidates()
+  }
+
+  seen = Set.of(shown.map(at => twins.kinds_in(kinds, tangle[at])))
   List
     .filled_by(tangle.size, at => Size(at))
     .filter(at => seen.has(twins.kinds_in(kinds, tangle[at])))
@@ -106,7 +112,7 @@ fn plain_rivals(
   tangle: [Candidate],
   worths: [Worth],
   chosen: [Size],
-  edges: [List<Edge>],
+  all: BestReadings,
   edit budget: Budget,
 ) -> List<Swap> {
   owners = twins.owners_of(tangle, chosen)
@@ -136,8 +142,16 @@ fn plain_rivals(
     }
   }
 
-  budget.spend(edges.sum(turn => turn.size) * steps_to_rename_an_edge)
-  swaps += rivals.find(kinds, tangle, chosen, Ties.new(families.put_first(edges)), edit budget)
+  swaps += match all {
+    :edges(edges) => {
+      budget.spend(edges.sum(turn => turn.size) * steps_to_rename_an_edge)
+      rivals.find(kinds, tangle, chosen, Ties.new(families.put_first(edges)), edit budget)
+    }
+    :pairings(pairings) => {
+      rivals.find(kinds, tangle, chosen, Cycles.new(tangle, pairings, chosen), edit budget)
+    }
+  }
+
   swaps.sorted_by(swap => extra_cost(worths, swap))
 }
 

@@ -33,14 +33,15 @@ test "any best reading can be put first, whichever twins it uses" (seed: u32) {
   all = candidates.find_all(books, options)
   for positions in tangles.split(all) {
     tangle = positions.map(at => all[at])
-    best = choice.choose(books, tangle, options.max_steps)
+    best = choice.by_passes(books, tangle, options.max_steps, may_drop: true)
     swap = rng.choice(best.rivals else []) else continue
+    :edges(listed) = best.readings else panic("a pass gives edges")
     other = best.chosen.filter(at => not swap.removed.has(at)) + swap.added
     wanted = shuffled(books.kinds, tangle, other, edit rng)
 
-    edges = Families.new(books.kinds, tangle, owners_of(tangle, wanted)).put_first(best.edges)
+    edges = Families.new(books.kinds, tangle, owners_of(tangle, wanted)).put_first(listed)
     expect readings.first(edges).sorted() == wanted.sorted()
-    (before, after) = (readings.all_candidates(best.edges), readings.all_candidates(edges))
+    (before, after) = (readings.all_candidates(listed), readings.all_candidates(edges))
     expect Set.of(after.map(at => kinds_in(books.kinds, tangle[at])))
       == Set.of(before.map(at => kinds_in(books.kinds, tangle[at])))
   }

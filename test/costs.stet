@@ -34,6 +34,11 @@ fn main() {
   chain = run("a chain", equal(1000), equal(1002), 3, (l, r) => (l - r).abs())
   if chain.preferred.size != 1000 { panic("a chain of equal amounts should all be preferred") }
 
+  fee = run("a year by wide dates", equal(365), equal(365), 300, (l, r) => (l - r).abs())
+  if fee.preferred.count(each => each.left == each.right) != 365 {
+    panic("each fee should prefer the bill of its own day, however wide the window is")
+  }
+
   star = run("a star", equal(2), equal(100_000), 100_000, (_, r) => r)
   if star.leftovers.right[0] != 2 or star.undecided().size != 2 or is_cut_short(star) {
     panic("two payments should take the two oldest bills, either way round")

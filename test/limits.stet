@@ -17,6 +17,17 @@ fn main() {
   chain = run("a chain", equal(2000), equal(2002), (l, r) => (l - r).abs() <= 3)
   if chain.contested.size != 2000 { panic("a chain of equal amounts should all be contested") }
 
+  band = run("a band", equal(10_000), equal(10_000), (l, r) => (l - r).abs() <= 45)
+  if band.contested.size != 10_000 {
+    panic("a wide chain of equal amounts should be contested too")
+  }
+
+  rising = List.filled_by(950, at => 1_000_000 + at)
+  loose = Options { tolerance: 2000, max_records: 2 }
+  crowd =
+    run("a square of near amounts", rising, rising.map(each => each + 500), (_, _) => true, loose)
+  if crowd.matches().size != 950 { panic("near amounts should all be matched, finished or not") }
+
   star = run("a star of twins", equal(2), equal(100_000), (_, _) => true)
   if star.contested.size != 2 { panic("payments with many equal bills should be contested") }
 

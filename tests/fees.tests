@@ -45,6 +45,12 @@ test "with no cost, it finishes too, and nothing is preferred" {
   expect outcome.preferred.is_empty() and outcome.leftovers == Positions {}
 }
 
+test "a year's rivals are short" {
+  set_time_limit(120s)
+  rivals = solve(days(365), days(365), 7, addup.no_cost).rivals
+  expect rivals.size > 365 and rivals.all(rival => rival.instead_of.size <= 10)
+}
+
 test "if a day's payment is missing, its bill is left over" {
   set_time_limit(120s)
   payments = days(365).filter(day => day != 100)

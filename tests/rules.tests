@@ -267,7 +267,7 @@ test "a tangle with more than 64 records in play at once agrees with the sweep" 
   expect_sound_at_any_limit(shapes.hub(edit rng), edit rng)
 }
 
-test "a crowd of near amounts, which takes the widest passes, agrees with the sweep" (seed: u32) {
+test "a crowd of near amounts agrees with the sweep" (seed: u32) {
   set_time_limit(120s)
   var rng = random.new(seed)
   puzzle = shapes.crowd(edit rng)
@@ -361,6 +361,12 @@ test "so does one along a chain of dates" (seed: u32) {
   set_time_limit(120s)
   var rng = random.new(seed)
   expect_sound_by_cost_at_any_limit(shapes.chain(edit rng), 100_000, 6, edit rng)
+}
+
+test "so does one among fees that are tested by date" (seed: u32) {
+  set_time_limit(120s)
+  var rng = random.new(seed)
+  expect_sound_by_cost_at_any_limit(shapes.fees(edit rng), 30_000, 2, edit rng)
 }
 
 test "so does a tenant's, with missed months, double payments and halves" (seed: u32) {

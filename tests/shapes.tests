@@ -61,6 +61,20 @@ pub fn crowd(edit rng: random.Rng) -> Puzzle {
   }
 }
 
+// Equal or near amounts, on days that may repeat, with too many in play at once for a first pass.
+pub fn fees(edit rng: random.Rng) -> Puzzle {
+  left_days = List.filled_by(rng.between(12, 18), _ => rng.below(20)).sorted()
+  right_days = List.filled_by(rng.between(12, 18), _ => rng.below(20)).sorted()
+  (reach, spread) = (rng.between(3, 4), rng.below(3))
+  Puzzle {
+    left: left_days.map(_ => 100 + rng.below(spread + 1)),
+    right: right_days.map(_ => 100 + rng.below(spread + 1)),
+    apart: pairs_where(left_days, right_days, (l, r) => (l - r).abs() > reach),
+    tolerance: spread,
+    max_records: 2,
+  }
+}
+
 // Nearly every record has twins, and some amounts are the sums of others.
 pub fn repeats(edit rng: random.Rng) -> Puzzle {
   amounts = [100, 60, 40, 100, 200, 99][..rng.between(1, 6)]
