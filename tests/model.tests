@@ -187,12 +187,30 @@ fn Puzzle.best_readings(self) -> List<List<Groups>> {
   List.filled_by(readings.size, at => at).filter(at => ranks[at] == best).map(at => readings[at])
 }
 
-// Less is better: more explained, then more matches, then smaller differences, then a lower cost.
+// The best rank that there would be if groups that come apart were matches too. It leaves out those
+// whose records cancel out within one list, since they'd be a match of nothing.
+pub fn Puzzle.best_rank_with_any_groups(self) -> Rank {
+  var best_by_rest = Map.of_pairs([(@everything(), @rank([]))])
+  for groups in parts(@everything()) {
+    (left, right) = @totals(groups)
+    if not (@is_match(groups) or (@allows(groups) and left != 0 and right != 0)) { continue }
+    for rest, rank in copy best_by_rest {
+      if groups.without(rest).size() > 0 { continue }
+      longer = joined(rank, @rank([groups]))
+      edit best = best_by_rest.get_or_insert(rest.without(groups), longer)
+      best = min(best, longer)
+    }
+  }
+
+  best_by_rest.values().min() else panic("there's always the empty reading")
+}
+
+// Less is better: a higher score, then more matches, then smaller differences, then a lower cost.
 pub type Rank = (i128, Int, i128, i128)
 
 pub fn Puzzle.rank(self, reading: [Groups]) -> Rank {
   (
-    -reading.sum(groups => @explained(groups)),
+    -reading.sum(groups => @explained(groups) + @tolerance),
     -reading.size,
     reading.sum(groups => @difference(groups).abs()),
     @cost(reading),
@@ -202,9 +220,12 @@ pub fn Puzzle.rank(self, reading: [Groups]) -> Rank {
 // The rank of two readings together, if they share no records.
 pub fn joined(a: Rank, b: Rank) -> Rank { (a.0 + b.0, a.1 + b.1, a.2 + b.2, a.3 + b.3) }
 
+fn Puzzle.totals(self, groups: Groups) -> (i128, i128) {
+  (groups.left.sum(l => i128(@left[l])), groups.right.sum(r => i128(@right[r])))
+}
+
 fn Puzzle.explained(self, groups: Groups) -> i128 {
-  left = groups.left.sum(l => i128(@left[l]))
-  right = groups.right.sum(r => i128(@right[r]))
+  (left, right) = @totals(groups)
   if left == 0 or right == 0 or (left < 0) != (right < 0) { return 0 }
   min(left.abs(), right.abs())
 }

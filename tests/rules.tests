@@ -171,6 +171,37 @@ test "if one list is matched exactly and one to one, no other match is certain" 
   }
 }
 
+// Nor does this. Its amounts are close enough together that many groups agree by chance.
+test "if one bill is paid a little short, and others over, each keeps its own payment" (seed: u32) {
+  set_time_limit(120s)
+  var rng = random.new(seed)
+  (tolerance, sign) = (rng.between(1, 5), [1, -1][rng.below(2)])
+  bills = Set.of(List.filled_by(12, _ => 20 * rng.between(100, 2000))).keys()
+  payments = List.filled_by(bills.size, at => {
+    bills[at]
+      + rng.between(1, tolerance) * if at == 0 { -1 } else { Int(at == 1 or rng.chance(0.2)) }
+  })
+
+  (left, right) = (payments.map(each => each * sign), bills.map(each => each * sign))
+  outcome = solve(Puzzle { left, right, tolerance }, Options {}.max_steps)
+  expect groups_of(outcome.certain)
+    == List.filled_by(bills.size, at => Groups { left: [at], right: [at] })
+}
+
+// This holds the ranking and the rule on splitting to each other, so it fails if either lets the
+// other hide a reading.
+test "no reading scores higher, even one with a group that could be split" (seed: u32) {
+  set_time_limit(120s)
+  var rng = random.new(seed)
+  for _ in 0..3 {
+    var puzzle = Puzzle { ..model.random_puzzle(edit rng), tolerance: rng.below(6) }
+    if rng.chance(0.2) { puzzle = puzzle.magnified(edit rng) }
+    outcome = solve(puzzle)
+    expect outcome.is_finished()
+    expect puzzle.rank(groups_of(outcome.matches())) == puzzle.best_rank_with_any_groups()
+  }
+}
+
 test "swapping the lists and reversing one changes nothing that's certain" (seed: u32) {
   var rng = random.new(seed)
   left = List.filled_by(8, _ => rng.between(1, 400))
