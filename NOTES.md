@@ -10,7 +10,7 @@ A match that I've accepted is a match like any other in rules 1, 2, 3 and 7. Rul
 2. A match's two totals never differ by more than my tolerance, however large the amounts are.
 3. Records that my test keeps apart are never in one match.
 4. A match is only called certain if the search finished and there's no equally good reading without it.
-5. Where the search finished, no other reading explains more. Where it didn't, I'm told.
+5. Where the search finished, no other reading scores higher, even one with a group that could be split into two matches. Where it didn't, I'm told.
 6. A contested match comes with a rival that I could really use instead, and that's just as good.
 7. No match, and none in a rival, has more records than I allow.
 8. Two records that would match are never both left over, even if the search didn't finish.
@@ -26,6 +26,7 @@ A match that I've accepted is a match like any other in rules 1, 2, 3 and 7. Rul
 
 ## Other rules
 - Amount counts, and not records. A match explains the smaller of its two totals, without their signs, and nothing if either is zero or their signs differ.
+- A reading scores what its matches explain, plus my tolerance once for each match. The best has the highest score, then the most matches, and then the smallest sum of differences.
 - Readings are equally good, for certainty and for rivals alike, if they explain the same amount, in as many matches, with the same sum of differences. So with a tolerance, an exact match can be certain although a near one exists.
 - The test is about pairs. Each left record of a match has to pass it with each right record. Two records of the same list are never tested.
 - By default, a match has up to five records a side and seven in all.

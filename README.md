@@ -54,7 +54,7 @@ Records are named by their positions in your lists. A `Match` has `left` and `ri
 
 `matches()` joins the accepted, the certain, the contested and the unconfirmed. `undecided()` gives the contested matches that aren't preferred, and `is_finished()` says whether `unfinished` is empty.
 
-A *reading* is a set of matches that share no records. A match *explains* the smaller of its two totals, without their signs, and nothing if either is zero or their signs differ. So 100 = 250 - 150 explains 100, just as 100 = 100 does. The best reading explains the most in all. Ties go to the one with more matches, and then to the smaller sum of differences. Readings that are equal in those three are equally good. In a match, each left record passes your test with each right one. NOTES.md has the finer rules.
+A *reading* is a set of matches that share no records. A match *explains* the smaller of its two totals, without their signs, and nothing if either is zero or their signs differ. So 100 = 250 - 150 explains 100, just as 100 = 100 does. A reading *scores* what its matches explain, plus your tolerance once for each match, so that a bill paid a little short and one paid a little over stay two matches. The best reading has the highest score. Ties go to the one with more matches, and then to the smaller sum of differences. Readings that are equal in those three are equally good. In a match, each left record passes your test with each right one. NOTES.md has the finer rules.
 
 **Certain means that the amounts allow nothing as good, within your options.** It doesn't mean that it's what happened. Thirty bills have 170,000 groups of up to five, so some totals will agree by chance. Make your test as strict, and your groups as small, as the facts allow.
 
@@ -62,7 +62,7 @@ A *reading* is a set of matches that share no records. A match *explains* the sm
 
 | `Options` field | Default | What it limits |
 |-|-|-|
-| `tolerance` | 0 | How far apart a match's totals may be. It can't be negative |
+| `tolerance` | 0 | How far apart a match's totals may be. Each match also scores this much. It can't be negative |
 | `max_left`, `max_right` | 5 | A match's records from each list |
 | `max_records` | 7 | A match's records in all |
 | `max_steps` | 500,000,000 | Each search's work and memory, including its rivals, and likewise each choice by cost. The default usually allows a few seconds, and a few hundred MB |
@@ -206,11 +206,11 @@ These rules are **checked on every call**, against your own records and test:
 
 It's **proved** that neither `reconcile` nor `reconcile_accepting` ever returns an outcome that breaks them. If a bug in the search produced one, the call would panic instead. rules.stet has the rules' exact terms. The proof is made for one sample type of record, in proved.stet, and covers any amounts, options, test and cost.
 
-It's also **proved** that `accepted` holds just the matches that you gave, each whole, and that a call is refused if, and only if, one of the six reasons above applies.
+It's also **proved** that `accepted` holds just the matches that you gave, each whole, and that a call is refused if, and only if, one of the six reasons above applies. And it's proved that the formula for the score never gives two matches less than one group of all their records.
 
 The checks only see what's in the outcome. A search that overlooked a rival, a better or cheaper reading, or a group of three or more could still pass them, and so could one that gave up early or wrongly said that it had finished. So these are **only tested**:
 - A match is only certain if no equally good reading lacks it, wherever the steps run out, and whichever rivals are left out.
-- A finished search gives a best reading. After an unfinished one, only the unfinished records could be matched better.
+- A finished search gives a best reading, and none scores higher even with groups that could be split. After an unfinished one, only the unfinished records could be matched better.
 - If one list is all positive, and a reading matches all of it exactly and one to one, no match outside that reading is certain, whatever else the other list holds.
 - Whatever the costs and the limit on steps, the certain matches, the unconfirmed ones and the unfinished records are as with no cost, and the reading is equally good.
 - A match is only preferred if every best reading without it costs more. Unless steps ran out, no best reading is cheaper than yours.

@@ -32,7 +32,8 @@ pub type GroupSize = options.GroupSize
 pub type MatchSize = options.MatchSize
 pub type Steps = options.Steps
 
-// Finds the disjoint matches that explain the most. The outcome names records by their positions.
+// Finds the disjoint matches with the highest score, which is what they explain, plus the tolerance
+// once for each. The outcome names records by their positions.
 //
 // Each left record of a match has to pass may_match with each right one, so it's called for every
 // pair. The stricter it is, the sooner the search finishes, and the fewer totals agree by chance.

@@ -295,8 +295,10 @@ test "a rival among equal payments and bills changes two matches at most" {
 
 // The best pass that fits this limit leaves a pair over.
 test "a choice that's cut short still matches the pairs that it has room for" {
-  left = [9, -8, -2, 2, -3, 10, -10, 5, -7, -4, 1, 3, -4, -2, -9]
-  right = [0, -8, -4, -7]
-  outcome = of_amounts(left, right, Options { tolerance: 3, max_records: 4, max_steps: 320_000 })
-  expect not outcome.is_finished() and outcome.leftovers.right.is_empty()
+  left = [-10, -46, 31, 44, -40, -21, -45, -44, -34, -46, -25, 46, 3, -32, 36, -28, 23, -2, -40]
+  right = [33, -20, 29, -13, -1, 32, -1, 32]
+  outcome = of_amounts(left, right, Options { tolerance: 4, max_records: 4, max_steps: 1_120_000 })
+  spare = outcome.leftovers
+  expect not outcome.is_finished()
+  expect spare.left.all(l => spare.right.all(r => (left[l] - right[r]).abs() > 4))
 }

@@ -14,7 +14,12 @@ fn found(puzzle: Puzzle, max_steps: Size = 10_000_000) -> List<List<Record>> {
   }
 
   var all = List<List<Record>>()
-  for cluster in clusters.split(puzzle.left, puzzle.right, (l, r) => not puzzle.apart.has((l, r))) {
+  for cluster in clusters.split(
+    puzzle.left,
+    puzzle.right,
+    puzzle.tolerance,
+    (l, r) => not puzzle.apart.has((l, r)),
+  ) {
     numbers = cluster.positions.left + cluster.positions.right.map(r => Size(puzzle.left.size + r))
     for candidate in find_all(cluster.ledger, options) {
       all.push(candidate.records.map(record => numbers[record]))

@@ -1,4 +1,4 @@
-// Picks the disjoint candidates of a tangle that explain the most.
+// Picks the disjoint candidates of a tangle that score the most.
 //
 // The records take turns. Each is left over, or starts a match, unless an earlier match has it. Two
 // partial readings that have used the same later records can be finished in the same ways, so only
@@ -13,6 +13,7 @@ import ./budget { Budget, OutOfSteps }
 import ./candidates { Candidate }
 import ./cycles { Cycles }
 import ./ledger { Balance, Ledger, Record }
+import ./options { Tolerance }
 import ./pairing { Pairings }
 import ./readings { Edge, Swap, Ties }
 import ./rivals
@@ -21,8 +22,8 @@ import ./twins { Queues }
 
 // Says how good a reading is. Less is better, and the first field counts most.
 pub data Cost {
-  // The records' amounts without their signs, less what the matches explain in each of the lists.
-  unexplained: i128 = 0,
+  // The records' amounts without their signs, less the matches' score once for each of the lists.
+  shortfall: i128 = 0,
   negated_match_count: Int = 0,
   differences: i128 = 0,
 }
@@ -73,7 +74,7 @@ pub fn by_passes(ledger: Ledger, tangle: [Candidate], max_steps: Int, may_drop: 
   var (best, chosen) = smallest_first(ledger, tangle, stages)
   var budget = Budget.new(max_steps), width = first_width
   loop {
-    pass = run_pass(stages, best, width, edit budget, may_drop) catch OutOfSteps {
+    pass = run_pass(stages, ledger.tolerance, best, width, edit budget, may_drop) catch OutOfSteps {
       // A pass that dropped readings may have left over all of some candidate's records.
       (_, filled) = smallest_first(ledger, tangle, stages, chosen)
       return Choice { chosen: filled, rivals: none }
@@ -105,12 +106,12 @@ pub fn all_best(
 ) -> List<List<Edge>> {
   stages = plan(ledger, tangle)
   (to_beat, _) = smallest_first(ledger, tangle, stages, best)
-  run_pass(stages, to_beat, Int.max_value(), edit budget).edges
+  run_pass(stages, ledger.tolerance, to_beat, Int.max_value(), edit budget).edges
 }
 
 // A turn, as a pass needs it. Each record has a bit from when a candidate first reaches it until
 // its turn. Bits are then reused, so a long tangle needs no more of them than a short one.
-type Stage { balance: Balance, share: Int, bit: Size, moves: List<Move> }
+type Stage { balance: Balance, room: Room, bit: Size, moves: List<Move> }
 
 // The bits are in lists, since a set for each candidate would be as long as the tangle is wide.
 type Move {
@@ -118,9 +119,9 @@ type Move {
   later_bits: List<Size>,
   ahead_bits: List<Size>,  // The twins that have to be used before this candidate's may be.
   balance: Balance,
-  unexplained: i128,
+  shortfall: i128,
   difference: Int,
-  shares: Int,
+  room: Room,
 }
 
 fn Move.is_open(self, used: BitSet) -> Bool {
@@ -141,16 +142,15 @@ fn plan(ledger: Ledger, tangle: [Candidate]) -> List<Stage> {
         later_bits: later.map(record => bits.bit_of(record)),
         ahead_bits: ahead.map(record => bits.bit_of(record)),
         balance: ledger.balance(tangle[at].records),
-        unexplained: unexplained_in(ledger, tangle[at].records),
+        shortfall: shortfall_in(ledger, tangle[at].records),
         difference: tangle[at].difference,
-        shares: tangle[at].records.sum(record => share_of(shares, record)),
+        room: room_in(ledger, shares, tangle[at].records),
       }
     })
 
-    share = share_of(shares, turn.record)
     stages.push(Stage {
       balance: ledger.balance([turn.record]),
-      share,
+      room: room_in(ledger, shares, [turn.record]),
       bit: bits.release(turn.record),
       moves,
     })
@@ -178,6 +178,22 @@ fn share_of(shares: Map<Record, Int>, record: Record) -> Int {
   shares.get(record) else panic("each record of a tangle is in one of its candidates")
 }
 
+// What limits the number of matches that some records can make: their shares, and how many of them
+// each list has. The tolerance counts for each match, so a loose limit would keep many more
+// readings.
+data Room { shares: Int, left: Int, right: Int }
+
+fn room_in(ledger: Ledger, shares: Map<Record, Int>, records: [Record]) -> Room {
+  left = records.count(record => ledger.is_left(record))
+  Room { shares: records.sum(record => share_of(shares, record)), left, right: records.size - left }
+}
+
+fn Room.without(self, part: Room) -> Room {
+  Room { shares: @shares - part.shares, left: @left - part.left, right: @right - part.right }
+}
+
+fn Room.most_matches(self) -> Int { min(@shares / shares_in_a_match, min(@left, @right)) }
+
 type Bits { in_use: Map<Record, Size> = Map(), free: List<Size> = [] }
 
 fn Bits.bit_of(edit self, record: Record) -> Size {
@@ -204,72 +220,80 @@ fn smallest_first(
   var order = List.filled_by(tangle.size, at => Size(at))
   order.sort_by(at => (tangle[at].records.size, tangle[at].difference.abs()))
 
-  var cost = Cost { unexplained: stages.sum(stage => stage.balance.excess()) }
+  var cost = Cost { shortfall: stages.sum(stage => stage.balance.excess()) }
   var chosen = List<Size>(), used = Set<Record>()
   for at in start + order {
     records = tangle[at].records
     if records.any(record => used.has(record)) { continue }
     used.extend(records)
     chosen.push(at)
-    cost = cost.with_match(unexplained_in(ledger, records), tangle[at].difference)
-    cost.unexplained -= records.sum(record => ledger.amounts[record].abs())
+    cost = cost.with_match(shortfall_in(ledger, records), tangle[at].difference)
+    cost.shortfall -= records.sum(record => ledger.amounts[record].abs())
   }
 
   (cost, chosen)
 }
 
-// This is a match's difference, and whatever cancels out within either of its groups.
-fn unexplained_in(ledger: Ledger, records: [Record]) -> i128 {
-  records.sum(record => ledger.amounts[record].abs()) - 2 * ledger.explained(records)
+// This is a match's difference, and whatever cancels out within either of its groups, less twice
+// the tolerance.
+fn shortfall_in(ledger: Ledger, records: [Record]) -> i128 {
+  records.sum(record => ledger.amounts[record].abs()) - 2 * ledger.score(records)
 }
 
-fn Cost.with_match(self, unexplained: i128, difference: Int) -> Cost {
+fn Cost.with_match(self, shortfall: i128, difference: Int) -> Cost {
   Cost {
-    unexplained: @unexplained + unexplained,
+    shortfall: @shortfall + shortfall,
     negated_match_count: @negated_match_count - 1,
     differences: @differences + difference.abs(),
   }
 }
 
-// The cost of the decisions so far, with the undecided records' shares and balance.
-type Partial { cost: Cost, shares: Int, balance: Balance }
+// The cost of the decisions so far, with the undecided records' room and balance.
+type Partial { cost: Cost, room: Room, balance: Balance }
 
 // No way of finishing does better in any field.
-fn Partial.least_cost(self) -> Cost {
+fn Partial.least_cost(self, tolerance: Tolerance) -> Cost {
+  more_matches = @room.most_matches()
   Cost {
-    unexplained: @cost.unexplained + @balance.excess(),
-    negated_match_count: @cost.negated_match_count - @shares / shares_in_a_match,
+    shortfall: @cost.shortfall + @balance.excess() - 2 * i128(tolerance) * more_matches,
+    negated_match_count: @cost.negated_match_count - more_matches,
     differences: @cost.differences,
   }
 }
 
 // A pass that can't keep every partial reading keeps those with the lowest rank.
-fn Partial.rank(self) -> (i128, Int) {
-  (@least_cost().unexplained, @cost.negated_match_count * shares_in_a_match - @shares)
+fn Partial.rank(self, tolerance: Tolerance) -> (i128, Int) {
+  (@least_cost(tolerance).shortfall, @cost.negated_match_count * shares_in_a_match - @room.shares)
 }
 
 fn Partial.with_leftover(self, stage: Stage) -> Partial {
   Partial {
-    cost: Cost { ..@cost, unexplained: @cost.unexplained + stage.balance.excess() },
-    shares: @shares - stage.share,
+    cost: Cost { ..@cost, shortfall: @cost.shortfall + stage.balance.excess() },
+    room: @room.without(stage.room),
     balance: @balance.without(stage.balance),
   }
 }
 
 fn Partial.with_match(self, move: Move) -> Partial {
   Partial {
-    cost: @cost.with_match(move.unexplained, move.difference),
-    shares: @shares - move.shares,
+    cost: @cost.with_match(move.shortfall, move.difference),
+    room: @room.without(move.room),
     balance: @balance.without(move.balance),
   }
 }
 
 // The best partial readings after some turn, by the bits of the later records that they've used.
-type Layer { nodes: Map<List<u64>, Node> = Map(), to_beat: Cost, bytes: Int = 0 }
+type Layer {
+  nodes: Map<List<u64>, Node> = Map(),
+  to_beat: Cost,
+  tolerance: Tolerance,
+  bytes: Int = 0,
+}
+
 type Node { partial: Partial, ways_in: List<Way> }
 data Way { from: Size, candidate: Size? }
 
-fn Layer.is_hopeless(self, partial: Partial) -> Bool { partial.least_cost() > @to_beat }
+fn Layer.is_hopeless(self, partial: Partial) -> Bool { partial.least_cost(@tolerance) > @to_beat }
 
 // Keeps ties, since they're what makes a match uncertain.
 fn Layer.offer(edit self, used: BitSet, partial: Partial, way: Way, edit budget: Budget) {
@@ -290,6 +314,7 @@ type Pass { cost: Cost?, edges: List<List<Edge>>, is_exhaustive: Bool }
 
 fn run_pass(
   stages: [Stage],
+  tolerance: Tolerance,
   to_beat: Cost,
   width: Int,
   edit budget: Budget,
@@ -297,7 +322,11 @@ fn run_pass(
 ) -> Pass {
   start = Partial {
     cost: Cost {},
-    shares: stages.sum(stage => stage.share),
+    room: Room {
+      shares: stages.sum(stage => stage.room.shares),
+      left: stages.sum(stage => stage.room.left),
+      right: stages.sum(stage => stage.room.right),
+    },
     balance: Balance {
       positive: stages.sum(stage => stage.balance.positive),
       negative: stages.sum(stage => stage.balance.negative),
@@ -307,10 +336,10 @@ fn run_pass(
   var kept: List<(BitSet, Partial)> = [(BitSet.new(), start)]
   var edges = List<List<Edge>>(), is_exhaustive = true
   for stage in stages {
-    var nodes = take_turn(stage, kept, to_beat, edit budget).nodes.entry_list()
+    var nodes = take_turn(stage, kept, tolerance, to_beat, edit budget).nodes.entry_list()
     if nodes.size > width {
       if not may_drop { fail OutOfSteps {} }
-      nodes.sort_by(node => node.value.partial.rank())
+      nodes.sort_by(node => node.value.partial.rank(tolerance))
       nodes.truncate(width)
       is_exhaustive = false
     }
@@ -330,8 +359,14 @@ fn run_pass(
   Pass { cost: kept.first().map(((_, partial)) => partial.cost), edges, is_exhaustive }
 }
 
-fn take_turn(stage: Stage, kept: [(BitSet, Partial)], to_beat: Cost, edit budget: Budget) -> Layer {
-  var layer = Layer { to_beat }, after = BitSet.new()
+fn take_turn(
+  stage: Stage,
+  kept: [(BitSet, Partial)],
+  tolerance: Tolerance,
+  to_beat: Cost,
+  edit budget: Budget,
+) -> Layer {
+  var layer = Layer { to_beat, tolerance }, after = BitSet.new()
   for from, (used, partial) in kept {
     no_match = Way { from, candidate: none }
     after.clear()

@@ -44,16 +44,16 @@ test "a search that runs out of steps says so, and still gives a reading" {
 test "a pass that drops a reading isn't exhaustive" {
   (amounts, tangle) = all_pairs(8)
   var budget = Budget.new(10_000_000)
-  (stages, to_beat) = (plan(without_twins(amounts), tangle), Cost { unexplained: 1000 })
-  expect not run_pass(stages, to_beat, 2, edit budget).is_exhaustive
-  expect run_pass(stages, to_beat, 1 << 16, edit budget).is_exhaustive
+  (stages, to_beat) = (plan(without_twins(amounts), tangle), Cost { shortfall: 1000 })
+  expect not run_pass(stages, 0, to_beat, 2, edit budget).is_exhaustive
+  expect run_pass(stages, 0, to_beat, 1 << 16, edit budget).is_exhaustive
 }
 
 test "nor is a wider pass that drops one" {
   (amounts, tangle) = all_pairs(12)
   var budget = Budget.new(100_000_000)
-  (stages, to_beat) = (plan(without_twins(amounts), tangle), Cost { unexplained: 10_000 })
-  expect not run_pass(stages, to_beat, each(32, 256, 2048), edit budget).is_exhaustive
+  (stages, to_beat) = (plan(without_twins(amounts), tangle), Cost { shortfall: 10_000 })
+  expect not run_pass(stages, 0, to_beat, each(32, 256, 2048), edit budget).is_exhaustive
 }
 
 test "a candidate of any size has a whole match's shares, or the bound would drop ties" {
@@ -74,7 +74,12 @@ test "the hubs that the sweep judges do have more than 64 records in play" (seed
   set_time_limit(120s)
   var rng = random.new(seed)
   hub = shapes.hub(edit rng)
-  books = clusters.split(hub.left, hub.right, (l, r) => not hub.apart.has((l, r)))[0].ledger
+  books = clusters.split(
+    hub.left,
+    hub.right,
+    hub.tolerance,
+    (l, r) => not hub.apart.has((l, r)),
+  )[0].ledger
   limits = Options {
     tolerance: hub.tolerance,
     max_left: hub.max_left,
@@ -99,7 +104,12 @@ test "the widest passes and pairing agree on what's best, and on what's certain"
   var rng = random.new(seed)
   puzzle = if rng.chance(0.5) { shapes.crowd(edit rng) } else { shapes.fees(edit rng) }
   limits = Options { tolerance: puzzle.tolerance, max_records: 2 }
-  for cluster in clusters.split(puzzle.left, puzzle.right, (l, r) => not puzzle.apart.has((l, r))) {
+  for cluster in clusters.split(
+    puzzle.left,
+    puzzle.right,
+    puzzle.tolerance,
+    (l, r) => not puzzle.apart.has((l, r)),
+  ) {
     (books, all) = (cluster.ledger, candidates.find_all(cluster.ledger, limits))
     for positions in tangles.split(all) {
       tangle = positions.map(at => all[at])
@@ -154,7 +164,7 @@ test "a search whose steps run out among the rivals that it needs isn't finished
       expect Set.of(swaps.flat_map(swap => swap.removed)) == Set.of(choice.chosen)
     } else {
       var budget = Budget.new(max_steps)
-      _ = run_pass(stages, to_beat, first_width, edit budget) catch OutOfSteps { continue }
+      _ = run_pass(stages, 0, to_beat, first_width, edit budget) catch OutOfSteps { continue }
       cut_among_rivals += 1
     }
   }

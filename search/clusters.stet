@@ -4,6 +4,7 @@ import graph { UnionFind }
 
 import ../outcome { Positions }
 import ./ledger { Ledger }
+import ./options { Tolerance }
 import ./sparse_set { SparseSet }
 
 // The ledger numbers the cluster's records afresh, and has no trace of any others. So they can't
@@ -11,7 +12,12 @@ import ./sparse_set { SparseSet }
 pub data Cluster { positions: Positions, ledger: Ledger }
 
 // Calls may_match once for each pair of positions, and leaves out the records that have no links.
-pub fn split(left: [Int], right: [Int], may_match: fn(Size, Size) -> Bool) -> List<Cluster> {
+pub fn split(
+  left: [Int],
+  right: [Int],
+  tolerance: Tolerance,
+  may_match: fn(Size, Size) -> Bool,
+) -> List<Cluster> {
   var partners = List.filled(left.size, SparseSet.new())
   for l in 0..left.size {
     for r in 0..right.size {
@@ -26,6 +32,7 @@ pub fn split(left: [Int], right: [Int], may_match: fn(Size, Size) -> Bool) -> Li
     ledger = Ledger.new(
       positions.left.map(l => left[l]),
       positions.right.map(r => right[r]),
+      tolerance,
       l => partners[positions.left[l]].list().map(r => places[r]),
     )
 

@@ -31,7 +31,7 @@ test "a knot finds a cheapest best reading, and each tie with it" (seed: u32) {
   tangle = Set.of(groups).keys().map(records => Candidate { records, difference: 0 })
   spread = [0, 2, 50, Int.max_value() / 2][rng.below(4)]
   worths = tangle.map(each => Worth {
-    explained: each.records.size - 1,
+    score: each.records.size - 1,
     matches: 1,
     negated_cost: rng.between(-spread, spread),
   })

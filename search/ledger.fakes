@@ -6,5 +6,6 @@ pub fn without_twins(amounts: [i128]) -> Ledger {
     amounts,
     links: [],
     kinds: List.filled_by(amounts.size, at => Record(at)),
+    tolerance: 0,
   }
 }

@@ -1,5 +1,6 @@
 // A cluster as the search sees it: numbered records, their amounts, and which of them may belong
 // together.
+import ./options { Tolerance }
 import ./sparse_set { SparseSet }
 
 // A record's number. The left list's records come first, and then the right list's.
@@ -15,10 +16,17 @@ pub type Ledger {
   // For each record, the first with the same amount and links. Records of one kind are twins, and
   // can take each other's places in any match.
   pub readonly kinds: List<Record>,
+  // A reading scores this once for each match.
+  pub readonly tolerance: Tolerance,
 }
 
 // `partners_of` gives the right positions that may belong with a left one, in order.
-pub fn Ledger.new(left: [Int], right: [Int], partners_of: fn(Size) -> List<Size>) -> Ledger {
+pub fn Ledger.new(
+  left: [Int],
+  right: [Int],
+  tolerance: Tolerance,
+  partners_of: fn(Size) -> List<Size>,
+) -> Ledger {
   var links = List.filled(left.size + right.size, SparseSet.new())
   for l in 0..left.size {
     for r in partners_of(l) {
@@ -33,7 +41,7 @@ pub fn Ledger.new(left: [Int], right: [Int], partners_of: fn(Size) -> List<Size>
     kinds.push(firsts.get_or_insert((amount, links[record]), record))
   }
 
-  Ledger { left_count: left.size, amounts, links, kinds }
+  Ledger { left_count: left.size, amounts, links, kinds, tolerance }
 }
 
 // A ledger of just these records, which have to be in order, and are numbered afresh. None has a
@@ -44,6 +52,7 @@ pub fn Ledger.excerpt(self, records: [Record]) -> Ledger {
     amounts: records.map(record => @amounts[record]),
     links: [],
     kinds: List.filled_by(records.size, at => Record(at)),
+    tolerance: @tolerance,
   }
 }
 
@@ -74,14 +83,32 @@ pub fn Balance.without(self, part: Balance) -> Balance {
 // it, since a match explains no more than each of its groups has of one sign.
 pub fn Balance.excess(self) -> i128 { @positive.abs() + @negative.abs() }
 
-// A match explains the smaller of its totals, without their signs, or nothing if the signs differ.
-pub fn Ledger.explained(self, records: [Record]) -> i128 {
+// What a match of these records adds to a reading's score.
+pub fn Ledger.score(self, records: [Record]) -> i128 {
   var left = i128(0), right = i128(0)
   for record in records {
     if @is_left(record) { left += @amounts[record] } else { right -= @amounts[record] }
   }
 
-  if (left < 0) == (right < 0) { min(left.abs(), right.abs()) } else { 0 }
+  score_of(left, right, @tolerance)
+}
+
+// A match scores what it explains, plus the tolerance. It explains the smaller of its totals,
+// without their signs, or nothing if the signs differ.
+fn score_of(left: i128, right: i128, tolerance: Tolerance) -> i128 {
+  explained = if (left < 0) == (right < 0) { min(left.abs(), right.abs()) } else { 0 }
+  explained + tolerance
+}
+
+// Any list of Ints adds up to one of these.
+type Total = i128 where -(i128(1) << 120) <= it <= i128(1) << 120
+
+// Two matches score at least as much as one group of all their records would. That's why the search
+// can leave out the groups that could be split.
+claim every a: Total, b: Total, c: Total, d: Total, tolerance: Tolerance {
+  if (a - b).abs() <= tolerance and (c - d).abs() <= tolerance {
+    score_of(a + c, b + d, tolerance) <= score_of(a, b, tolerance) + score_of(c, d, tolerance)
+  }
 }
 
 // Adds up the cost of each left record with each right one. The records have to be in order, and

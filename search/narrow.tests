@@ -19,13 +19,13 @@ test "a pass and a packing find equally cheap readings, and the same ties" (seed
   set_time_limit(120s)
   var rng = random.new(seed), budget = Budget.new(1_000_000_000)
   puzzle = shapes.repeats(edit rng).priced(edit rng)
-  books = clusters.split(puzzle.left, puzzle.right, (_, _) => true)[0].ledger
+  books = clusters.split(puzzle.left, puzzle.right, puzzle.tolerance, (_, _) => true)[0].ledger
   options = Options { tolerance: puzzle.tolerance, max_records: min(puzzle.max_records, 3) }
   all = candidates.find_all(books, options)
   for positions in tangles.split(all) {
     tangle = positions.map(at => all[at])
     worths = tangle.map(each => Worth {
-      explained: books.explained(each.records),
+      score: books.score(each.records),
       matches: 1,
       negated_differences: -each.difference.abs(),
       negated_cost: -books.cost_of(each.records, (l, r) => puzzle.costs.get((l, r)) else 0),

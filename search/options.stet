@@ -4,7 +4,8 @@ pub type MatchSize = Int where it >= 2
 pub type Steps = Int where it >= 0
 
 pub data Options {
-  // How far apart a match's two totals may be, in the amounts' own unit.
+  // How far apart a match's two totals may be, in the amounts' own unit. A reading also scores this
+  // once for each of its matches.
   tolerance: Tolerance = 0,
   // The most records that a match may have from the left list, from the right, and from both.
   max_left: GroupSize = 5,

@@ -35,7 +35,7 @@ test "the reading is a best one, and the prices pick out just those" (seed: u32)
   }
 
   if rng.chance(0.2) { puzzle = puzzle.magnified(edit rng) }
-  books = clusters.split(puzzle.left, puzzle.right, (_, _) => true)[0].ledger
+  books = clusters.split(puzzle.left, puzzle.right, puzzle.tolerance, (_, _) => true)[0].ledger
   options = Options { tolerance: puzzle.tolerance, max_records: 2 }
   tangle = candidates.find_all(books, options).filter(_ => rng.chance(0.8))
   (chosen, pairings) = solve(books, tangle, edit budget)
@@ -54,6 +54,7 @@ test "payments that find no bill don't each search the whole chain" {
   books = clusters.split(
     List.filled(2000, 7),
     List.filled(1000, 7),
+    0,
     (l, r) => (l / 2 - r).abs() <= 5,
   )[0].ledger
   tangle = candidates.find_all(books, Options {})

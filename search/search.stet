@@ -18,7 +18,7 @@ pub fn run(
   cost: fn(Size, Size) -> Int,
 ) -> Outcome {
   var outcome = Outcome {}
-  for cluster in clusters.split(left, right, may_match) {
+  for cluster in clusters.split(left, right, options.tolerance, may_match) {
     add_cluster(edit outcome, cluster, options, (l, r) => {
       cost(cluster.positions.left[l], cluster.positions.right[r])
     })

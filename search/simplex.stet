@@ -36,7 +36,7 @@ pub type Packing {
 }
 
 // A banned column counts as this, so no best packing has any of it.
-const worthless = Worth { explained: -1 }
+const worthless = Worth { score: -1 }
 
 const steps_to_store_a_column = 200
 const steps_to_place_a_row = 12  // For each that has a place already.

@@ -72,7 +72,7 @@ test "the prices show that a packing is the best, as bans come and go" (seed: u3
   capacities = List.filled_by(rng.between(1, 12), _ => [1, 1, 1, 3][rng.below(4)])
   columns = List.filled_by(rng.between(1, 40), _ => Column {
     rows: Set.of(List.filled_by(4, _ => Size(rng.below(capacities.size)))).keys(),
-    worth: Worth { explained: rng.below(2), matches: 1, negated_cost: rng.between(-9, 9) },
+    worth: Worth { score: rng.below(2), matches: 1, negated_cost: rng.between(-9, 9) },
   })
 
   var packing = Packing.new(capacities, columns, edit budget), banned = Set<Size>()

@@ -28,7 +28,7 @@ test "any best reading can be put first, whichever twins it uses" (seed: u32) {
   set_time_limit(120s)
   var rng = random.new(seed)
   puzzle = shapes.repeats(edit rng)
-  books = clusters.split(puzzle.left, puzzle.right, (_, _) => true)[0].ledger
+  books = clusters.split(puzzle.left, puzzle.right, puzzle.tolerance, (_, _) => true)[0].ledger
   options = Options { tolerance: puzzle.tolerance, max_records: puzzle.max_records }
   all = candidates.find_all(books, options)
   for positions in tangles.split(all) {

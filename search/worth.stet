@@ -5,7 +5,7 @@ import ./ledger { Ledger }
 
 // More is better, and the first field counts most. So cost only tells equally good readings apart.
 pub data Worth {
-  explained: i128 = 0,
+  score: i128 = 0,
   matches: i128 = 0,
   negated_differences: i128 = 0,
   negated_cost: i128 = 0,
@@ -16,7 +16,7 @@ Worth is Ordered
 // What a candidate is worth before its cost is counted.
 pub fn Worth.of(ledger: Ledger, candidate: Candidate) -> Worth {
   Worth {
-    explained: ledger.explained(candidate.records),
+    score: ledger.score(candidate.records),
     matches: 1,
     negated_differences: -i128(candidate.difference).abs(),
   }
@@ -24,7 +24,7 @@ pub fn Worth.of(ledger: Ledger, candidate: Candidate) -> Worth {
 
 pub fn Worth.plus(self, other: Worth) -> Worth {
   Worth {
-    explained: @explained + other.explained,
+    score: @score + other.score,
     matches: @matches + other.matches,
     negated_differences: @negated_differences + other.negated_differences,
     negated_cost: @negated_cost + other.negated_cost,
@@ -48,13 +48,11 @@ pub fn Worth.checked(self) -> Worth {
   self
 }
 
-pub fn Worth.parts(self) -> [i128; 4] {
-  [@explained, @matches, @negated_differences, @negated_cost]
-}
+pub fn Worth.parts(self) -> [i128; 4] { [@score, @matches, @negated_differences, @negated_cost] }
 
 pub fn Worth.map<E>(self, f: fn(i128) -> i128 fails E) -> Worth fails E {
   Worth {
-    explained: f(@explained),
+    score: f(@score),
     matches: f(@matches),
     negated_differences: f(@negated_differences),
     negated_cost: f(@negated_cost),

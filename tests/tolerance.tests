@@ -1,5 +1,6 @@
 // The examples of how a tolerance counts in a reading's score. Payments are the left list.
 import addup { Match, Options, Outcome, Positions }
+import random
 
 // Any pair may match.
 fn solve(payments: [Int], bills: [Int], tolerance: addup.Tolerance) -> Outcome {
@@ -35,4 +36,15 @@ test "another match is worth the tolerance, and no more, in either sign" {
     certain: [Match { left: [0, 1], right: [0] }],
     leftovers: Positions { right: [1, 2] },
   }
+}
+
+// The choice only finishes if it sees that there can't be more matches than the shorter list
+// allows.
+test "paid bills finish quickly beside many unpaid ones, even with a wide tolerance" {
+  var rng = random.new(each(1..5))
+  bills = List.filled_by(80, _ => rng.between(1000, 100_000))
+  (left, right) = each((bills[..20], bills[..]), (bills[..], bills[..20]))
+  options = Options { tolerance: 100, max_records: 3, max_steps: 5_000_000 }
+  outcome = addup.reconcile(left, right, l => l, r => r, (_, _) => true, options)
+  expect outcome.is_finished() and outcome.matches().size == 20
 }
