@@ -1,5 +1,6 @@
 // The costs in README.md's table. Payments are the left list.
 import addup { Match, Outcome }
+import random
 
 data Payment { day: Int, cents: Int = 100, memo: Text = "" }
 data Bill { day: Int, cents: Int = 100, number: Text = "" }
@@ -34,4 +35,20 @@ fn expect_preferred(outcome: Outcome, bills: List<Size>) {
 test "a payment that quotes INV-12 prefers it to INV-1" {
   bills = [Bill { day: 0, number: "INV-1" }, Bill { day: 90, number: "INV-12" }]
   expect_preferred(solve_by_reference([Payment { day: 40, memo: "paid INV-12" }], bills), [1])
+}
+
+// Many of these numbers start or end with others.
+test "a payment prefers the bill that it quotes, whatever the other bills' numbers" (seed: u32) {
+  var rng = random.new(seed)
+  numbers = Set.of(List.filled_by(20, _ => {
+    prefix = ["", "INV-", "A/INV-"][rng.below(3)]
+    "{prefix}{[1, 2, 11, 12, 21][rng.below(5)]}{["", "", "-1", ".2"][rng.below(4)]}"
+  }))
+
+  bills = numbers.keys().map(number => Bill { day: rng.below(365), number })
+  quoted = rng.below(bills.size)
+  (before, after) =
+    [("", ""), ("paid ", " in full"), ("for ", ", thanks"), ("rent (", ").")][rng.below(4)]
+  payment = Payment { day: rng.below(365), memo: "{before}{bills[quoted].number}{after}" }
+  expect_preferred(solve_by_reference([payment], bills), [quoted])
 }
