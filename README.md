@@ -106,8 +106,16 @@ Ask about [0]
 |-|-|
 | The oldest bill | `bill.day`. That says which bills are paid, but equal payments still tie over which pays which |
 | The oldest bill, and the earliest payment for it | `-(last_day - payment.day) * (last_day - bill.day)`, where `last_day` is after every record |
-| A quoted reference | `if payment.memo.contains(bill.number) { -1 } else { 0 }` |
-| A quoted reference, and then the nearest date | The days between them, less 1,000,000 if the reference is quoted |
+| A quoted reference | `if quotes(payment, bill) { -1 } else { 0 }` |
+| A quoted reference, and then the nearest date | `(payment.day - bill.day).abs() - if quotes(payment, bill) { 1_000_000 } else { 0 }` |
+
+A reference counts only as a whole word of the memo, so "paid INV-12" doesn't quote INV-1. Words are split at spaces, and common punctuation around one is ignored. A bill's number can't have a space in it.
+```stet
+fn quotes(payment: Payment, bill: Bill) -> Bool {
+  not bill.number.is_empty()
+    and payment.memo.words().any(word => word.trim_chars(ascii_set(".,;:()")) == bill.number)
+}
+```
 
 A cost may be negative, and is only asked of pairs that pass your test, perhaps more than once. A match costs the sum over each of its left records with each of its right ones, so positive costs count against larger groups, and negative ones favor them. A reading costs the sum over its matches, and sums are exact. The cost only chooses among the best readings: you get a cheapest one, and a match is *preferred* if it isn't certain and every cheapest one has it. Every rival that replaces it costs more, though those shown needn't be the next cheapest. Any other contested match has a rival that costs the same. With no cost, nothing is preferred, and each rival costs 0 more.
 

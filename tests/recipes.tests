@@ -5,12 +5,17 @@ import random
 data Payment { day: Int, cents: Int = 100, memo: Text = "" }
 data Bill { day: Int, cents: Int = 100, number: Text = "" }
 
+fn quotes(payment: Payment, bill: Bill) -> Bool {
+  not bill.number.is_empty()
+    and payment.memo.words().any(word => word.trim_chars(ascii_set(".,;:()")) == bill.number)
+}
+
 fn by_reference(payment: Payment, bill: Bill) -> Int {
-  if payment.memo.contains(bill.number) { -1 } else { 0 }
+  if quotes(payment, bill) { -1 } else { 0 }
 }
 
 fn by_reference_and_date(payment: Payment, bill: Bill) -> Int {
-  (payment.day - bill.day).abs() - if payment.memo.contains(bill.number) { 1_000_000 } else { 0 }
+  (payment.day - bill.day).abs() - if quotes(payment, bill) { 1_000_000 } else { 0 }
 }
 
 // Any pair may match.
@@ -35,6 +40,10 @@ fn expect_preferred(outcome: Outcome, bills: List<Size>) {
 test "a payment that quotes INV-12 prefers it to INV-1" {
   bills = [Bill { day: 0, number: "INV-1" }, Bill { day: 90, number: "INV-12" }]
   expect_preferred(solve_by_reference([Payment { day: 40, memo: "paid INV-12" }], bills), [1])
+}
+
+test "a bill with no number is never quoted" {
+  expect not quotes(Payment { day: 0, memo: each("", "rent : May") }, Bill { day: 0 })
 }
 
 // Many of these numbers start or end with others.
