@@ -5,6 +5,12 @@ import random
 data Payment { day: Int, cents: Int = 100, memo: Text = "" }
 data Bill { day: Int, cents: Int = 100, number: Text = "" }
 
+fn by_oldest(_payment: Payment, bill: Bill, _last_day: Int) -> Int { bill.day }
+
+fn by_oldest_and_earliest(payment: Payment, bill: Bill, last_day: Int) -> Int {
+  -(last_day - payment.day) * (last_day - bill.day)
+}
+
 fn quotes(payment: Payment, bill: Bill) -> Bool {
   not bill.number.is_empty()
     and payment.memo.words().any(word => word.trim_chars(ascii_set(".,;:()")) == bill.number)
@@ -29,6 +35,15 @@ fn solve_by_reference(payments: [Payment], bills: [Bill]) -> Outcome {
   } else {
     solve(payments, bills, by_reference)
   }
+}
+
+fn solve_by_age(payments: [Payment], bills: [Bill], is_earliest_too: Bool) -> Outcome {
+  last_day = 1 + ((payments.map(p => p.day) + bills.map(b => b.day)).max() else 0)
+  solve(payments, bills, (payment, bill) => if is_earliest_too {
+    by_oldest_and_earliest(payment, bill, last_day)
+  } else {
+    by_oldest(payment, bill, last_day)
+  })
 }
 
 // The one payment is matched with these bills, which is contested and preferred.
@@ -60,4 +75,15 @@ test "a payment prefers the bill that it quotes, whatever the other bills' numbe
     [("", ""), ("paid ", " in full"), ("for ", ", thanks"), ("rent (", ").")][rng.below(4)]
   payment = Payment { day: rng.below(365), memo: "{before}{bills[quoted].number}{after}" }
   expect_preferred(solve_by_reference([payment], bills), [quoted])
+}
+
+test "a payment prefers the oldest bills, whether they're one or two" {
+  (start, is_earliest_too) = (each(0, 20_000), each(false, true))
+  payments = [Payment { day: start + 100, cents: 300 }]
+  parts_first =
+    [(100, 0), (200, 10), (300, 90)].map(((cents, day)) => Bill { day: start + day, cents })
+  whole_first =
+    [(200, 30), (100, 40), (300, 0)].map(((cents, day)) => Bill { day: start + day, cents })
+  expect_preferred(solve_by_age(payments, parts_first, is_earliest_too), [0, 1])
+  expect_preferred(solve_by_age(payments, whole_first, is_earliest_too), [2])
 }
