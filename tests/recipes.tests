@@ -87,3 +87,30 @@ test "a payment prefers the oldest bills, whether they're one or two" {
   expect_preferred(solve_by_age(payments, parts_first, is_earliest_too), [0, 1])
   expect_preferred(solve_by_age(payments, whole_first, is_earliest_too), [2])
 }
+
+// Cuts a total into parts of its own sign.
+fn cut(total: Int, count: Size, edit rng: random.Rng) -> List<Int> {
+  var parts = List.filled_by(count - 1, _ => total.sign() * rng.between(1, total.abs() / count))
+  parts + [total - parts.sum()]
+}
+
+// Either of two sets of bills would do. Each match has one payment or one bill.
+test "the oldest money is paid, however it's divided, and wherever days start" (seed: u32) {
+  var rng = random.new(seed)
+  (total, start) = ([1_000_000, -1_000_000][rng.below(2)], rng.between(-30_000, 30_000))
+  (payment_count, most_bills) = if rng.chance(0.3) { (rng.between(2, 4), 1) } else { (1, 4) }
+  payments =
+    cut(total, payment_count, edit rng).map(cents => Payment { day: start + rng.below(400), cents })
+  sets = List.filled_by(2, _ => {
+    cut(total, rng.between(1, most_bills), edit rng)
+      .map(cents => Bill { day: start + rng.below(365), cents })
+  })
+
+  // The mean day of each set's cents, times their number.
+  dates = sets.map(set => set.sum(bill => bill.cents.abs() * bill.day))
+  if dates[0] == dates[1] { return }
+  (older, newer) = if dates[0] < dates[1] { (sets[0], sets[1]) } else { (sets[1], sets[0]) }
+  outcome = solve_by_age(payments, newer + older, each(false, true))
+  expect outcome.preferred.map(each => each.right)
+    == [List.filled_by(older.size, at => Size(newer.size + at))]
+}
