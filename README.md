@@ -104,10 +104,19 @@ Ask about [0]
 
 | To favor | Let a pair cost |
 |-|-|
-| The oldest bill | `bill.day`. That says which bills are paid, but equal payments still tie over which pays which |
-| The oldest bill, and the earliest payment for it | `-(last_day - payment.day) * (last_day - bill.day)`, where `last_day` is after every record |
+| The oldest bill | `-paid(payment, bill) * (last_day - bill.day)`. That says which bills are paid, but equal payments still tie over which pays which |
+| The oldest bill, and the earliest payment for it | `-paid(payment, bill) * (last_day - bill.day) * (last_day - payment.day)` |
 | A quoted reference | `if quotes(payment, bill) { -1 } else { 0 }` |
 | A quoted reference, and then the nearest date | `(payment.day - bill.day).abs() - if quotes(payment, bill) { 1_000_000 } else { 0 }` |
+
+The first two favor the oldest money, by counting each cent that a pair pays for each day of its age. `last_day` is the day after your last record, so it doesn't matter where days are counted from.
+```stet
+fn paid(payment: Payment, bill: Bill) -> Int {
+  if payment.cents.sign() != bill.cents.sign() { return 0 }
+  min(payment.cents.abs(), bill.cents.abs())
+}
+```
+**That only holds for matches that have one payment or one bill.** In a larger match, each payment counts with each bill, so some money counts more than once. Two payments of 150 can then prefer newer bills of 100 and 200 to an older one of 300. Set `max_left` or `max_right` to 1 to rule such matches out. Bills that a credit note reduces can also count for more than is paid, as can those that are paid short.
 
 A reference counts only as a whole word of the memo, so "paid INV-12" doesn't quote INV-1. Words are split at spaces, and common punctuation around one is ignored. A bill's number can't have a space in it.
 ```stet

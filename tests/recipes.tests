@@ -5,10 +5,17 @@ import random
 data Payment { day: Int, cents: Int = 100, memo: Text = "" }
 data Bill { day: Int, cents: Int = 100, number: Text = "" }
 
-fn by_oldest(_payment: Payment, bill: Bill, _last_day: Int) -> Int { bill.day }
+fn paid(payment: Payment, bill: Bill) -> Int {
+  if payment.cents.sign() != bill.cents.sign() { return 0 }
+  min(payment.cents.abs(), bill.cents.abs())
+}
+
+fn by_oldest(payment: Payment, bill: Bill, last_day: Int) -> Int {
+  -paid(payment, bill) * (last_day - bill.day)
+}
 
 fn by_oldest_and_earliest(payment: Payment, bill: Bill, last_day: Int) -> Int {
-  -(last_day - payment.day) * (last_day - bill.day)
+  -paid(payment, bill) * (last_day - bill.day) * (last_day - payment.day)
 }
 
 fn quotes(payment: Payment, bill: Bill) -> Bool {
@@ -86,6 +93,28 @@ test "a payment prefers the oldest bills, whether they're one or two" {
     [(200, 30), (100, 40), (300, 0)].map(((cents, day)) => Bill { day: start + day, cents })
   expect_preferred(solve_by_age(payments, parts_first, is_earliest_too), [0, 1])
   expect_preferred(solve_by_age(payments, whole_first, is_earliest_too), [2])
+}
+
+test "equal payments tie over the oldest bills, unless the earliest is favored too" {
+  payments = [Payment { day: 100 }, Payment { day: 110 }]
+  bills = [Bill { day: 60 }, Bill { day: 30 }, Bill { day: 0 }]
+  tied = solve_by_age(payments, bills, false)
+  expect tied.undecided().size == 2 and tied.leftovers.right == [0]
+  expect solve_by_age(payments, bills, true).preferred
+    == [Match { left: [0], right: [2] }, Match { left: [1], right: [1] }]
+}
+
+test "a credit note isn't old money" {
+  bills = [Bill { day: 0 }, Bill { day: 40, cents: 250 }, Bill { day: 0, cents: -150 }]
+  expect_preferred(solve_by_age([Payment { day: 100 }], bills, each(false, true)), [0])
+}
+
+// README.md gives this limit.
+test "a match with several of each can be preferred to an older bill" {
+  payments = List.filled(2, Payment { day: 100, cents: 150 })
+  bills = [Bill { day: 0, cents: 300 }, Bill { day: 20, cents: 100 }, Bill { day: 20, cents: 200 }]
+  expect solve_by_age(payments, bills, each(false, true)).preferred
+    == [Match { left: [0, 1], right: [1, 2] }]
 }
 
 // Cuts a total into parts of its own sign.
