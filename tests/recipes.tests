@@ -143,3 +143,26 @@ test "the oldest money is paid, however it's divided, and wherever days start" (
   expect outcome.preferred.map(each => each.right)
     == [List.filled_by(older.size, at => Size(newer.size + at))]
 }
+
+const readme: [u8] = embed "../README.md"
+const this_file: [u8] = embed "recipes.tests"
+
+test "README.md gives just the code that's tested here" {
+  lines = readme.utf8_lossy().lines().map(line => Text(line))
+  start = lines.find("| To favor | Let a pair cost |") else panic("README.md has the table")
+  rows = lines[start + 2..].first_items(5).filter(line => line.starts_with("|"))
+  expect rows.size == 4
+  for row in rows {
+    code = row.split('`').get(1) else panic("each row has code")
+    expect this_file.contains("\{\n  {code}\n}")
+  }
+
+  for name in ["paid", "quotes"] {
+    expect definition(readme, name) == definition(this_file, name)
+  }
+}
+
+fn definition(source: [u8], name: Str) -> List<u8> {
+  rest = source.cut_bytes("\nfn {name}(").1 else panic("{name} is defined")
+  copy rest.cut_bytes("\n}").0
+}
