@@ -191,7 +191,7 @@ These times are from bench/main.stet, on one core:
 | 200 and 216, all of one amount | Nothing | 0.04 s | Yes, all contested |
 | 10,009 and 15,994 | Nothing | 8 s | No |
 
-A step is an estimate, of 5 to 20 nanoseconds or about a byte. With the default, a cluster that has too many groups to list takes two searches, and the slowest seen took about 20 s. The most memory seen in one cluster was about 1 GB, for one payment and 900,000 equal bills. 900 payments and 1,000 bills of one amount take a second or two and 340 MB.
+A step is an estimate, of 5 to 20 nanoseconds or about a byte. With the default, a cluster that has too many groups to list takes two searches, and the slowest seen took about 20 s. A hard set of one-to-one groups can take three. The most memory seen in one cluster was about 1 GB, for one payment and 900,000 equal bills. 900 payments and 1,000 bills of one amount take a second or two and 340 MB.
 
 **Time adds up over a call.** Each cluster takes its own steps, as does each set of overlapping groups within one. 280 payments and 2,800 bills in 31 hard clusters took up to a minute. 400 customers, each with one payment and 40 bills of round amounts, took about 20 s. And if a cluster has too many groups to list, all of it is unfinished, so one very busy day can leave a year of records that are linked by date unconfirmed.
 
@@ -238,6 +238,7 @@ The checks only see what's in the outcome. A search that overlooked a rival, a b
 - No match that the search finds has a part that balances by itself, or can be split in two.
 - Further rivals are shown up to their limit, and one customer's don't depend on another's records.
 - A rival exchanges interchangeable records one pair at a time, and doesn't move the others along, unless that's needed to show a tie in cost.
+- The costs in the table above favor what it says, within the limits that follow it.
 - Ordinary searches and choices by cost finish, and none panics, even on the largest amounts and costs.
 - `max_steps` holds each search's time and memory down. test/limits.stet measures that on seven hard clusters, test/costs.stet on seven with a cost, and test/pace.stet compares the time of a step in a dozen more.
 
