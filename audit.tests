@@ -1,3 +1,5 @@
+import ./tests/matches { pair }
+
 test "leftovers are what isn't matched, unless a position is repeated or doesn't exist" {
   expect leftovers(4, [2, 0]) == [1, 3]
   expect leftovers(4, [2, 0, 2]) is none and leftovers(4, [4]) is none
@@ -34,10 +36,6 @@ test "one pair that the caller's test keeps apart is enough to refuse a match or
 
   expect check_links(found, (l, r) => (l, r) != (0, 2))
   expect not check_links(found, (l, r) => (l, r) != (1, 2))
-}
-
-fn pair(l: Size, r: Size, difference: Int = 0) -> Match {
-  Match { left: [l], right: [r], difference }
 }
 
 // One match of each kind. The contested one could have had the right record 3.

@@ -1,6 +1,8 @@
 // The examples of accepting matches. Payments are the left list.
 import addup { Match, Options, Outcome, Positions, Refusal, Rival }
 
+import ./matches { pair }
+
 // Any pair may match.
 fn solve(
   payments: [Int],
@@ -10,8 +12,6 @@ fn solve(
 ) -> Outcome {
   addup.reconcile_accepting(payments, bills, p => p, b => b, (_, _) => true, accepted, options)
 }
-
-fn pair(l: Size, r: Size) -> Match { Match { left: [l], right: [r] } }
 
 test "accepting one of two tied matches makes the other certain" {
   outcome = solve([100, 100], [100, 100], [pair(0, 1)])

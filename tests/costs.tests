@@ -1,6 +1,8 @@
 // The examples of choosing by cost. Payments are the left list.
 import addup { Match, Options, Outcome, Positions, Rival }
 
+import ./matches { pair }
+
 data Entry { day: Int, cents: Int = 100, tenant: Int = 0 }
 
 fn on_days(days: [Int]) -> List<Entry> { days.map(day => Entry { day }) }
@@ -20,8 +22,6 @@ fn solve(
 fn extra_costs(outcome: Outcome) -> List<i128> {
   outcome.rivals.map(rival => rival.extra_cost).sorted()
 }
-
-fn pair(l: Size, r: Size) -> Match { Match { left: [l], right: [r] } }
 
 // Nothing is certain or left to ask about, and the rivals cost this much more.
 fn expect_preferred(outcome: Outcome, matches: List<Match>, extras: List<i128>) {

@@ -2,13 +2,11 @@
 import addup { Match, Options, Outcome, Positions }
 import random
 
+import ./matches { pair }
+
 // Any pair may match.
 fn solve(payments: [Int], bills: [Int], tolerance: addup.Tolerance) -> Outcome {
   addup.reconcile(payments, bills, p => p, b => b, (_, _) => true, Options { tolerance })
-}
-
-fn pair(l: Size, r: Size, difference: Int = 0) -> Match {
-  Match { left: [l], right: [r], difference }
 }
 
 test "bills that are paid a cent short and a cent over keep their own payments" {
