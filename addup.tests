@@ -1,5 +1,7 @@
 import random
 
+import ./tests/matches { pair }
+
 fn of_amounts(left: [Int], right: [Int], options: Options = Options {}) -> Outcome {
   reconcile(left, right, amount => amount, amount => amount, (_, _) => true, options)
 }
@@ -39,6 +41,25 @@ test "totals may differ by the tolerance, and no more" {
 test "an exact match is certain beside near ones" {
   outcome = of_amounts([100], [99, 101, 100], Options { tolerance: 1 })
   expect outcome.certain == [Match { left: [0], right: [2] }]
+}
+
+test "of two bills that are as near, the larger explains more, in either sign" {
+  sign = each(1, -1)
+  expect of_amounts([100 * sign], [99 * sign, 101 * sign], Options { tolerance: 1 })
+    == Outcome { certain: [pair(0, 1, -sign)], leftovers: Positions { right: [0] } }
+}
+
+test "a record of zero is only matched one to one" {
+  expect of_amounts([0, 50], [50, 0]) == Outcome { certain: [pair(0, 1), pair(1, 0)] }
+  expect of_amounts([0], [30, -30]) == Outcome { leftovers: Positions { left: [0], right: [0, 1] } }
+  expect_tie(of_amounts([0], [0, 0]), [pair(0, 0)], [pair(0, 1)])
+}
+
+test "each list has its own limit on a match's records" {
+  expect of_amounts([10, 20, 30], [60], Options { max_left: 3, max_right: 1 })
+    == Outcome { certain: [Match { left: [0, 1, 2], right: [0] }] }
+  expect of_amounts([10, 20, 30], [60], Options { max_left: 2, max_right: 5 })
+    == Outcome { leftovers: Positions { left: [0, 1, 2], right: [0] } }
 }
 
 test "a credit note counts against the bills that it's grouped with" {
@@ -151,6 +172,17 @@ test "the caller's test keeps records apart" {
   )
 
   expect outcome.certain == [Match { left: [0], right: [1, 3] }]
+}
+
+// Payments of 30 on day 0 and 70 on `day`, for a bill of 100 on day 10.
+fn with_second_payment_on(day: Int) -> Outcome {
+  (payments, bills) = ([(30, 0), (70, day)], [(100, 10)])
+  reconcile(payments, bills, p => p.0, b => b.0, (p, b) => (p.1 - b.1).abs() <= 10)
+}
+
+test "each payment of a match is tested with the bill, and not with the other payments" {
+  expect with_second_payment_on(20) == Outcome { certain: [Match { left: [0, 1], right: [0] }] }
+  expect with_second_payment_on(21) == Outcome { leftovers: Positions { left: [0, 1], right: [0] } }
 }
 
 test "the largest amounts and limits neither overflow nor wrap around" {

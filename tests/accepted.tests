@@ -85,6 +85,13 @@ test "an accepted match is kept whole, even if it could be split" {
   expect solve([100, 200], [100, 200], [whole]) == Outcome { accepted: [whole] }
 }
 
+test "two near matches that are accepted as one stay whole, and the others are certain" {
+  (payments, bills) = ([37_315, 68_690, 19_434, 50_808], [37_316, 68_689, 19_434, 50_808])
+  whole = Match { left: [0, 1], right: [0, 1], difference: 0 }
+  expect solve(payments, bills, [whole], Options { tolerance: 1 })
+    == Outcome { accepted: [whole], certain: [pair(2, 2), pair(3, 3)] }
+}
+
 test "the last of two hundred equal payments is contested among the bills that remain" {
   accepted = List.filled_by(199, at => pair(at, at + 1))
   outcome = solve(List.filled(200, 100), List.filled(216, 100), accepted)

@@ -3,6 +3,8 @@ import addup { Match, Outcome, Positions }
 import graph
 import random
 
+import ./matches { pair }
+
 fn days(count: Size) -> List<Int> { List.filled_by(count, day => day) }
 
 fn by_days(paid: Int, billed: Int) -> Int { (paid - billed).abs() }
@@ -58,6 +60,34 @@ test "if a day's payment is missing, its bill is left over" {
   expect_all_contested(outcome, 364)
   expect outcome.preferred == with_own_bills(payments)
   expect outcome.leftovers == Positions { right: [100] }
+}
+
+test "if a payment is accepted for the next day's bill, that day's payment prefers the one before" {
+  outcome = addup.reconcile_accepting(
+    days(25),
+    days(25),
+    _ => 100,
+    _ => 100,
+    (paid, billed) => (paid - billed).abs() <= 14,
+    [pair(0, 1)],
+    cost: by_days,
+  )
+
+  expect_all_contested(outcome, 24)
+  expect outcome.accepted == [pair(0, 1)] and outcome.leftovers == Positions {}
+  expect outcome.preferred == [pair(1, 0)] + with_own_bills(days(25))[2..]
+}
+
+test "payments that each fall between two bills are all undecided" {
+  (payments, bills) = (days(25).map(at => 2 * at + 1), days(26).map(at => 2 * at))
+  outcome = solve(payments, bills, 29, by_days)
+  expect_all_contested(outcome, 25)
+  expect outcome.preferred.is_empty()
+  expect outcome.leftovers.left.is_empty() and outcome.leftovers.right.size == 1
+  for each in outcome.contested {
+    expect by_days(payments[each.left[0]], bills[each.right[0]]) == 1
+    expect outcome.rivals.any(rival => rival.instead_of.has(each) and rival.extra_cost == 0)
+  }
 }
 
 // The days of one list, on which the fee may be missing or come twice. They may be out of order.
