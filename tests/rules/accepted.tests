@@ -5,7 +5,7 @@ import random
 import ../model { Groups, Puzzle }
 import ../shapes
 import ../solving { groups_of, solve, solve_accepting }
-import ./excerpt { cut_to }
+import ./excerpt { Excerpt }
 import ./soundness { expect_in_order, expect_sound }
 
 // The notes are listed as accepted, and the rest is just the answer for lists without their
@@ -20,7 +20,7 @@ fn expect_kept(puzzle: Puzzle, notes: [Groups], max_steps: Size = 10_000_000) ->
   expect_in_order(outcome)
 
   others = puzzle.leftovers(notes)
-  expect cut_to(outcome, others) == solve(puzzle.cut_to(others), max_steps)
+  expect Excerpt { own: others }.outcome(outcome) == solve(puzzle.cut_to(others), max_steps)
   outcome
 }
 
@@ -32,7 +32,8 @@ test "the records that aren't accepted get a best reading of their own" (seed: u
     if rng.chance(0.2) { puzzle = puzzle.magnified(edit rng) }
     notes = shapes.notes(puzzle, edit rng)
     others = puzzle.leftovers(notes)
-    (outcome, rest) = (cut_to(expect_kept(puzzle, notes), others), puzzle.cut_to(others))
+    outcome = Excerpt { own: others }.outcome(expect_kept(puzzle, notes))
+    rest = puzzle.cut_to(others)
     expect outcome.is_finished()
     expect_sound(rest, outcome, rest.verdict())
   }

@@ -6,7 +6,7 @@ import random
 import ../model { Groups, Puzzle }
 import ../shapes
 import ../solving { options_of, solve }
-import ./excerpt { about, cut_to }
+import ./excerpt { Excerpt }
 
 // Where some records are in a longer list. Up to 100 strangers come before each of them.
 fn scatter(count: Size, edit rng: random.Rng) -> List<Size> {
@@ -42,6 +42,10 @@ fn with_strangers(own: [Size]) -> List<(Int, Size?)> {
   List.filled_by((own.last() else 0) + 5, at => (at, own.find(at)))
 }
 
+fn strangers_around(own: [Size]) -> List<Size> {
+  with_strangers(own).filter(each => each.1 is none).map(each => Size(each.0))
+}
+
 // A limit at which the outcome differs from the one with a step less, if there's one up to `most`.
 fn turning_point(puzzle: Puzzle, most: Size) -> Size {
   whole = solve(puzzle, most)
@@ -71,9 +75,14 @@ test "records get the same answer among strangers as alone, at any limit" (seed:
     right: scatter(shape.right.size, edit rng),
   }
 
+  excerpt = Excerpt {
+    own,
+    strangers: Groups { left: strangers_around(own.left), right: strangers_around(own.right) },
+  }
+
   limit = turning_point(puzzle, 1 << rng.between(10, 20))
   for max_steps in [limit - 1, limit] {
     mixed = solve_among_strangers(puzzle, own, max_steps)
-    expect cut_to(about(mixed, own), own) == solve(puzzle, max_steps)
+    expect excerpt.outcome(mixed) == solve(puzzle, max_steps)
   }
 }
