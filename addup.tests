@@ -197,7 +197,7 @@ test "the largest amounts and limits neither overflow nor wrap around" {
   expect of_amounts([most, least, 1], [least, most, -1], options).is_finished()
 }
 
-test "with no steps at all, it still pairs records, exact amounts first" {
+test "with no steps at all, records are still paired, exact amounts first" {
   outcome = of_amounts([100, 101, 7], [101, 99, 3, 4], Options { tolerance: 1, max_steps: 0 })
   expect outcome == Outcome {
     unconfirmed: [Match { left: [0], right: [1], difference: 1 }, Match { left: [1], right: [0] }],
@@ -313,7 +313,7 @@ test "a payment that six equal bills fit has a rival for each other bill" {
   expect shown.flat_map(each => each.right).sorted() == [0, 1, 2, 3, 4, 5]
 }
 
-test "equal bills give no more than twenty rivals either" {
+test "equal bills give no more than twenty rivals" {
   expect of_amounts([100], List.filled(each(21, 22, 500), 100)).rivals.size == 20
 }
 

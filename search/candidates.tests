@@ -29,7 +29,7 @@ fn found(puzzle: Puzzle, max_steps: Size = 10_000_000) -> List<List<Record>> {
   all.sorted()
 }
 
-test "it finds each match that the model does, once" (seed: u32) {
+test "each match that the model finds is a candidate, once" (seed: u32) {
   var rng = random.new(seed)
   for _ in 0..5 {
     puzzle = model.random_puzzle(edit rng)

@@ -24,7 +24,7 @@ test "of two readings that explain as much, the one with more matches wins" {
   expect best([10, 20, 30, -10, -20, -30], groups) == [2, 3, 4]
 }
 
-test "and then the one with the smaller differences" {
+test "of two readings that score as much in as many matches, the nearer one wins" {
   expect best([100, -101, -100], [[0, 1], [0, 2]]) == [1]
 }
 
@@ -49,7 +49,7 @@ test "a pass that drops a reading isn't exhaustive" {
   expect run_pass(stages, 0, to_beat, 1 << 16, edit budget).is_exhaustive
 }
 
-test "nor is a wider pass that drops one" {
+test "a pass that drops a reading isn't exhaustive, however wide it is" {
   (amounts, tangle) = all_pairs(12)
   var budget = Budget.new(100_000_000)
   (stages, to_beat) = (plan(without_twins(amounts), tangle), Cost { shortfall: 10_000 })

@@ -25,7 +25,7 @@ fn rank(puzzle: Puzzle, tangle: [Candidate], reading: [Size]) -> model.Rank {
   }))
 }
 
-test "the reading is a best one, and the prices pick out just those" (seed: u32) {
+test "pairing gives a best reading, and its prices pick out just the best ones" (seed: u32) {
   set_time_limit(120s)
   var rng = random.new(seed), budget = Budget.new(1_000_000)
   var puzzle = Puzzle {

@@ -33,7 +33,7 @@ test "twenty accounts that are listed by day are all certain" {
   expect solve(20, Options {}.max_steps) == paid_in_full(20 * days, true)
 }
 
-test "with fewer steps, each of them gets just what it gets alone" {
+test "with few steps, each of twenty accounts gets just what it gets alone" {
   set_time_limit(120s)
   max_steps = each(300_000, 1_000_000, 2_000_000)
   alone = solve(1, max_steps)

@@ -153,7 +153,7 @@ test "two hundred equal payments all get their cheapest places" {
   expect outcome.leftovers == Positions { right: List.filled_by(16, at => 200 + at) }
 }
 
-test "if every pair costs the same, none of them is preferred" {
+test "if every pair costs the same, no match is preferred" {
   set_time_limit(120s)
   outcome = numbered(Options {}.max_steps, (_, _) => 7)
   expect outcome.contested.size == 200 and outcome.preferred.is_empty()

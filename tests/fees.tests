@@ -39,7 +39,7 @@ test "a daily fee that's tested by date prefers each day's own bill" {
   expect outcome.preferred == with_own_bills(days(count)) and outcome.leftovers == Positions {}
 }
 
-test "with no cost, it finishes too, and nothing is preferred" {
+test "a daily fee with no cost finishes, and nothing is preferred" {
   set_time_limit(120s)
   (count, reach) = each((25, 14), (365, 7))
   outcome = solve(days(count), days(count), reach, addup.no_cost)
@@ -47,7 +47,7 @@ test "with no cost, it finishes too, and nothing is preferred" {
   expect outcome.preferred.is_empty() and outcome.leftovers == Positions {}
 }
 
-test "a year's rivals are short" {
+test "a year of daily fees has short rivals" {
   set_time_limit(120s)
   rivals = solve(days(365), days(365), 7, addup.no_cost).rivals
   expect rivals.size > 365 and rivals.all(rival => rival.instead_of.size <= 10)

@@ -39,7 +39,9 @@ test "the records that aren't accepted get a best reading of their own" (seed: u
   }
 }
 
-test "they get the same answer as alone, at any cost and wherever the steps run out" (seed: u32) {
+test "records that aren't accepted get the same answer as alone, at any cost and limit" (
+  seed: u32,
+) {
   set_time_limit(120s)
   var rng = random.new(seed)
   shape = if rng.chance(0.5) { shapes.repeats(edit rng) } else { shapes.tenancy(12, edit rng) }

@@ -140,7 +140,7 @@ test "a customer has the same rivals beside another as alone" (seed: u32) {
 }
 
 // These are large enough that the choice takes several passes, and its bounds drop readings.
-test "a crowded cluster agrees with the model too" (seed: u32) {
+test "a crowded cluster agrees with the model" (seed: u32) {
   set_time_limit(120s)
   var rng = random.new(seed)
   puzzle = Puzzle {

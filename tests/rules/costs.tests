@@ -83,31 +83,31 @@ test "a choice by cost among twins agrees with the sweep, wherever it's cut shor
   expect_sound_by_cost_at_any_limit(shapes.repeats(edit rng), 0, 1, edit rng)
 }
 
-test "so does one among round amounts, with more ties than can be shown" (seed: u32) {
+test "a choice by cost among round amounts agrees with the sweep, at any limit" (seed: u32) {
   set_time_limit(120s)
   var rng = random.new(seed)
   expect_sound_by_cost_at_any_limit(shapes.round(rng.between(1, 3), edit rng), 300_000, 6, edit rng)
 }
 
-test "so does one along a chain of dates" (seed: u32) {
+test "a choice by cost along a chain of dates agrees with the sweep, at any limit" (seed: u32) {
   set_time_limit(120s)
   var rng = random.new(seed)
   expect_sound_by_cost_at_any_limit(shapes.chain(edit rng), 100_000, 6, edit rng)
 }
 
-test "so does one among fees that are tested by date" (seed: u32) {
+test "a choice by cost among dated fees agrees with the sweep, at any limit" (seed: u32) {
   set_time_limit(120s)
   var rng = random.new(seed)
   expect_sound_by_cost_at_any_limit(shapes.fees(edit rng), 30_000, 2, edit rng)
 }
 
-test "so does a tenant's, with missed months, double payments and halves" (seed: u32) {
+test "a choice by cost in a tenant's untidy books agrees with the sweep, at any limit" (seed: u32) {
   set_time_limit(120s)
   var rng = random.new(seed)
   expect_sound_by_cost_at_any_limit(shapes.tenancy(30, edit rng), 100_000, 6, edit rng)
 }
 
-test "with a cost too, one payment has a rival for each other group, up to twenty" (seed: u32) {
+test "a cost doesn't change how many rivals one payment has" (seed: u32) {
   set_time_limit(120s)
   var rng = random.new(seed)
   puzzle = shapes.round(1, edit rng)
