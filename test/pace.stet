@@ -3,7 +3,8 @@
 // clock, so that a slow machine passes too.
 import addup { Options, Outcome }
 import random
-import unix { Process }
+
+import ./meter
 
 // This has room for a table of a million groups, which is far more than a processor's cache holds.
 const max_steps = 100_000_000
@@ -50,12 +51,7 @@ fn time(
   })
 
   options = Options { tolerance: prices.tolerance, max_records, max_steps }
-  start = cpu_time()
+  start = meter.usage().cpu_time
   outcome = addup.reconcile(payments, bills, p => p, b => b, (_, _) => true, options)
-  (cpu_time() - start, outcome)
-}
-
-fn cpu_time() -> Duration {
-  :ok(user_micros, _, _) = Process.resource_usage() else panic("can't measure this process")
-  Duration.from_ms(user_micros / 1000)
+  (meter.usage().cpu_time - start, outcome)
 }
