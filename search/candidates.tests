@@ -1,27 +1,15 @@
 import random
 
 import ../tests/model { Puzzle }
-import ./clusters
+import ../tests/solving { options_of }
+import ./helpers { clusters_of }
 
 // The records of each candidate, in order.
 fn found(puzzle: Puzzle, max_steps: Size = 10_000_000) -> List<List<Record>> {
-  options = Options {
-    tolerance: puzzle.tolerance,
-    max_left: puzzle.max_left,
-    max_right: puzzle.max_right,
-    max_records: puzzle.max_records,
-    max_steps,
-  }
-
   var all = List<List<Record>>()
-  for cluster in clusters.split(
-    puzzle.left,
-    puzzle.right,
-    puzzle.tolerance,
-    (l, r) => not puzzle.apart.has((l, r)),
-  ) {
+  for cluster in clusters_of(puzzle) {
     numbers = cluster.positions.left + cluster.positions.right.map(r => Size(puzzle.left.size + r))
-    for candidate in find_all(cluster.ledger, options) {
+    for candidate in find_all(cluster.ledger, options_of(puzzle, max_steps)) {
       all.push(candidate.records.map(record => numbers[record]))
     }
   }

@@ -1,7 +1,7 @@
 import random
 
 import ../tests/shapes
-import ./clusters
+import ./helpers { tangles_of }
 import ./ledger { without_twins }
 import ./options { Options }
 
@@ -73,21 +73,7 @@ test "a long chain takes steps in proportion to its length, and few bits" {
 test "the hubs that the sweep judges do have more than 64 records in play" (seed: u32) {
   set_time_limit(120s)
   var rng = random.new(seed)
-  hub = shapes.hub(edit rng)
-  books = clusters.split(
-    hub.left,
-    hub.right,
-    hub.tolerance,
-    (l, r) => not hub.apart.has((l, r)),
-  )[0].ledger
-  limits = Options {
-    tolerance: hub.tolerance,
-    max_left: hub.max_left,
-    max_records: hub.max_records,
-  }
-
-  all = candidates.find_all(books, limits)
-  tangle = tangles.split(all)[0].map(at => all[at])
+  (books, tangle) = tangles_of(shapes.hub(edit rng))[0]
   expect plan(books, tangle).any(stage => stage.bit >= 64)
 }
 
@@ -103,20 +89,10 @@ test "the widest passes and pairing agree on what's best, and on what's certain"
   set_time_limit(120s)
   var rng = random.new(seed)
   puzzle = if rng.chance(0.5) { shapes.crowd(edit rng) } else { shapes.fees(edit rng) }
-  limits = Options { tolerance: puzzle.tolerance, max_records: 2 }
-  for cluster in clusters.split(
-    puzzle.left,
-    puzzle.right,
-    puzzle.tolerance,
-    (l, r) => not puzzle.apart.has((l, r)),
-  ) {
-    (books, all) = (cluster.ledger, candidates.find_all(cluster.ledger, limits))
-    for positions in tangles.split(all) {
-      tangle = positions.map(at => all[at])
-      passed = by_passes(books, tangle, limits.max_steps, may_drop: true)
-      paired = by_pairing(books, tangle, limits.max_steps) else panic("pairing should finish")
-      expect summary(books, tangle, passed) == summary(books, tangle, paired)
-    }
+  for (books, tangle) in tangles_of(puzzle) {
+    passed = by_passes(books, tangle, Options {}.max_steps, may_drop: true)
+    paired = by_pairing(books, tangle, Options {}.max_steps) else panic("pairing should finish")
+    expect summary(books, tangle, passed) == summary(books, tangle, paired)
   }
 }
 

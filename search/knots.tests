@@ -1,24 +1,6 @@
 import random
 
-// Every set of candidates that share no record.
-fn all_readings(tangle: [Candidate]) -> List<List<Size>> {
-  var readings: List<List<Size>> = [[]]
-  for next, candidate in tangle {
-    readings += readings
-      .filter(
-        reading => not reading.any(at => tangle[at].records.any(r => candidate.records.has(r)))
-      )
-      .map(reading => reading + [next])
-  }
-
-  readings
-}
-
-fn total(worths: [Worth], reading: [Size]) -> Worth {
-  var sum = Worth {}
-  for at in reading { sum = sum.plus(worths[at]) }
-  sum
-}
+import ./helpers { all_readings, total }
 
 // Any groups may overlap here, so most packings use some in part.
 test "a knot finds a cheapest best reading, and each tie with it" (seed: u32) {

@@ -1,17 +1,10 @@
 import random
 
+import ../tests/model { Puzzle }
 import ../tests/shapes
-import ./candidates
-import ./clusters
+import ./helpers { tangles_of, total }
 import ./knots { Knot }
 import ./options { Options }
-import ./tangles
-
-fn total(worths: [Worth], reading: [Size]) -> Worth {
-  var sum = Worth {}
-  for at in reading { sum = sum.plus(worths[at]) }
-  sum
-}
 
 // Packing settles nearly all of the knots that the models judge, so this tries the pass on them
 // too.
@@ -19,11 +12,7 @@ test "a pass and a packing find equally cheap readings, and the same ties" (seed
   set_time_limit(120s)
   var rng = random.new(seed), budget = Budget.new(1_000_000_000)
   puzzle = shapes.repeats(edit rng).priced(edit rng)
-  books = clusters.split(puzzle.left, puzzle.right, puzzle.tolerance, (_, _) => true)[0].ledger
-  options = Options { tolerance: puzzle.tolerance, max_records: min(puzzle.max_records, 3) }
-  all = candidates.find_all(books, options)
-  for positions in tangles.split(all) {
-    tangle = positions.map(at => all[at])
+  for (books, tangle) in tangles_of(Puzzle { ..puzzle, max_records: min(puzzle.max_records, 3) }) {
     worths = tangle.map(each => Worth {
       score: books.score(each.records),
       matches: 1,
@@ -32,7 +21,7 @@ test "a pass and a packing find equally cheap readings, and the same ties" (seed
     })
 
     members = List.filled_by(tangle.size, at => Size(at))
-    best = Set.of(choice.choose(books, tangle, options.max_steps).chosen)
+    best = Set.of(choice.choose(books, tangle, Options {}.max_steps).chosen)
     var knot = Knot.new(tangle, worths, members, best, edit budget)
     (packed, passed) =
       (knot.cheapest(edit budget), cheapest(books, tangle, worths, members, best, edit budget))

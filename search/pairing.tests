@@ -3,21 +3,8 @@ import random
 import ../tests/model { Groups, Puzzle }
 import ./candidates
 import ./clusters
+import ./helpers { all_readings, clusters_of }
 import ./options { Options }
-
-// Every set of candidates that share no record.
-fn all_readings(tangle: [Candidate]) -> List<List<Size>> {
-  var readings: List<List<Size>> = [[]]
-  for next, candidate in tangle {
-    with_room = readings.filter(reading => {
-      reading.all(at => not tangle[at].records.any(record => candidate.records.has(record)))
-    })
-
-    readings += with_room.map(reading => reading + [next])
-  }
-
-  readings
-}
 
 fn rank(puzzle: Puzzle, tangle: [Candidate], reading: [Size]) -> model.Rank {
   puzzle.rank(reading.map(at => {
@@ -35,7 +22,7 @@ test "pairing gives a best reading, and its prices pick out just the best ones" 
   }
 
   if rng.chance(0.2) { puzzle = puzzle.magnified(edit rng) }
-  books = clusters.split(puzzle.left, puzzle.right, puzzle.tolerance, (_, _) => true)[0].ledger
+  books = clusters_of(puzzle)[0].ledger
   options = Options { tolerance: puzzle.tolerance, max_records: 2 }
   tangle = candidates.find_all(books, options).filter(_ => rng.chance(0.8))
   (chosen, pairings) = solve(books, tangle, edit budget)

@@ -2,9 +2,8 @@ import random
 
 import ../tests/shapes
 import ./choice
-import ./clusters
+import ./helpers { tangles_of }
 import ./options { Options }
-import ./tangles
 
 // Gives each record's place to one of its twins.
 fn shuffled(
@@ -27,13 +26,8 @@ fn shuffled(
 test "any best reading can be put first, whichever twins it uses" (seed: u32) {
   set_time_limit(120s)
   var rng = random.new(seed)
-  puzzle = shapes.repeats(edit rng)
-  books = clusters.split(puzzle.left, puzzle.right, puzzle.tolerance, (_, _) => true)[0].ledger
-  options = Options { tolerance: puzzle.tolerance, max_records: puzzle.max_records }
-  all = candidates.find_all(books, options)
-  for positions in tangles.split(all) {
-    tangle = positions.map(at => all[at])
-    best = choice.by_passes(books, tangle, options.max_steps, may_drop: true)
+  for (books, tangle) in tangles_of(shapes.repeats(edit rng)) {
+    best = choice.by_passes(books, tangle, Options {}.max_steps, may_drop: true)
     swap = rng.choice(best.rivals else []) else continue
     :edges(listed) = best.readings else panic("a pass gives edges")
     other = best.chosen.filter(at => not swap.removed.has(at)) + swap.added
