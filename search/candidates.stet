@@ -8,7 +8,7 @@ import bitset { BitSet }
 import ./budget { Budget, OutOfSteps }
 import ./halves { Next, Slot, Window }
 import ./ledger { Ledger, Record }
-import ./options { Options, Tolerance }
+import ./options { Tolerance }
 import ./sparse_set { SparseSet }
 
 // The records are in order, and the difference is their left total less their right.
@@ -16,7 +16,8 @@ pub data Candidate { records: List<Record>, difference: Int }
 
 const steps_to_store_a_candidate = 500
 
-pub fn find_all(ledger: Ledger, options: Options) -> List<Candidate> {
+pub fn find_all(ledger: Ledger) -> List<Candidate> {
+  options = ledger.options
   var found = List<Candidate>(), budget = Budget.new(options.max_steps)
   for anchor in anchors(ledger) {
     partners = ledger.links[anchor].list()
@@ -29,7 +30,7 @@ pub fn find_all(ledger: Ledger, options: Options) -> List<Candidate> {
     }
 
     if options.max_records == 2 { continue }
-    pool = Pool.new(ledger, anchor, BitSet.new(), options, edit budget)
+    pool = Pool.new(ledger, anchor, BitSet.new(), edit budget)
     for size in 3..=min(options.max_records, pool.largest_match()) {
       _ = pool.each_match(ledger, size, options.tolerance, edit budget, (candidate, edit rest) => {
         rest.spend(steps_to_store_a_candidate)
@@ -44,7 +45,8 @@ pub fn find_all(ledger: Ledger, options: Options) -> List<Candidate> {
 
 // Finds disjoint matches in a cluster that has too many groups for find_all. It takes the first
 // that it sees, from small to large and exact before near, and each leaves less to search.
-pub fn find_greedily(ledger: Ledger, options: Options) -> List<Candidate> {
+pub fn find_greedily(ledger: Ledger) -> List<Candidate> {
+  options = ledger.options
   slacks: List<Tolerance> = if options.tolerance == 0 { [0] } else { [0, options.tolerance] }
   var found = List<Candidate>(), taken = BitSet.new()
 
@@ -69,7 +71,7 @@ pub fn find_greedily(ledger: Ledger, options: Options) -> List<Candidate> {
       for anchor in anchors(ledger) {
         if taken.has(anchor) { continue }
         _ = {
-          pool = Pool.new(ledger, anchor, taken, options, edit budget)
+          pool = Pool.new(ledger, anchor, taken, edit budget)
           pool.each_match(ledger, size, slack, edit budget, (candidate, edit _rest) => {
             taken.add_all(BitSet.of(candidate.records))
             found.push(candidate)
@@ -107,16 +109,10 @@ type Pool {
   mate_count: Int,
   max_mates: Int,
   max_partners: Int,
-  tolerance: Tolerance,
 }
 
-fn Pool.new(
-  ledger: Ledger,
-  anchor: Record,
-  taken: BitSet,
-  options: Options,
-  edit budget: Budget,
-) -> Pool {
+fn Pool.new(ledger: Ledger, anchor: Record, taken: BitSet, edit budget: Budget) -> Pool {
+  options = ledger.options
   (max_mates, max_partners) = if ledger.is_left(anchor) {
     (options.max_left - 1, options.max_right)
   } else {
@@ -138,15 +134,7 @@ fn Pool.new(
 
   records = mates + partners
   amounts = records.map(record => ledger.amounts[record])
-  Pool {
-    anchor,
-    records,
-    amounts,
-    mate_count: mates.size,
-    max_mates,
-    max_partners,
-    tolerance: options.tolerance,
-  }
+  Pool { anchor, records, amounts, mate_count: mates.size, max_mates, max_partners }
 }
 
 // The tests of amounts rule out early what is_whole would later. When amounts repeat, that's most
@@ -177,9 +165,7 @@ fn Pool.each_match(
     var records = subset.map(at => @records[at])
     records.push(@anchor)
     records.sort()
-    if not ledger.are_linked(records) or not is_whole(ledger, records, @tolerance, edit rest) {
-      return :go_on
-    }
+    if not ledger.are_linked(records) or not is_whole(ledger, records, edit rest) { return :go_on }
 
     difference = Int(records.sum(record => ledger.amounts[record]))
     visit(Candidate { records, difference }, edit rest)
@@ -197,13 +183,14 @@ fn Pool.slots(self, count: Size) -> List<Slot> {
 
 // Whether no part of a match balances exactly by itself, and it can't be split into two matches.
 // Each part is a mask of the records, whose low bits are the left ones.
-fn is_whole(ledger: Ledger, records: [Record], tolerance: Tolerance, edit budget: Budget) -> Bool {
+fn is_whole(ledger: Ledger, records: [Record], edit budget: Budget) -> Bool {
   part_count = 2.checked_pow(records.size) else fail OutOfSteps {}
   budget.spend(part_count)
 
   left = (1 << records.count(record => ledger.is_left(record))) - 1
   right = part_count - 1 - left
   total = records.sum(record => ledger.amounts[record])
+  tolerance = ledger.options.tolerance
 
   // A Gray code changes one record at a time. It leaves the last record in the other part.
   var part = 0, sum = i128(0)

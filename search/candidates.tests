@@ -1,15 +1,14 @@
 import random
 
 import ../tests/model { Puzzle }
-import ../tests/solving { options_of }
 import ./helpers { clusters_of }
 
 // The records of each candidate, in order.
 fn found(puzzle: Puzzle, max_steps: Size = 10_000_000) -> List<List<Record>> {
   var all = List<List<Record>>()
-  for cluster in clusters_of(puzzle) {
+  for cluster in clusters_of(puzzle, max_steps) {
     numbers = cluster.positions.left + cluster.positions.right.map(r => Size(puzzle.left.size + r))
-    for candidate in find_all(cluster.ledger, options_of(puzzle, max_steps)) {
+    for candidate in find_all(cluster.ledger) {
       all.push(candidate.records.map(record => numbers[record]))
     }
   }

@@ -46,19 +46,19 @@ const steps_to_offer_a_reading = 150
 const bytes_in_a_node = 300
 const bytes_for_a_word = 16
 
-pub fn choose(ledger: Ledger, tangle: [Candidate], max_steps: Int) -> Choice {
+pub fn choose(ledger: Ledger, tangle: [Candidate]) -> Choice {
   if tangle.all(candidate => candidate.records.size == 2) {
-    narrow = by_passes(ledger, tangle, max_steps, may_drop: false)
+    narrow = by_passes(ledger, tangle, may_drop: false)
     if narrow.rivals is not none { return narrow }
-    if by_pairing(ledger, tangle, max_steps) is some(paired) { return paired }
+    if by_pairing(ledger, tangle) is some(paired) { return paired }
   }
 
-  by_passes(ledger, tangle, max_steps, may_drop: true)
+  by_passes(ledger, tangle, may_drop: true)
 }
 
 // Returns none if the steps run out, as they can in a long tangle that passes would finish.
-fn by_pairing(ledger: Ledger, tangle: [Candidate], max_steps: Int) -> Choice? {
-  var budget = Budget.new(max_steps)
+fn by_pairing(ledger: Ledger, tangle: [Candidate]) -> Choice? {
+  var budget = Budget.new(ledger.options.max_steps)
   (chosen, pairings) = pairing.solve(ledger, tangle, edit budget) catch OutOfSteps { return none }
   ties = Cycles.new(tangle, pairings, chosen)
   swaps = rivals.find(ledger.kinds, tangle, chosen, ties, edit budget) catch OutOfSteps {
@@ -69,12 +69,19 @@ fn by_pairing(ledger: Ledger, tangle: [Candidate], max_steps: Int) -> Choice? {
 }
 
 // Unless it may drop readings, it gives up as soon as its first pass would have to.
-pub fn by_passes(ledger: Ledger, tangle: [Candidate], max_steps: Int, may_drop: Bool) -> Choice {
+pub fn by_passes(ledger: Ledger, tangle: [Candidate], may_drop: Bool) -> Choice {
   stages = plan(ledger, tangle)
   var (best, chosen) = smallest_first(ledger, tangle, stages)
-  var budget = Budget.new(max_steps), width = first_width
+  var budget = Budget.new(ledger.options.max_steps), width = first_width
   loop {
-    pass = run_pass(stages, ledger.tolerance, best, width, edit budget, may_drop) catch OutOfSteps {
+    pass = run_pass(
+      stages,
+      ledger.options.tolerance,
+      best,
+      width,
+      edit budget,
+      may_drop,
+    ) catch OutOfSteps {
       // A pass that dropped readings may have left over all of some candidate's records.
       (_, filled) = smallest_first(ledger, tangle, stages, chosen)
       return Choice { chosen: filled, rivals: none }
@@ -106,7 +113,7 @@ pub fn all_best(
 ) -> List<List<Edge>> {
   stages = plan(ledger, tangle)
   (to_beat, _) = smallest_first(ledger, tangle, stages, best)
-  run_pass(stages, ledger.tolerance, to_beat, Int.max_value(), edit budget).edges
+  run_pass(stages, ledger.options.tolerance, to_beat, Int.max_value(), edit budget).edges
 }
 
 // A turn, as a pass needs it. Each record has a bit from when a candidate first reaches it until

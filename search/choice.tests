@@ -3,14 +3,13 @@ import random
 import ../tests/shapes
 import ./helpers { tangles_of }
 import ./ledger { without_twins }
-import ./options { Options }
 
 fn tangle_of(amounts: [i128], groups: [List<Record>]) -> List<Candidate> {
   groups.map(records => Candidate { records, difference: Int(records.sum(at => amounts[at])) })
 }
 
 fn best(amounts: [i128], groups: [List<Record>]) -> List<Size> {
-  choice = choose(without_twins(amounts), tangle_of(amounts, groups), 1_000_000)
+  choice = choose(without_twins(amounts), tangle_of(amounts, groups))
   expect choice.rivals is not none
   choice.chosen.sorted()
 }
@@ -37,7 +36,7 @@ fn all_pairs(n: Size) -> (List<i128>, List<Candidate>) {
 
 test "a search that runs out of steps says so, and still gives a reading" {
   (amounts, tangle) = all_pairs(6)
-  choice = choose(without_twins(amounts), tangle, 100)
+  choice = choose(without_twins(amounts, 100), tangle)
   expect choice.rivals is none and choice.chosen.size == 6
 }
 
@@ -65,7 +64,7 @@ test "a long chain takes steps in proportion to its length, and few bits" {
   amounts = List.filled_by(2000, at => if at < 1000 { i128(7) } else { i128(-7) })
   tangle =
     tangle_of(amounts, List.filled_by(1999, at => [Record((at + 1) / 2), Record(1000 + at / 2)]))
-  choice = choose(without_twins(amounts), tangle, 500_000)
+  choice = choose(without_twins(amounts, 500_000), tangle)
   expect choice.rivals is not none and choice.chosen.size == 1000
   expect plan(without_twins(amounts), tangle).all(stage => stage.bit < 2)
 }
@@ -90,15 +89,15 @@ test "the widest passes and pairing agree on what's best, and on what's certain"
   var rng = random.new(seed)
   puzzle = if rng.chance(0.5) { shapes.crowd(edit rng) } else { shapes.fees(edit rng) }
   for (books, tangle) in tangles_of(puzzle) {
-    passed = by_passes(books, tangle, Options {}.max_steps, may_drop: true)
-    paired = by_pairing(books, tangle, Options {}.max_steps) else panic("pairing should finish")
+    passed = by_passes(books, tangle, may_drop: true)
+    paired = by_pairing(books, tangle) else panic("pairing should finish")
     expect summary(books, tangle, passed) == summary(books, tangle, paired)
   }
 }
 
 // The chosen candidates, and then each rival reading in full.
 fn all_readings(amounts: [i128], groups: [List<Record>]) -> List<List<Size>> {
-  choice = choose(without_twins(amounts), tangle_of(amounts, groups), 1_000_000)
+  choice = choose(without_twins(amounts), tangle_of(amounts, groups))
   swaps = choice.rivals else panic("a small search finishes")
   var all: List<List<Size>> = [choice.chosen.sorted()]
   for swap in swaps {
@@ -124,7 +123,7 @@ test "a rival can replace several matches at once" {
 test "a rival leaves alone a doubt that's only in the same tangle" {
   amounts: List<i128> = [10, 30, -10, -10, -30, -30, -10]
   groups: List<List<Record>> = [[0, 2], [0, 3], [1, 4], [1, 5], [1, 2, 3, 6]]
-  swaps = choose(without_twins(amounts), tangle_of(amounts, groups), 1_000_000).rivals else []
+  swaps = choose(without_twins(amounts), tangle_of(amounts, groups)).rivals else []
   expect swaps.size == 2 and swaps.all(swap => swap.removed.size == 1 and swap.added.size == 1)
 }
 
@@ -135,7 +134,7 @@ test "a search whose steps run out among the rivals that it needs isn't finished
   (to_beat, _) = smallest_first(without_twins(amounts), tangle, stages)
   var cut_among_rivals = 0
   for max_steps in 0..10_000 by 50 {
-    choice = choose(without_twins(amounts), tangle, max_steps)
+    choice = choose(without_twins(amounts, max_steps), tangle)
     if choice.rivals is some(swaps) {
       expect Set.of(swaps.flat_map(swap => swap.removed)) == Set.of(choice.chosen)
     } else {

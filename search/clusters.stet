@@ -4,7 +4,7 @@ import graph { UnionFind }
 
 import ../outcome { Positions }
 import ./ledger { Ledger }
-import ./options { Tolerance }
+import ./options { Options }
 import ./sparse_set { SparseSet }
 
 // The ledger numbers the cluster's records afresh, and has no trace of any others. So they can't
@@ -15,7 +15,7 @@ pub data Cluster { positions: Positions, ledger: Ledger }
 pub fn split(
   left: [Int],
   right: [Int],
-  tolerance: Tolerance,
+  options: Options,
   may_match: fn(Size, Size) -> Bool,
 ) -> List<Cluster> {
   var partners = List.filled(left.size, SparseSet.new())
@@ -32,7 +32,7 @@ pub fn split(
     ledger = Ledger.new(
       positions.left.map(l => left[l]),
       positions.right.map(r => right[r]),
-      tolerance,
+      options,
       l => partners[positions.left[l]].list().map(r => places[r]),
     )
 

@@ -8,11 +8,11 @@ import ./options { Options }
 import ./tangles
 import ./worth { Worth }
 
-pub fn clusters_of(puzzle: Puzzle) -> List<Cluster> {
+pub fn clusters_of(puzzle: Puzzle, max_steps: Size = Options {}.max_steps) -> List<Cluster> {
   clusters.split(
     puzzle.left,
     puzzle.right,
-    puzzle.tolerance,
+    options_of(puzzle, max_steps),
     (l, r) => not puzzle.apart.has((l, r)),
   )
 }
@@ -20,7 +20,7 @@ pub fn clusters_of(puzzle: Puzzle) -> List<Cluster> {
 // Each of a puzzle's tangles, with its cluster's ledger.
 pub fn tangles_of(puzzle: Puzzle) -> List<(Ledger, List<Candidate>)> {
   clusters_of(puzzle).flat_map(cluster => {
-    all = candidates.find_all(cluster.ledger, options_of(puzzle, Options {}.max_steps))
+    all = candidates.find_all(cluster.ledger)
     tangles.split(all).map(positions => (cluster.ledger, positions.map(at => all[at])))
   })
 }

@@ -1,6 +1,6 @@
-// A cluster as the search sees it: numbered records, their amounts, and which of them may belong
-// together.
-import ./options { Tolerance }
+// A cluster as the search sees it: numbered records, their amounts, which of them may belong
+// together, and the caller's options.
+import ./options { Options, Tolerance }
 import ./sparse_set { SparseSet }
 
 // A record's number. The left list's records come first, and then the right list's.
@@ -16,15 +16,15 @@ pub type Ledger {
   // For each record, the first with the same amount and links. Records of one kind are twins, and
   // can take each other's places in any match.
   pub readonly kinds: List<Record>,
-  // A reading scores this once for each match.
-  pub readonly tolerance: Tolerance,
+  // Every stage of the search reads them from here, so none can disagree with another.
+  pub readonly options: Options,
 }
 
 // `partners_of` gives the right positions that may belong with a left one, in order.
 pub fn Ledger.new(
   left: [Int],
   right: [Int],
-  tolerance: Tolerance,
+  options: Options,
   partners_of: fn(Size) -> List<Size>,
 ) -> Ledger {
   var links = List.filled(left.size + right.size, SparseSet.new())
@@ -41,7 +41,7 @@ pub fn Ledger.new(
     kinds.push(firsts.get_or_insert((amount, links[record]), record))
   }
 
-  Ledger { left_count: left.size, amounts, links, kinds, tolerance }
+  Ledger { left_count: left.size, amounts, links, kinds, options }
 }
 
 // A ledger of just these records, which have to be in order, and are numbered afresh. None has a
@@ -52,7 +52,7 @@ pub fn Ledger.excerpt(self, records: [Record]) -> Ledger {
     amounts: records.map(record => @amounts[record]),
     links: [],
     kinds: List.filled_by(records.size, at => Record(at)),
-    tolerance: @tolerance,
+    options: @options,
   }
 }
 
@@ -90,7 +90,7 @@ pub fn Ledger.score(self, records: [Record]) -> i128 {
     if @is_left(record) { left += @amounts[record] } else { right -= @amounts[record] }
   }
 
-  score_of(left, right, @tolerance)
+  score_of(left, right, @options.tolerance)
 }
 
 // A match scores what it explains, plus the tolerance. It explains the smaller of its totals,

@@ -4,7 +4,6 @@ import ../tests/model { Puzzle }
 import ../tests/shapes
 import ./helpers { tangles_of, total }
 import ./knots { Knot }
-import ./options { Options }
 
 // Packing settles nearly all of the knots that the models judge, so this tries the pass on them
 // too.
@@ -21,7 +20,7 @@ test "a pass and a packing find equally cheap readings, and the same ties" (seed
     })
 
     members = List.filled_by(tangle.size, at => Size(at))
-    best = Set.of(choice.choose(books, tangle, Options {}.max_steps).chosen)
+    best = Set.of(choice.choose(books, tangle).chosen)
     var knot = Knot.new(tangle, worths, members, best, edit budget)
     (packed, passed) =
       (knot.cheapest(edit budget), cheapest(books, tangle, worths, members, best, edit budget))

@@ -19,12 +19,12 @@ test "pairing gives a best reading, and its prices pick out just the best ones" 
     left: List.filled_by(rng.between(1, 5), _ => rng.between(-2, 9)),
     right: List.filled_by(rng.between(1, 6), _ => rng.between(-2, 9)),
     tolerance: rng.below(7),
+    max_records: 2,
   }
 
   if rng.chance(0.2) { puzzle = puzzle.magnified(edit rng) }
   books = clusters_of(puzzle)[0].ledger
-  options = Options { tolerance: puzzle.tolerance, max_records: 2 }
-  tangle = candidates.find_all(books, options).filter(_ => rng.chance(0.8))
+  tangle = candidates.find_all(books).filter(_ => rng.chance(0.8))
   (chosen, pairings) = solve(books, tangle, edit budget)
 
   readings = all_readings(tangle)
@@ -41,10 +41,10 @@ test "payments that find no bill don't each search the whole chain" {
   books = clusters.split(
     List.filled(2000, 7),
     List.filled(1000, 7),
-    0,
+    Options {},
     (l, r) => (l / 2 - r).abs() <= 5,
   )[0].ledger
-  tangle = candidates.find_all(books, Options {})
+  tangle = candidates.find_all(books)
   var budget = Budget.new(tangle.size * 300)
   expect solve(books, tangle, edit budget).0.size == 1000
 }

@@ -32,9 +32,8 @@ pub fn choose(
   tangle: [Candidate],
   best: Choice,
   cost_of: fn(Size) -> i128,
-  max_steps: Int,
 ) -> Preference {
-  var budget = Budget.new(max_steps)
+  var budget = Budget.new(ledger.options.max_steps)
   budget.spend(tangle.size * steps_to_weigh_a_candidate)
   worths = List.filled_by(tangle.size, at => Worth {
     ..Worth.of(ledger, tangle[at]),

@@ -18,8 +18,8 @@ pub fn run(
   cost: fn(Size, Size) -> Int,
 ) -> Outcome {
   var outcome = Outcome {}
-  for cluster in clusters.split(left, right, options.tolerance, may_match) {
-    add_cluster(edit outcome, cluster, options, (l, r) => {
+  for cluster in clusters.split(left, right, options, may_match) {
+    add_cluster(edit outcome, cluster, (l, r) => {
       cost(cluster.positions.left[l], cluster.positions.right[r])
     })
   }
@@ -36,14 +36,9 @@ pub fn run(
   outcome
 }
 
-fn add_cluster(
-  edit outcome: Outcome,
-  cluster: Cluster,
-  options: Options,
-  cost: fn(Size, Size) -> Int,
-) {
-  all = candidates.find_all(cluster.ledger, options) catch OutOfSteps {
-    found = candidates.find_greedily(cluster.ledger, options)
+fn add_cluster(edit outcome: Outcome, cluster: Cluster, cost: fn(Size, Size) -> Int) {
+  all = candidates.find_all(cluster.ledger) catch OutOfSteps {
+    found = candidates.find_greedily(cluster.ledger)
     outcome.unconfirmed += found.map(candidate => to_match(cluster, candidate))
     outcome.unfinished.left += cluster.positions.left
     outcome.unfinished.right += cluster.positions.right
@@ -51,7 +46,7 @@ fn add_cluster(
   }
 
   for positions in tangles.split(all) {
-    add_tangle(edit outcome, cluster, positions.map(at => all[at]), options, cost)
+    add_tangle(edit outcome, cluster, positions.map(at => all[at]), cost)
   }
 }
 
@@ -59,11 +54,10 @@ fn add_tangle(
   edit outcome: Outcome,
   cluster: Cluster,
   tangle: [Candidate],
-  options: Options,
   cost: fn(Size, Size) -> Int,
 ) {
   ledger = cluster.ledger
-  best = choice.choose(ledger, tangle, options.max_steps)
+  best = choice.choose(ledger, tangle)
   swaps = best.rivals else {
     outcome.unconfirmed += matches_at(cluster, tangle, best.chosen)
     add_positions(edit outcome.unfinished, cluster, records_in(tangle))
@@ -83,7 +77,6 @@ fn add_tangle(
       tangle,
       best,
       at => ledger.cost_of(tangle[at].records, cost),
-      options.max_steps,
     ) catch OutOfSteps {
       add_positions(edit outcome.cost_unfinished, cluster, records_in(tangle))
       reading

@@ -3,7 +3,6 @@ import random
 import ../tests/shapes
 import ./choice
 import ./helpers { tangles_of }
-import ./options { Options }
 
 // Gives each record's place to one of its twins.
 fn shuffled(
@@ -27,7 +26,7 @@ test "any best reading can be put first, whichever twins it uses" (seed: u32) {
   set_time_limit(120s)
   var rng = random.new(seed)
   for (books, tangle) in tangles_of(shapes.repeats(edit rng)) {
-    best = choice.by_passes(books, tangle, Options {}.max_steps, may_drop: true)
+    best = choice.by_passes(books, tangle, may_drop: true)
     swap = rng.choice(best.rivals else []) else continue
     :edges(listed) = best.readings else panic("a pass gives edges")
     other = best.chosen.filter(at => not swap.removed.has(at)) + swap.added
