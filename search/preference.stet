@@ -10,7 +10,7 @@ import ./knots { Cheapest, Knot }
 import ./ledger { Ledger, Record }
 import ./narrow
 import ./readings { Alternatives, Swap, Ties }
-import ./rivals { rivals_for_a_contested_match, steps_to_show_a_match }
+import ./rivals { Rivals, steps_to_show_a_match }
 import ./tangles
 import ./twins { Families }
 import ./worth { Worth }
@@ -61,18 +61,16 @@ pub fn choose(
   }
 
   plain = plain_rivals(ledger.kinds, tangle, worths, cheapest.chosen, best.readings, edit budget)
-  var shown = Shown {}
-  for swap in plain {
-    if extra_cost(worths, swap) == 0 { shown.add_if_new_doubt(swap) }
-  }
 
-  shown.add_ties(ledger, tangle, worths, cheapest, edit budget)
+  // The rivals that cost the same come first, so a match that only a later one removes is
+  // preferred.
+  var shown = Rivals.new()
+  add_new_doubts(edit shown, plain.filter(swap => extra_cost(worths, swap) == 0))
+  add_ties(edit shown, ledger, tangle, worths, cheapest, edit budget)
   tied = copy shown.in_doubt
-  for swap in plain { shown.add_if_new_doubt(swap) }
+  add_new_doubts(edit shown, plain)
   for swap in plain {
-    if shown.swaps.size < shown.in_doubt.size * rivals_for_a_contested_match {
-      shown.swaps.add(swap)
-    }
+    if shown.has_room() { shown.add(swap) }
   }
 
   Preference {
@@ -154,19 +152,15 @@ fn plain_rivals(
   swaps.sorted_by(swap => extra_cost(worths, swap))
 }
 
-// The rivals so far, and the chosen candidates that they remove. Those that cost the same are all
-// added first. Until the further rivals, each puts another match in doubt, so they always fit.
-type Shown { swaps: Set<Swap> = Set(), in_doubt: Set<Size> = Set() }
-
-fn Shown.add_if_new_doubt(edit self, swap: Swap) {
-  if swap.removed.all(at => @in_doubt.has(at)) { return }
-  @swaps.add(swap)
-  @in_doubt.extend(swap.removed)
+fn add_new_doubts(edit shown: Rivals, swaps: [Swap]) {
+  for swap in swaps {
+    if shown.is_new_doubt(swap) { shown.add(swap) }
+  }
 }
 
 // Searches for a tie without each match that has none yet.
-fn Shown.add_ties(
-  edit self,
+fn add_ties(
+  edit shown: Rivals,
   ledger: Ledger,
   tangle: [Candidate],
   worths: [Worth],
@@ -175,7 +169,7 @@ fn Shown.add_ties(
 ) {
   chosen = Set.of(cheapest.chosen)
   for members in knots_of(tangle, cheapest.contenders) {
-    open = members.filter(at => chosen.has(at) and not @in_doubt.has(at))
+    open = members.filter(at => chosen.has(at) and not shown.in_doubt.has(at))
     if members.size == 1 or open.is_empty() { continue }
     ties = budget.either(
       members.size * first_steps_for_a_candidate,
@@ -186,6 +180,6 @@ fn Shown.add_ties(
       (edit part) => narrow.ties(ledger, tangle, worths, members, chosen, edit part),
     )
 
-    for swap in ties { @add_if_new_doubt(swap) }
+    add_new_doubts(edit shown, ties)
   }
 }

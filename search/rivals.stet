@@ -15,7 +15,25 @@ pub const steps_to_show_a_match = 300
 const parts_for_further_rivals = 10
 
 // Each tangle keeps to this by itself, so that its rivals don't depend on another's records.
-pub const rivals_for_a_contested_match = 20
+const rivals_for_a_contested_match = 20
+
+// A reading's rivals so far, and the chosen candidates that they remove.
+pub type Rivals { pub readonly swaps: Set<Swap>, pub readonly in_doubt: Set<Size> }
+
+pub fn Rivals.new() -> Rivals { Rivals { swaps: Set(), in_doubt: Set() } }
+
+pub fn Rivals.add(edit self, swap: Swap) {
+  @swaps.add(swap)
+  @in_doubt.extend(swap.removed)
+}
+
+// Whether a swap removes a match that no rival does yet. There's always room for one that does.
+pub fn Rivals.is_new_doubt(self, swap: Swap) -> Bool {
+  swap.removed.any(at => not @in_doubt.has(at))
+}
+
+// Whether there's room for a rival that puts no other match in doubt.
+pub fn Rivals.has_room(self) -> Bool { @swaps.size < @in_doubt.size * rivals_for_a_contested_match }
 
 // `chosen` is a best reading, and `ties` has all of the others.
 pub fn find(
@@ -28,32 +46,31 @@ pub fn find(
   owners = twins.owners_of(tangle, chosen)
   families = Families.new(kinds, tangle, owners)
   exchanges = families.exchanges()
-  var found = Found { shown: Set.of(chosen) }
+  var found = Found { rivals: Rivals.new(), shown: Set.of(chosen) }
   for swap in exchanges {
-    if swap.removed.any(at => not found.in_doubt.has(at)) { found.add(swap, edit budget) }
+    if found.rivals.is_new_doubt(swap) { found.add(swap, edit budget) }
   }
 
   // A best reading would be better still with one more match, so one that lacks a chosen match must
   // have a candidate that overlaps it.
   for candidate in ties.candidates() {
-    if found.is_new_doubt(candidate, tangle, owners) {
+    if found.threatens(candidate, tangle, owners) {
       found.follow(candidate, ties, families, tangle, edit budget)
     }
   }
 
   var spare = budget.share(parts_for_further_rivals)
   found.add_further(exchanges, ties, families, tangle, edit spare) catch OutOfSteps {}
-  found.swaps.keys()
+  found.rivals.swaps.keys()
 }
 
-// The swaps so far, the chosen candidates that they remove, and those that are chosen or added.
-type Found { swaps: Set<Swap> = Set(), in_doubt: Set<Size> = Set(), shown: Set<Size> }
+// The rivals so far, and the candidates that are chosen, or that one of them adds.
+type Found { rivals: Rivals, shown: Set<Size> }
 
 fn Found.add(edit self, swap: Swap, edit budget: Budget) {
-  if @swaps.has(swap) { return }
+  if @rivals.swaps.has(swap) { return }
   budget.spend((swap.removed.size + swap.added.size) * steps_to_show_a_match)
-  @swaps.add(swap)
-  @in_doubt.extend(swap.removed)
+  @rivals.add(swap)
   @shown.extend(swap.added)
 }
 
@@ -75,19 +92,11 @@ fn Found.follow(
 }
 
 // Whether a candidate would take a record from a chosen match that no swap removes yet.
-fn Found.is_new_doubt(
-  self,
-  candidate: Size,
-  tangle: [Candidate],
-  owners: Map<Record, Size>,
-) -> Bool {
+fn Found.threatens(self, candidate: Size, tangle: [Candidate], owners: Map<Record, Size>) -> Bool {
   not @shown.has(candidate) and tangle[candidate].records.any(record => {
-    owners.get(record) is some(owner) and not @in_doubt.has(owner)
+    owners.get(record) is some(owner) and not @rivals.in_doubt.has(owner)
   })
 }
-
-// The rivals that come first always fit, since each puts another match in doubt.
-fn Found.has_room(self) -> Bool { @swaps.size < @in_doubt.size * rivals_for_a_contested_match }
 
 // While there's room, adds each exchange of twins, and a swap for each candidate that isn't shown.
 fn Found.add_further(
@@ -99,11 +108,11 @@ fn Found.add_further(
   edit budget: Budget,
 ) {
   for swap in exchanges {
-    if @has_room() { @add(swap, edit budget) }
+    if @rivals.has_room() { @add(swap, edit budget) }
   }
 
   for candidate in ties.candidates() {
-    if @has_room() and not @shown.has(candidate) {
+    if @rivals.has_room() and not @shown.has(candidate) {
       @follow(candidate, ties, families, tangle, edit budget)
     }
   }
