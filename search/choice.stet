@@ -15,7 +15,7 @@ import ./cycles { Cycles }
 import ./ledger { Balance, Ledger, Record }
 import ./options { Tolerance }
 import ./pairing { Pairings }
-import ./readings { Edge, Swap, Ties }
+import ./readings { Edge, Swap, Paths }
 import ./rivals
 import ./tangles
 import ./twins { Queues }
@@ -48,8 +48,8 @@ const bytes_for_a_word = 16
 
 pub fn choose(ledger: Ledger, tangle: [Candidate]) -> Choice {
   if tangle.all(candidate => candidate.records.size == 2) {
-    narrow = by_passes(ledger, tangle, may_drop: false)
-    if narrow.rivals is not none { return narrow }
+    first = by_passes(ledger, tangle, may_drop: false)
+    if first.rivals is not none { return first }
     if by_pairing(ledger, tangle) is some(paired) { return paired }
   }
 
@@ -60,8 +60,8 @@ pub fn choose(ledger: Ledger, tangle: [Candidate]) -> Choice {
 fn by_pairing(ledger: Ledger, tangle: [Candidate]) -> Choice? {
   var budget = Budget.new(ledger.options.max_steps)
   (chosen, pairings) = pairing.solve(ledger, tangle, edit budget) catch OutOfSteps { return none }
-  ties = Cycles.new(tangle, pairings, chosen)
-  swaps = rivals.find(ledger.kinds, tangle, chosen, ties, edit budget) catch OutOfSteps {
+  alternatives = Cycles.new(tangle, pairings, chosen)
+  swaps = rivals.find(ledger.kinds, tangle, chosen, alternatives, edit budget) catch OutOfSteps {
     return none
   }
 
@@ -92,8 +92,14 @@ pub fn by_passes(ledger: Ledger, tangle: [Candidate], may_drop: Bool) -> Choice 
     }
 
     if pass.is_exhaustive {
-      ties = Ties.new(pass.edges)
-      swaps = rivals.find(ledger.kinds, tangle, chosen, ties, edit budget) catch OutOfSteps {
+      alternatives = Paths.new(pass.edges)
+      swaps = rivals.find(
+        ledger.kinds,
+        tangle,
+        chosen,
+        alternatives,
+        edit budget,
+      ) catch OutOfSteps {
         return Choice { chosen, rivals: none }
       }
 

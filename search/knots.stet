@@ -58,7 +58,7 @@ pub fn Knot.cheapest(edit self, edit budget: Budget) -> Cheapest {
 }
 
 // If a record has to be matched, and only one contender has it, that rules out the contenders that
-// overlap it, and so on. This usually leaves few ties to search for, each in a small knot.
+// overlap it, and so on. This usually leaves few matches to try without, each in a small knot.
 fn Knot.contenders(self) -> List<Size> {
   target = @worth_of(@chosen)
   var alive = BitSet.of(@packing.contenders(target)), counts = List.filled(@packing.row_count(), 0)
@@ -88,13 +88,13 @@ fn Knot.contenders(self) -> List<Size> {
 
 // The knot's reading has to be a cheapest one. Between them, these swaps remove each of the `open`
 // candidates that a reading which is worth as much does without.
-pub fn Knot.ties(
+pub fn Knot.equally_cheap(
   edit self,
   tangle: [Candidate],
   take open: List<Size>,
   edit budget: Budget,
 ) -> List<Swap> {
-  // If a chain's matches can all move along, taking them in order could give a tie of each length.
+  // If a chain's matches can all move along, taking them in order could give a swap of each length.
   var rng = random.new(1)
   rng.shuffle(edit open)
 
@@ -102,8 +102,8 @@ pub fn Knot.ties(
   var swaps = List<Swap>(), removed = Set<Size>()
   for at in open {
     if removed.has(at) { continue }
-    tie = Set.of(@tie_without(at, edit budget) else continue)
-    change = Swap { removed: own.difference(tie).keys(), added: tie.difference(own).keys() }
+    other = Set.of(@equally_cheap_without(at, edit budget) else continue)
+    change = Swap { removed: own.difference(other).keys(), added: other.difference(own).keys() }
     budget.spend((change.removed.size + change.added.size) * steps_to_show_a_match)
     swap = readings.part_with(at, tangle, change)
     removed.extend(swap.removed)
@@ -114,12 +114,12 @@ pub fn Knot.ties(
 }
 
 // Returns a reading that lacks a candidate, and is worth as much as the knot's, if there is one.
-fn Knot.tie_without(edit self, candidate: Size, edit budget: Budget) -> List<Size>? {
+fn Knot.equally_cheap_without(edit self, candidate: Size, edit budget: Budget) -> List<Size>? {
   column = @members.partition_point(at => at < candidate)
   banned = @ban_all([column], edit budget)
-  tie = @search(@worth_of(@chosen), :first, edit budget)
+  found = @search(@worth_of(@chosen), :first, edit budget)
   @lift_all(banned, edit budget)
-  tie.map(columns => @positions(columns))
+  found.map(columns => @positions(columns))
 }
 
 fn Knot.positions(self, columns: [Size]) -> List<Size> { columns.map(at => @members[at]) }

@@ -31,7 +31,7 @@ test "a knot finds a cheapest best reading, and each tie with it" (seed: u32) {
   expect ties.has(found.chosen.sorted())
   expect ties.all(reading => reading.all(at => found.contenders.has(at)))
   for at in found.chosen {
-    if knot.tie_without(at, edit budget) is some(tie) {
+    if knot.equally_cheap_without(at, edit budget) is some(tie) {
       expect ties.has(tie.sorted()) and not tie.has(at)
     } else {
       expect ties.all(reading => reading.has(at))

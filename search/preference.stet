@@ -8,8 +8,8 @@ import ./choice { BestReadings, Choice }
 import ./cycles { Cycles }
 import ./knots { Cheapest, Knot }
 import ./ledger { Ledger, Record }
-import ./narrow
-import ./readings { Alternatives, Swap, Ties }
+import ./cost_pass
+import ./readings { Alternatives, Swap, Paths }
 import ./rivals { Rivals, steps_to_show_a_match }
 import ./tangles
 import ./twins { Families }
@@ -52,7 +52,7 @@ pub fn choose(
           var knot = Knot.new(tangle, worths, members, start, edit part)
           knot.cheapest(edit part)
         },
-        (edit part) => narrow.cheapest(ledger, tangle, worths, members, start, edit part),
+        (edit part) => cost_pass.cheapest(ledger, tangle, worths, members, start, edit part),
       )
 
       cheapest.chosen += found.chosen
@@ -66,8 +66,8 @@ pub fn choose(
   // preferred.
   var shown = Rivals.new()
   add_new_doubts(edit shown, plain.filter(swap => extra_cost(worths, swap) == 0))
-  add_ties(edit shown, ledger, tangle, worths, cheapest, edit budget)
-  tied = copy shown.in_doubt
+  add_equally_cheap(edit shown, ledger, tangle, worths, cheapest, edit budget)
+  undecided = copy shown.in_doubt
   add_new_doubts(edit shown, plain)
   for swap in plain {
     if shown.has_room() { shown.add(swap) }
@@ -76,7 +76,7 @@ pub fn choose(
   Preference {
     chosen: cheapest.chosen,
     rivals: shown.swaps.keys(),
-    preferred: shown.in_doubt.difference(tied).keys(),
+    preferred: shown.in_doubt.difference(undecided).keys(),
   }
 }
 
@@ -142,7 +142,7 @@ fn plain_rivals(
   swaps += match all {
     :edges(edges) => {
       budget.spend(edges.sum(turn => turn.size) * steps_to_rename_an_edge)
-      rivals.find(kinds, tangle, chosen, Ties.new(families.put_first(edges)), edit budget)
+      rivals.find(kinds, tangle, chosen, Paths.new(families.put_first(edges)), edit budget)
     }
     :pairings(pairings) => {
       rivals.find(kinds, tangle, chosen, Cycles.new(tangle, pairings, chosen), edit budget)
@@ -158,8 +158,8 @@ fn add_new_doubts(edit shown: Rivals, swaps: [Swap]) {
   }
 }
 
-// Searches for a tie without each match that has none yet.
-fn add_ties(
+// Searches for an equally cheap reading without each match that isn't in doubt yet.
+fn add_equally_cheap(
   edit shown: Rivals,
   ledger: Ledger,
   tangle: [Candidate],
@@ -171,15 +171,15 @@ fn add_ties(
   for members in knots_of(tangle, cheapest.contenders) {
     open = members.filter(at => chosen.has(at) and not shown.in_doubt.has(at))
     if members.size == 1 or open.is_empty() { continue }
-    ties = budget.either(
+    swaps = budget.either(
       members.size * first_steps_for_a_candidate,
       (edit part) => {
         var knot = Knot.new(tangle, worths, members, chosen, edit part)
-        knot.ties(tangle, open, edit part)
+        knot.equally_cheap(tangle, open, edit part)
       },
-      (edit part) => narrow.ties(ledger, tangle, worths, members, chosen, edit part),
+      (edit part) => cost_pass.equally_cheap(ledger, tangle, worths, members, chosen, edit part),
     )
 
-    add_new_doubts(edit shown, ties)
+    add_new_doubts(edit shown, swaps)
   }
 }

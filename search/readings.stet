@@ -26,26 +26,26 @@ pub fn first(edges: [List<Edge>]) -> List<Size> {
 
 // Every candidate of every reading.
 pub fn all_candidates(edges: [List<Edge>]) -> Set<Size> {
-  Set.of(without_dead_ends(edges).flat_map(turn => turn.edges.filter_map(edge => edge.candidate)))
+  Set.of(without_dead_ends(edges).flat_map(turn => turn.filter_map(edge => edge.candidate)))
 }
 
 // Leaves only the cheapest readings, by keeping the cheapest ways into each node.
 pub fn cheapest(edges: [List<Edge>], cost_of: fn(Size) -> i128) -> List<List<Edge>> {
   var least = Map<Size, i128>.of_pairs([(0, 0)])
   without_dead_ends(edges).map(turn => {
-    totals = turn.edges.map(edge => {
+    totals = turn.map(edge => {
       before = least.get(edge.from) else panic("a live node has a way in")
       if edge.candidate is some(at) { before + cost_of(at) } else { before }
     })
 
     least.clear()
-    for at, edge in turn.edges {
+    for at, edge in turn {
       edit total = least.get_or_insert(edge.to, totals[at])
       total = min(total, totals[at])
     }
 
     var kept = List<Edge>()
-    for at, edge in turn.edges {
+    for at, edge in turn {
       if least.get(edge.to) == totals[at] { kept.push(edge) }
     }
 
@@ -56,7 +56,7 @@ pub fn cheapest(edges: [List<Edge>], cost_of: fn(Size) -> i128) -> List<List<Edg
 // The same readings, with another one first. At each turn, it starts the first match that `accept`
 // takes, or else none.
 pub fn reordered(edges: [List<Edge>], accept: fn(Size) -> Bool) -> List<List<Edge>> {
-  var turns = without_dead_ends(edges).map(turn => turn.edges), node = 0
+  var turns = without_dead_ends(edges), node = 0
   for edit turn in turns {
     at = turn.find_where(
       edge => edge.from == node and edge.candidate is some(each) and accept(each)
@@ -91,17 +91,18 @@ pub trait Alternatives {
     fails OutOfSteps
 }
 
-// The first reading's path, and the others that tie with it.
-pub type Ties { path: List<Edge>, turns: List<Turn>, forks: Map<Size, Fork> }
+// The first reading's path, and those of the others that are as good.
+pub type Paths { path: List<Edge>, turns: List<RoutedTurn>, forks: Map<Size, Fork> }
 
 // The first edge that's on some path, and starts some candidate.
 data Fork { turn: Size, edge: Edge }
 
 const steps_to_follow_a_turn = 100
 
-pub fn Ties.new(edges: [List<Edge>]) -> Ties {
+pub fn Paths.new(edges: [List<Edge>]) -> Paths {
   path = first_path(edges)
-  var turns = without_dead_ends(edges)
+  var turns = List<RoutedTurn>()
+  for live in take without_dead_ends(edges) { turns.push(RoutedTurn { edges: live }) }
   for at, step in path {
     var into = Map<Size, Route>()
     for position, edge in turns[at].edges {
@@ -131,10 +132,10 @@ pub fn Ties.new(edges: [List<Edge>]) -> Ties {
     }
   }
 
-  Ties { path, turns, forks }
+  Paths { path, turns, forks }
 }
 
-pub Ties is Alternatives {
+pub Paths is Alternatives {
   fn candidates(self) -> List<Size> { @forks.keys() }
 
   fn swap_with(self, candidate: Size, tangle: [Candidate], edit budget: Budget) -> Swap {
@@ -144,18 +145,22 @@ pub Ties is Alternatives {
 }
 
 // A turn's edges that are on some path, and for each node, its best routes from and to the first.
-type Turn { edges: List<Edge>, into: Map<Size, Route> = Map(), out_of: Map<Size, Route> = Map() }
+type RoutedTurn {
+  edges: List<Edge>,
+  into: Map<Size, Route> = Map(),
+  out_of: Map<Size, Route> = Map(),
+}
 
 // Joins a node with the first path. `edge` is the position of the node's own edge in its turn, and
 // `kept` counts the first path's matches that the route has too.
 data Route { edge: Size = 0, length: Int = 0, kept: Int = 0 }
 
-fn without_dead_ends(edges: [List<Edge>]) -> List<Turn> {
-  var turns = List<Turn>(), live_nodes = Set<Size>.of([0])
+fn without_dead_ends(edges: [List<Edge>]) -> List<List<Edge>> {
+  var turns = List<List<Edge>>(), live_nodes = Set<Size>.of([0])
   for all in reverse edges {
     live = all.filter(edge => live_nodes.has(edge.to))
     live_nodes = Set.of(live.map(edge => edge.from))
-    turns.push(Turn { edges: live })
+    turns.push(live)
   }
 
   turns.reverse()
@@ -180,7 +185,7 @@ fn route(routes: Map<Size, Route>, node: Size) -> Route {
 }
 
 // Follows an edge of turn `at` both ways until it meets the path, and says how the two differ.
-fn detour(turns: [Turn], path: [Edge], at: Size, through: Edge, edit budget: Budget) -> Swap {
+fn detour(turns: [RoutedTurn], path: [Edge], at: Size, through: Edge, edit budget: Budget) -> Swap {
   var edges: List<Edge> = [through], start = at, node = through.from
   while node != path[start].from {
     start -= 1

@@ -21,6 +21,6 @@ test "a long detour costs steps, even if its rival is short" {
   ]
   (short, long) = (two_ways(2), two_ways(1000))
   var budget = Budget.new(1000)
-  expect Ties.new(short).swap_with(1, tangle, edit budget) == Swap { removed: [0], added: [1] }
-  expect Ties.new(long).swap_with(1, tangle, edit budget) fails OutOfSteps {}
+  expect Paths.new(short).swap_with(1, tangle, edit budget) == Swap { removed: [0], added: [1] }
+  expect Paths.new(long).swap_with(1, tangle, edit budget) fails OutOfSteps {}
 }

@@ -35,12 +35,12 @@ pub fn Rivals.is_new_doubt(self, swap: Swap) -> Bool {
 // Whether there's room for a rival that puts no other match in doubt.
 pub fn Rivals.has_room(self) -> Bool { @swaps.size < @in_doubt.size * rivals_for_a_contested_match }
 
-// `chosen` is a best reading, and `ties` has all of the others.
+// `chosen` is a best reading, and `alternatives` has all of the others.
 pub fn find(
   kinds: [Record],
   tangle: [Candidate],
   chosen: [Size],
-  ties: any Alternatives,
+  alternatives: any Alternatives,
   edit budget: Budget,
 ) -> List<Swap> {
   owners = twins.owners_of(tangle, chosen)
@@ -53,14 +53,14 @@ pub fn find(
 
   // A best reading would be better still with one more match, so one that lacks a chosen match must
   // have a candidate that overlaps it.
-  for candidate in ties.candidates() {
+  for candidate in alternatives.candidates() {
     if found.threatens(candidate, tangle, owners) {
-      found.follow(candidate, ties, families, tangle, edit budget)
+      found.follow(candidate, alternatives, families, tangle, edit budget)
     }
   }
 
   var spare = budget.share(parts_for_further_rivals)
-  found.add_further(exchanges, ties, families, tangle, edit spare) catch OutOfSteps {}
+  found.add_further(exchanges, alternatives, families, tangle, edit spare) catch OutOfSteps {}
   found.rivals.swaps.keys()
 }
 
@@ -79,12 +79,12 @@ fn Found.add(edit self, swap: Swap, edit budget: Budget) {
 fn Found.follow(
   edit self,
   candidate: Size,
-  ties: any Alternatives,
+  alternatives: any Alternatives,
   families: Families,
   tangle: [Candidate],
   edit budget: Budget,
 ) {
-  if families.shortened(ties.swap_with(candidate, tangle, edit budget)) is some(swap) {
+  if families.shortened(alternatives.swap_with(candidate, tangle, edit budget)) is some(swap) {
     @add(swap, edit budget)
   }
 
@@ -102,7 +102,7 @@ fn Found.threatens(self, candidate: Size, tangle: [Candidate], owners: Map<Recor
 fn Found.add_further(
   edit self,
   exchanges: [Swap],
-  ties: any Alternatives,
+  alternatives: any Alternatives,
   families: Families,
   tangle: [Candidate],
   edit budget: Budget,
@@ -111,9 +111,9 @@ fn Found.add_further(
     if @rivals.has_room() { @add(swap, edit budget) }
   }
 
-  for candidate in ties.candidates() {
+  for candidate in alternatives.candidates() {
     if @rivals.has_room() and not @shown.has(candidate) {
-      @follow(candidate, ties, families, tangle, edit budget)
+      @follow(candidate, alternatives, families, tangle, edit budget)
     }
   }
 }

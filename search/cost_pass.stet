@@ -6,7 +6,7 @@ import ./candidates { Candidate }
 import ./choice
 import ./knots { Cheapest }
 import ./ledger { Ledger, Record }
-import ./readings { Edge, Swap, Ties }
+import ./readings { Edge, Swap, Paths }
 import ./rivals
 import ./worth { Worth }
 
@@ -29,7 +29,7 @@ pub fn cheapest(
 }
 
 // Between them, these swaps remove each chosen candidate that a cheapest reading does without.
-pub fn ties(
+pub fn equally_cheap(
   ledger: Ledger,
   tangle: [Candidate],
   worths: [Worth],
@@ -40,7 +40,7 @@ pub fn ties(
   all = list_cheapest(ledger, tangle, worths, members, chosen, edit budget)
   edges = readings.reordered(all.edges, at => chosen.has(members[at]))
   swaps =
-    rivals.find(all.ledger.kinds, all.knot, readings.first(edges), Ties.new(edges), edit budget)
+    rivals.find(all.ledger.kinds, all.knot, readings.first(edges), Paths.new(edges), edit budget)
   swaps.map(swap => Swap {
     removed: swap.removed.map(at => members[at]),
     added: swap.added.map(at => members[at]),

@@ -28,8 +28,8 @@ test "a pass and a packing find equally cheap readings, and the same ties" (seed
     expect Set.of(packed.contenders).has_all(Set.of(passed.contenders))
     expect Set.of(passed.contenders).has_all(Set.of(packed.chosen))
 
-    expected = knot.ties(tangle, packed.chosen, edit budget)
-    swaps = ties(books, tangle, worths, members, Set.of(packed.chosen), edit budget)
+    expected = knot.equally_cheap(tangle, packed.chosen, edit budget)
+    swaps = equally_cheap(books, tangle, worths, members, Set.of(packed.chosen), edit budget)
     expect Set.of(swaps.flat_map(swap => swap.removed))
       == Set.of(expected.flat_map(swap => swap.removed))
     for swap in swaps + expected {
