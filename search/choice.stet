@@ -9,12 +9,13 @@
 // enough for a tangle whose candidates are all one to one, pairing.stet is tried before the others.
 import bitset { BitSet }
 
+import ./alternatives { Alternatives }
 import ./budget { Budget, OutOfSteps }
 import ./candidates { Candidate }
 import ./cycles { Cycles }
 import ./ledger { Balance, Ledger, Record }
 import ./options { Tolerance }
-import ./pairing { Pairings }
+import ./pairing
 import ./readings { Edge, Swap, Paths }
 import ./rivals
 import ./tangles
@@ -33,11 +34,9 @@ Cost is Ordered
 pub data Choice {
   chosen: List<Size>,   // Positions in the tangle.
   rivals: List<Swap>?,  // None if the search didn't finish.
-  // If it did, this has the best readings.
-  readings: BestReadings = :edges([]),
+  // If it did, this has the other best readings.
+  alternatives: Alternatives = :paths(Paths.new([])),
 }
-
-pub type BestReadings = edges(List<List<Edge>>) | pairings(Pairings)
 
 const first_width = 32
 const steps_to_offer_a_reading = 150
@@ -60,12 +59,12 @@ pub fn choose(ledger: Ledger, tangle: [Candidate]) -> Choice {
 fn by_pairing(ledger: Ledger, tangle: [Candidate]) -> Choice? {
   var budget = Budget.new(ledger.options.max_steps)
   (chosen, pairings) = pairing.solve(ledger, tangle, edit budget) catch OutOfSteps { return none }
-  alternatives = Cycles.new(tangle, pairings, chosen)
+  alternatives = Alternatives.cycles(Cycles.new(tangle, pairings, chosen))
   swaps = rivals.find(ledger.kinds, tangle, chosen, alternatives, edit budget) catch OutOfSteps {
     return none
   }
 
-  Choice { chosen, rivals: swaps, readings: :pairings(pairings) }
+  Choice { chosen, rivals: swaps, alternatives }
 }
 
 // Unless it may drop readings, it gives up as soon as its first pass would have to.
@@ -92,7 +91,7 @@ pub fn by_passes(ledger: Ledger, tangle: [Candidate], may_drop: Bool) -> Choice 
     }
 
     if pass.is_exhaustive {
-      alternatives = Paths.new(pass.edges)
+      alternatives = Alternatives.paths(Paths.new(pass.edges))
       swaps = rivals.find(
         ledger.kinds,
         tangle,
@@ -103,7 +102,7 @@ pub fn by_passes(ledger: Ledger, tangle: [Candidate], may_drop: Bool) -> Choice 
         return Choice { chosen, rivals: none }
       }
 
-      return Choice { chosen, rivals: swaps, readings: :edges(take pass.edges) }
+      return Choice { chosen, rivals: swaps, alternatives }
     }
 
     width *= 8

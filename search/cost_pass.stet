@@ -39,8 +39,13 @@ pub fn equally_cheap(
 ) -> List<Swap> {
   all = list_cheapest(ledger, tangle, worths, members, chosen, edit budget)
   edges = readings.reordered(all.edges, at => chosen.has(members[at]))
-  swaps =
-    rivals.find(all.ledger.kinds, all.knot, readings.first(edges), Paths.new(edges), edit budget)
+  swaps = rivals.find(
+    all.ledger.kinds,
+    all.knot,
+    readings.first(edges),
+    :paths(Paths.new(edges)),
+    edit budget,
+  )
   swaps.map(swap => Swap {
     removed: swap.removed.map(at => members[at]),
     added: swap.added.map(at => members[at]),

@@ -10,13 +10,14 @@ import ./budget { Budget }
 import ./candidates { Candidate }
 import ./ledger { Record }
 import ./pairing { Pairings }
-import ./readings { Alternatives, Swap }
+import ./readings { Swap }
 
 // With no candidate, an arc leaves a record over: a left one if it leads to the leftovers' node,
 // and a right one if it leads from there.
 data Arc { from: Size, to: Size, candidate: Size? }
 
 pub type Cycles {
+  pub readonly pairings: Pairings,
   // Each node's chosen candidate, or none for the leftovers.
   nodes: List<Size?>,
   // Each node's arcs that are on some cycle.
@@ -30,7 +31,7 @@ const steps_to_try_an_arc = 3
 const steps_to_reach_a_node = 10
 
 // `chosen` may be any of the best readings.
-pub fn Cycles.new(tangle: [Candidate], pairings: Pairings, chosen: [Size]) -> Cycles {
+pub fn Cycles.new(tangle: [Candidate], take pairings: Pairings, chosen: [Size]) -> Cycles {
   var nodes: List<Size?> = [none], homes = Map<Record, Size>(), all = List<Arc>()
   for at in chosen {
     (node, left, right) = (nodes.size, tangle[at].records[0], tangle[at].records[1])
@@ -61,25 +62,22 @@ pub fn Cycles.new(tangle: [Candidate], pairings: Pairings, chosen: [Size]) -> Cy
     if arc.candidate is some(at) { by_candidate[at] = arc }
   }
 
-  Cycles { nodes, arcs, by_candidate }
+  Cycles { pairings, nodes, arcs, by_candidate }
 }
 
-pub Cycles is Alternatives {
-  // If a chain's matches can all move along, taking them in order could give a rival of each
-  // length.
-  fn candidates(self) -> List<Size> {
-    var all = @by_candidate.keys(), rng = random.new(1)
-    rng.shuffle(edit all)
-    all
-  }
+// If a chain's matches can all move along, taking them in order could give a rival of each length.
+pub fn Cycles.candidates(self) -> List<Size> {
+  var all = @by_candidate.keys(), rng = random.new(1)
+  rng.shuffle(edit all)
+  all
+}
 
-  fn swap_with(self, candidate: Size, _tangle: [Candidate], edit budget: Budget) -> Swap {
-    first = @by_candidate.get(candidate) else panic("some cycle has the candidate")
-    cycle = @shortest_through(first, edit budget)
-    Swap {
-      removed: cycle.filter_map(arc => @nodes[arc.to]).sorted(),
-      added: cycle.filter_map(arc => arc.candidate).sorted(),
-    }
+pub fn Cycles.swap_with(self, candidate: Size, edit budget: Budget) -> Swap {
+  first = @by_candidate.get(candidate) else panic("some cycle has the candidate")
+  cycle = @shortest_through(first, edit budget)
+  Swap {
+    removed: cycle.filter_map(arc => @nodes[arc.to]).sorted(),
+    added: cycle.filter_map(arc => arc.candidate).sorted(),
   }
 }
 

@@ -2,14 +2,14 @@
 //
 // A contested match is called preferred if no rival that costs the same removes it. So each match
 // that some cheapest reading lacks has to get such a rival, or the choice isn't finished.
+import ./alternatives { Alternatives }
 import ./budget { Budget }
 import ./candidates { Candidate }
-import ./choice { BestReadings, Choice }
-import ./cycles { Cycles }
+import ./choice { Choice }
 import ./knots { Cheapest, Knot }
 import ./ledger { Ledger, Record }
 import ./cost_pass
-import ./readings { Alternatives, Swap, Paths }
+import ./readings { Swap }
 import ./rivals { Rivals, steps_to_show_a_match }
 import ./tangles
 import ./twins { Families }
@@ -19,7 +19,6 @@ pub data Preference { chosen: List<Size>, rivals: List<Swap>, preferred: List<Si
 
 // This covers a candidate's worth, and sorting it among its twins and into its knot.
 const steps_to_weigh_a_candidate = 150
-const steps_to_rename_an_edge = 50
 const steps_to_try_an_exchange = 30
 
 // Packing suits a knot with many twins, and a pass suits a narrow one with many groups, so they
@@ -60,7 +59,8 @@ pub fn choose(
     }
   }
 
-  plain = plain_rivals(ledger.kinds, tangle, worths, cheapest.chosen, best.readings, edit budget)
+  plain =
+    plain_rivals(ledger.kinds, tangle, worths, cheapest.chosen, best.alternatives, edit budget)
 
   // The rivals that cost the same come first, so a match that only a later one removes is
   // preferred.
@@ -82,11 +82,7 @@ pub fn choose(
 
 // The candidates that some best reading has. A pass only shows one of each choice of twins.
 fn in_best_readings(kinds: [Record], tangle: [Candidate], best: Choice) -> List<Size> {
-  shown = match best.readings {
-    :edges(edges) => readings.all_candidates(edges).keys()
-    :pairings(pairings) => best.chosen + Cycles.new(tangle, pairings, best.chosen).candidates()
-  }
-
+  shown = best.chosen + best.alternatives.candidates()
   seen = Set.of(shown.map(at => twins.kinds_in(kinds, tangle[at])))
   List
     .filled_by(tangle.size, at => Size(at))
@@ -109,7 +105,7 @@ fn plain_rivals(
   tangle: [Candidate],
   worths: [Worth],
   chosen: [Size],
-  all: BestReadings,
+  alternatives: Alternatives,
   edit budget: Budget,
 ) -> List<Swap> {
   owners = twins.owners_of(tangle, chosen)
@@ -139,16 +135,8 @@ fn plain_rivals(
     }
   }
 
-  swaps += match all {
-    :edges(edges) => {
-      budget.spend(edges.sum(turn => turn.size) * steps_to_rename_an_edge)
-      rivals.find(kinds, tangle, chosen, Paths.new(families.put_first(edges)), edit budget)
-    }
-    :pairings(pairings) => {
-      rivals.find(kinds, tangle, chosen, Cycles.new(tangle, pairings, chosen), edit budget)
-    }
-  }
-
+  others = alternatives.beside(chosen, families, tangle, edit budget)
+  swaps += rivals.find(kinds, tangle, chosen, others, edit budget)
   swaps.sorted_by(swap => extra_cost(worths, swap))
 }
 

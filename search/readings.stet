@@ -3,7 +3,7 @@
 // A pass gives a list of edges for each turn. Each path through them, from node 0 before the first
 // turn to node 0 after the last, is a reading, and they're all equally good. Apart from the choice
 // of twins, they're all the best readings that there are.
-import ./budget { Budget, OutOfSteps }
+import ./budget { Budget }
 import ./candidates { Candidate }
 import ./tangles
 
@@ -81,75 +81,65 @@ fn first_path(edges: [List<Edge>]) -> List<Edge> {
   path.reversed()
 }
 
-// The best readings that there are beside a chosen one.
-pub trait Alternatives {
-  // Each candidate that one of them has, apart from the choice of twins. It may list chosen ones.
-  candidates(self) -> List<Size>
-
-  // Returns a swap that adds one of those, which can't be a chosen one.
-  swap_with(self, candidate: Size, tangle: [Candidate], edit budget: Budget) -> Swap
-    fails OutOfSteps
-}
-
 // The first reading's path, and those of the others that are as good.
-pub type Paths { path: List<Edge>, turns: List<RoutedTurn>, forks: Map<Size, Fork> }
+pub type Paths {
+  // Each turn's edges that are on some path, and how many edges the pass gave.
+  pub readonly edges: List<List<Edge>>,
+  pub readonly count_with_dead_ends: Int,
+  path: List<Edge>,
+  routes: List<Routes>,
+  forks: Map<Size, Fork>,
+}
 
 // The first edge that's on some path, and starts some candidate.
 data Fork { turn: Size, edge: Edge }
 
 const steps_to_follow_a_turn = 100
 
-pub fn Paths.new(edges: [List<Edge>]) -> Paths {
-  path = first_path(edges)
-  var turns = List<RoutedTurn>()
-  for live in take without_dead_ends(edges) { turns.push(RoutedTurn { edges: live }) }
+pub fn Paths.new(all: [List<Edge>]) -> Paths {
+  (path, edges) = (first_path(all), without_dead_ends(all))
+  var routes = List.filled(edges.size, Routes {})
   for at, step in path {
     var into = Map<Size, Route>()
-    for position, edge in turns[at].edges {
-      rest = if edge.from == step.from { Route {} } else { route(turns[at - 1].into, edge.from) }
+    for position, edge in edges[at] {
+      rest = if edge.from == step.from { Route {} } else { route(routes[at - 1].into, edge.from) }
       keep_better(edit into, edge.to, rest.through(position, edge, step))
     }
 
-    turns[at].into = into
+    routes[at].into = into
   }
 
   for at, step in reverse path {
     var out_of = Map<Size, Route>()
-    for position, edge in turns[at].edges {
-      rest = if edge.to == step.to { Route {} } else { route(turns[at + 1].out_of, edge.to) }
+    for position, edge in edges[at] {
+      rest = if edge.to == step.to { Route {} } else { route(routes[at + 1].out_of, edge.to) }
       keep_better(edit out_of, edge.from, rest.through(position, edge, step))
     }
 
-    turns[at].out_of = out_of
+    routes[at].out_of = out_of
   }
 
   var forks = Map<Size, Fork>()
-  for at, turn in turns {
-    for edge in turn.edges {
+  for at, turn in edges {
+    for edge in turn {
       if edge.candidate is some(each) and not forks.has(each) {
         forks[each] = Fork { turn: at, edge }
       }
     }
   }
 
-  Paths { path, turns, forks }
+  Paths { edges, count_with_dead_ends: all.sum(turn => turn.size), path, routes, forks }
 }
 
-pub Paths is Alternatives {
-  fn candidates(self) -> List<Size> { @forks.keys() }
+pub fn Paths.candidates(self) -> List<Size> { @forks.keys() }
 
-  fn swap_with(self, candidate: Size, tangle: [Candidate], edit budget: Budget) -> Swap {
-    fork = @forks.get(candidate) else panic("some path has the candidate")
-    part_with(candidate, tangle, detour(@turns, @path, fork.turn, fork.edge, edit budget))
-  }
+pub fn Paths.swap_with(self, candidate: Size, tangle: [Candidate], edit budget: Budget) -> Swap {
+  fork = @forks.get(candidate) else panic("some path has the candidate")
+  part_with(candidate, tangle, @detour(fork.turn, fork.edge, edit budget))
 }
 
-// A turn's edges that are on some path, and for each node, its best routes from and to the first.
-type RoutedTurn {
-  edges: List<Edge>,
-  into: Map<Size, Route> = Map(),
-  out_of: Map<Size, Route> = Map(),
-}
+// For each node of a turn, its best routes from and to the first path.
+type Routes { into: Map<Size, Route> = Map(), out_of: Map<Size, Route> = Map() }
 
 // Joins a node with the first path. `edge` is the position of the node's own edge in its turn, and
 // `kept` counts the first path's matches that the route has too.
@@ -185,27 +175,27 @@ fn route(routes: Map<Size, Route>, node: Size) -> Route {
 }
 
 // Follows an edge of turn `at` both ways until it meets the path, and says how the two differ.
-fn detour(turns: [RoutedTurn], path: [Edge], at: Size, through: Edge, edit budget: Budget) -> Swap {
-  var edges: List<Edge> = [through], start = at, node = through.from
-  while node != path[start].from {
+fn Paths.detour(self, at: Size, through: Edge, edit budget: Budget) -> Swap {
+  var followed: List<Edge> = [through], start = at, node = through.from
+  while node != @path[start].from {
     start -= 1
-    edge = turns[start].edges[route(turns[start].into, node).edge]
-    edges.push(edge)
+    edge = @edges[start][route(@routes[start].into, node).edge]
+    followed.push(edge)
     node = edge.from
   }
 
   var end = at
   node = through.to
-  while node != path[end].to {
+  while node != @path[end].to {
     end += 1
-    edge = turns[end].edges[route(turns[end].out_of, node).edge]
-    edges.push(edge)
+    edge = @edges[end][route(@routes[end].out_of, node).edge]
+    followed.push(edge)
     node = edge.to
   }
 
-  budget.spend(edges.size * steps_to_follow_a_turn)
-  before = Set.of(path[start..end + 1].filter_map(edge => edge.candidate))
-  after = Set.of(edges.filter_map(edge => edge.candidate))
+  budget.spend(followed.size * steps_to_follow_a_turn)
+  before = Set.of(@path[start..end + 1].filter_map(edge => edge.candidate))
+  after = Set.of(followed.filter_map(edge => edge.candidate))
   Swap { removed: before.difference(after).keys(), added: after.difference(before).keys() }
 }
 

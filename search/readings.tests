@@ -1,3 +1,5 @@
+import ./budget { OutOfSteps }
+
 // Two candidates for one record, whose readings stay apart for `length` turns.
 fn two_ways(length: Size) -> List<List<Edge>> {
   var edges: List<List<Edge>> = [

@@ -2,10 +2,11 @@
 //
 // A match is called certain if no rival removes it. So the rivals that put a match in doubt come
 // first, and the search isn't finished without all of those. Any others only show more choices.
+import ./alternatives { Alternatives }
 import ./budget { Budget, OutOfSteps }
 import ./candidates { Candidate }
 import ./ledger { Record }
-import ./readings { Alternatives, Swap }
+import ./readings { Swap }
 import ./twins { Families }
 
 // This covers the match that the caller gets, and checking it.
@@ -40,7 +41,7 @@ pub fn find(
   kinds: [Record],
   tangle: [Candidate],
   chosen: [Size],
-  alternatives: any Alternatives,
+  alternatives: Alternatives,
   edit budget: Budget,
 ) -> List<Swap> {
   owners = twins.owners_of(tangle, chosen)
@@ -79,7 +80,7 @@ fn Found.add(edit self, swap: Swap, edit budget: Budget) {
 fn Found.follow(
   edit self,
   candidate: Size,
-  alternatives: any Alternatives,
+  alternatives: Alternatives,
   families: Families,
   tangle: [Candidate],
   edit budget: Budget,
@@ -102,7 +103,7 @@ fn Found.threatens(self, candidate: Size, tangle: [Candidate], owners: Map<Recor
 fn Found.add_further(
   edit self,
   exchanges: [Swap],
-  alternatives: any Alternatives,
+  alternatives: Alternatives,
   families: Families,
   tangle: [Candidate],
   edit budget: Budget,

@@ -28,13 +28,13 @@ test "any best reading can be put first, whichever twins it uses" (seed: u32) {
   for (books, tangle) in tangles_of(shapes.repeats(edit rng)) {
     best = choice.by_passes(books, tangle, may_drop: true)
     swap = rng.choice(best.rivals else []) else continue
-    :edges(listed) = best.readings else panic("a pass gives edges")
+    :paths(paths) = best.alternatives else panic("a pass gives paths")
     other = best.chosen.filter(at => not swap.removed.has(at)) + swap.added
     wanted = shuffled(books.kinds, tangle, other, edit rng)
 
-    edges = Families.new(books.kinds, tangle, owners_of(tangle, wanted)).put_first(listed)
+    edges = Families.new(books.kinds, tangle, owners_of(tangle, wanted)).put_first(paths.edges)
     expect readings.first(edges).sorted() == wanted.sorted()
-    (before, after) = (readings.all_candidates(listed), readings.all_candidates(edges))
+    (before, after) = (readings.all_candidates(paths.edges), readings.all_candidates(edges))
     expect Set.of(after.map(at => kinds_in(books.kinds, tangle[at])))
       == Set.of(before.map(at => kinds_in(books.kinds, tangle[at])))
   }
