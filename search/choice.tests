@@ -1,17 +1,16 @@
 import random
 
 import ../tests/shapes
-import ./helpers { tangles_of }
-import ./ledger { without_twins }
+import ./helpers { all_pairs, chain, finished, tangle_of, tangles_of, total }
+import ./ledger { Record, without_twins }
+import ./worth { Worth }
 
-fn tangle_of(amounts: [i128], groups: [List<Record>]) -> List<Candidate> {
-  groups.map(records => Candidate { records, difference: Int(records.sum(at => amounts[at])) })
+fn solve(amounts: [i128], groups: [List<Record>]) -> Best {
+  finished(choose(without_twins(amounts), tangle_of(amounts, groups)))
 }
 
 fn best(amounts: [i128], groups: [List<Record>]) -> List<Size> {
-  choice = choose(without_twins(amounts), tangle_of(amounts, groups))
-  expect choice.rivals is not none
-  choice.chosen.sorted()
+  solve(amounts, groups).chosen.sorted()
 }
 
 test "a small match gives way to one that explains more" {
@@ -27,60 +26,22 @@ test "of two readings that score as much in as many matches, the nearer one wins
   expect best([100, -101, -100], [[0, 1], [0, 2]]) == [1]
 }
 
-// Each of n left records can pair with each of n right ones.
-fn all_pairs(n: Size) -> (List<i128>, List<Candidate>) {
-  amounts = List.filled_by(2 * n, at => if at < n { i128(100 + at) } else { i128(n - at - 100) })
-  groups: List<List<Record>> = List.filled_by(n * n, at => [Record(at / n), Record(n + at % n)])
-  (amounts, tangle_of(amounts, groups))
-}
-
 test "a search that runs out of steps says so, and still gives a reading" {
   (amounts, tangle) = all_pairs(6)
   choice = choose(without_twins(amounts, 100), tangle)
-  expect choice.rivals is none and choice.chosen.size == 6
+  expect choice is :unfinished(chosen) and chosen.size == 6
 }
 
-test "a pass that drops a reading isn't exhaustive" {
-  (amounts, tangle) = all_pairs(8)
-  var budget = Budget.new(10_000_000)
-  (stages, to_beat) = (plan(without_twins(amounts), tangle), Cost { shortfall: 1000 })
-  expect not run_pass(stages, 0, to_beat, 2, edit budget).is_exhaustive
-  expect run_pass(stages, 0, to_beat, 1 << 16, edit budget).is_exhaustive
-}
-
-test "a pass that drops a reading isn't exhaustive, however wide it is" {
-  (amounts, tangle) = all_pairs(12)
-  var budget = Budget.new(100_000_000)
-  (stages, to_beat) = (plan(without_twins(amounts), tangle), Cost { shortfall: 10_000 })
-  expect not run_pass(stages, 0, to_beat, each(32, 256, 2048), edit budget).is_exhaustive
-}
-
-test "a candidate of any size has a whole match's shares, or the bound would drop ties" {
-  records = List.filled_by(each(2..30), at => Record(at))
-  expect shares_of([Candidate { records, difference: 0 }]).values().sum() >= shares_in_a_match
-}
-
-test "a long chain takes steps in proportion to its length, and few bits" {
-  amounts = List.filled_by(2000, at => if at < 1000 { i128(7) } else { i128(-7) })
-  tangle =
-    tangle_of(amounts, List.filled_by(1999, at => [Record((at + 1) / 2), Record(1000 + at / 2)]))
-  choice = choose(without_twins(amounts, 500_000), tangle)
-  expect choice.rivals is not none and choice.chosen.size == 1000
-  expect plan(without_twins(amounts), tangle).all(stage => stage.bit < 2)
-}
-
-test "the hubs that the sweep judges do have more than 64 records in play" (seed: u32) {
-  set_time_limit(120s)
-  var rng = random.new(seed)
-  (books, tangle) = tangles_of(shapes.hub(edit rng))[0]
-  expect plan(books, tangle).any(stage => stage.bit >= 64)
+test "a long chain takes steps in proportion to its length" {
+  (amounts, tangle) = chain(1000)
+  expect finished(choose(without_twins(amounts, 500_000), tangle)).chosen.size == 1000
 }
 
 // How good a finished choice's reading is, and the candidates that every best reading has.
-fn summary(books: Ledger, tangle: [Candidate], choice: Choice) -> (Cost, Set<Size>) {
-  swaps = choice.rivals else panic("the search should finish")
-  (cost, _) = smallest_first(books, tangle, plan(books, tangle), choice.chosen)
-  (cost, Set.of(choice.chosen).difference(Set.of(swaps.flat_map(swap => swap.removed))))
+fn summary(books: Ledger, tangle: [Candidate], choice: Best) -> (Worth, Set<Size>) {
+  in_doubt = Set.of(choice.rivals.flat_map(swap => swap.removed))
+  worths = tangle.map(each => Worth.of(books, each))
+  (total(worths, choice.chosen), Set.of(choice.chosen).difference(in_doubt))
 }
 
 // The sweep judges these shapes too, but pairing settles most of them there, so this tries passes.
@@ -89,7 +50,8 @@ test "the widest passes and pairing agree on what's best, and on what's certain"
   var rng = random.new(seed)
   puzzle = if rng.chance(0.5) { shapes.crowd(edit rng) } else { shapes.fees(edit rng) }
   for (books, tangle) in tangles_of(puzzle) {
-    passed = by_passes(books, tangle, may_drop: true)
+    var passes = Passes.new(books, tangle)
+    passed = by_wider_passes(books, tangle, edit passes) else panic("passes should finish")
     paired = by_pairing(books, tangle) else panic("pairing should finish")
     expect summary(books, tangle, passed) == summary(books, tangle, paired)
   }
@@ -97,10 +59,9 @@ test "the widest passes and pairing agree on what's best, and on what's certain"
 
 // The chosen candidates, and then each rival reading in full.
 fn all_readings(amounts: [i128], groups: [List<Record>]) -> List<List<Size>> {
-  choice = choose(without_twins(amounts), tangle_of(amounts, groups))
-  swaps = choice.rivals else panic("a small search finishes")
+  choice = solve(amounts, groups)
   var all: List<List<Size>> = [choice.chosen.sorted()]
-  for swap in swaps {
+  for swap in choice.rivals {
     all.push((choice.chosen.filter(at => not swap.removed.has(at)) + swap.added).sorted())
   }
 
@@ -123,23 +84,21 @@ test "a rival can replace several matches at once" {
 test "a rival leaves alone a doubt that's only in the same tangle" {
   amounts: List<i128> = [10, 30, -10, -10, -30, -30, -10]
   groups: List<List<Record>> = [[0, 2], [0, 3], [1, 4], [1, 5], [1, 2, 3, 6]]
-  swaps = choose(without_twins(amounts), tangle_of(amounts, groups)).rivals else []
+  swaps = solve(amounts, groups).rivals
   expect swaps.size == 2 and swaps.all(swap => swap.removed.size == 1 and swap.added.size == 1)
 }
 
 test "a search whose steps run out among the rivals that it needs isn't finished" {
   amounts: List<i128> = [10, 30, -10, -10, -30, -30, -10]
   tangle = tangle_of(amounts, [[0, 2], [0, 3], [1, 4], [1, 5], [1, 2, 3, 6]])
-  stages = plan(without_twins(amounts), tangle)
-  (to_beat, _) = smallest_first(without_twins(amounts), tangle, stages)
   var cut_among_rivals = 0
   for max_steps in 0..10_000 by 50 {
-    choice = choose(without_twins(amounts, max_steps), tangle)
-    if choice.rivals is some(swaps) {
-      expect Set.of(swaps.flat_map(swap => swap.removed)) == Set.of(choice.chosen)
+    books = without_twins(amounts, max_steps)
+    if choose(books, tangle) is :finished(choice) {
+      expect Set.of(choice.rivals.flat_map(swap => swap.removed)) == Set.of(choice.chosen)
     } else {
       var budget = Budget.new(max_steps)
-      _ = run_pass(stages, 0, to_beat, first_width, edit budget) catch OutOfSteps { continue }
+      _ = Passes.new(books, tangle).first_alone(edit budget) catch OutOfSteps { continue }
       cut_among_rivals += 1
     }
   }

@@ -3,9 +3,9 @@
 // works however long the chain is, and however many of its groups a packing would use in part.
 import ./budget { Budget }
 import ./candidates { Candidate }
-import ./choice
 import ./knots { Cheapest }
 import ./ledger { Ledger, Record }
+import ./passes { Passes }
 import ./readings { Edge, Swap, Paths }
 import ./rivals
 import ./worth { Worth }
@@ -75,7 +75,7 @@ fn list_cheapest(
 
   start = List.filled_by(members.size, at => Size(at)).filter(at => best.has(members[at]))
   edges = readings.cheapest(
-    choice.all_best(excerpt, knot, start, edit budget),
+    Passes.new(excerpt, knot, start).unlimited(edit budget),
     at => -worths[members[at]].negated_cost,
   )
   Listing { ledger: excerpt, knot, edges }

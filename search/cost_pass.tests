@@ -2,7 +2,8 @@ import random
 
 import ../tests/model { Puzzle }
 import ../tests/shapes
-import ./helpers { tangles_of, total }
+import ./choice
+import ./helpers { finished, tangles_of, total }
 import ./knots { Knot }
 
 // Packing settles nearly all of the knots that the models judge, so this tries the pass on them
@@ -20,7 +21,7 @@ test "a pass and a packing find equally cheap readings, and the same ties" (seed
     })
 
     members = List.filled_by(tangle.size, at => Size(at))
-    best = Set.of(choice.choose(books, tangle).chosen)
+    best = Set.of(finished(choice.choose(books, tangle)).chosen)
     var knot = Knot.new(tangle, worths, members, best, edit budget)
     (packed, passed) =
       (knot.cheapest(edit budget), cheapest(books, tangle, worths, members, best, edit budget))

@@ -5,7 +5,7 @@
 import ./alternatives { Alternatives }
 import ./budget { Budget }
 import ./candidates { Candidate }
-import ./choice { Choice }
+import ./choice { Best }
 import ./knots { Cheapest, Knot }
 import ./ledger { Ledger, Record }
 import ./cost_pass
@@ -25,11 +25,11 @@ const steps_to_try_an_exchange = 30
 // take turns. Packing goes first, and this is usually enough for it.
 const first_steps_for_a_candidate = 4000
 
-// `best` comes from a search that finished. `cost_of` is given a position in the tangle.
+// `cost_of` is given a position in the tangle.
 pub fn choose(
   ledger: Ledger,
   tangle: [Candidate],
-  best: Choice,
+  best: Best,
   cost_of: fn(Size) -> i128,
 ) -> Preference {
   var budget = Budget.new(ledger.options.max_steps)
@@ -81,7 +81,7 @@ pub fn choose(
 }
 
 // The candidates that some best reading has. A pass only shows one of each choice of twins.
-fn in_best_readings(kinds: [Record], tangle: [Candidate], best: Choice) -> List<Size> {
+fn in_best_readings(kinds: [Record], tangle: [Candidate], best: Best) -> List<Size> {
   shown = best.chosen + best.alternatives.candidates()
   seen = Set.of(shown.map(at => twins.kinds_in(kinds, tangle[at])))
   List

@@ -2,7 +2,7 @@
 import ../outcome { Match, Outcome, Positions, Rival }
 import ./budget { OutOfSteps }
 import ./candidates { Candidate }
-import ./choice
+import ./choice { Best }
 import ./clusters { Cluster }
 import ./ledger { Record }
 import ./options { Options }
@@ -56,21 +56,31 @@ fn add_tangle(
   tangle: [Candidate],
   cost: fn(Size, Size) -> Int,
 ) {
-  ledger = cluster.ledger
-  best = choice.choose(ledger, tangle)
-  swaps = best.rivals else {
-    outcome.unconfirmed += matches_at(cluster, tangle, best.chosen)
-    add_positions(edit outcome.unfinished, cluster, records_in(tangle))
-    return
+  match choice.choose(cluster.ledger, tangle) {
+    :finished(best) => add_finished(edit outcome, cluster, tangle, best, cost)
+    :unfinished(chosen) => {
+      outcome.unconfirmed += matches_at(cluster, tangle, chosen)
+      add_positions(edit outcome.unfinished, cluster, records_in(tangle))
+    }
   }
+}
+
+fn add_finished(
+  edit outcome: Outcome,
+  cluster: Cluster,
+  tangle: [Candidate],
+  best: Best,
+  cost: fn(Size, Size) -> Int,
+) {
+  ledger = cluster.ledger
 
   // Costs have no say in what's certain.
-  in_doubt = Set.of(swaps.flat_map(swap => swap.removed))
+  in_doubt = Set.of(best.rivals.flat_map(swap => swap.removed))
   certain = Set.of(best.chosen.filter(at => not in_doubt.has(at)))
   outcome.certain += matches_at(cluster, tangle, certain.keys())
   if in_doubt.is_empty() { return }
 
-  var reading = Preference { chosen: best.chosen, rivals: swaps }
+  var reading = Preference { chosen: best.chosen, rivals: best.rivals }
   if tangle.any(candidate => ledger.cost_of(candidate.records, cost) != 0) {
     reading = preference.choose(
       ledger,
