@@ -14,15 +14,21 @@ import ./readings { Edge }
 import ./tangles
 import ./twins { Queues }
 
-// Says how good a reading is. Less is better, and the first field counts most.
-data Cost {
-  // The records' amounts without their signs, less the matches' score once for each of the lists.
+// How far a reading falls short. Less is better, and the first field counts most. It ranks the
+// readings of the same records just as Worth does, apart from the caller's cost.
+//
+// A pass has its own shape because it holds and compares one for every partial reading. A Worth is
+// larger, and bounding its score takes four totals of the undecided records, where bounding the
+// shortfall takes just their Balance. With Worth, wide passes were 10 to 20% slower.
+data Loss {
+  // Both lists' amounts without their signs, less twice the score. A match explains an amount in
+  // each list, so with no tolerance, this is what's left unexplained.
   shortfall: i128 = 0,
   negated_match_count: Int = 0,
   differences: i128 = 0,
 }
 
-Cost is Ordered
+Loss is Ordered
 
 const first_width = 32
 const steps_to_offer_a_reading = 150
@@ -37,7 +43,7 @@ pub type Passes {
   tangle: [Candidate],
   stages: List<Stage>,
   chosen: List<Size>,
-  to_beat: Cost,
+  to_beat: Loss,
 }
 
 // The first reading to beat has the candidates in `start`.
@@ -67,7 +73,7 @@ pub fn Passes.widen(edit self, edit budget: Budget) -> List<List<Edge>> {
 
     // No record is later than the last, so there's one reading at most.
     if pass.kept.first() is some((_, whole)) {
-      (@to_beat, @chosen) = (whole.cost, readings.first(pass.edges))
+      (@to_beat, @chosen) = (whole.loss, readings.first(pass.edges))
     }
 
     if pass.is_exhaustive { return take pass.edges }
@@ -209,22 +215,22 @@ fn smallest_first(
   tangle: [Candidate],
   stages: [Stage],
   start: [Size],
-) -> (Cost, List<Size>) {
+) -> (Loss, List<Size>) {
   var order = List.filled_by(tangle.size, at => Size(at))
   order.sort_by(at => (tangle[at].records.size, tangle[at].difference.abs()))
 
-  var cost = Cost { shortfall: stages.sum(stage => stage.balance.excess()) }
+  var loss = Loss { shortfall: stages.sum(stage => stage.balance.excess()) }
   var chosen = List<Size>(), used = Set<Record>()
   for at in start + order {
     records = tangle[at].records
     if records.any(record => used.has(record)) { continue }
     used.extend(records)
     chosen.push(at)
-    cost = cost.with_match(shortfall_in(ledger, records), tangle[at].difference)
-    cost.shortfall -= records.sum(record => ledger.amounts[record].abs())
+    loss = loss.with_match(shortfall_in(ledger, records), tangle[at].difference)
+    loss.shortfall -= records.sum(record => ledger.amounts[record].abs())
   }
 
-  (cost, chosen)
+  (loss, chosen)
 }
 
 // This is a match's difference, and whatever cancels out within either of its groups, less twice
@@ -233,35 +239,35 @@ fn shortfall_in(ledger: Ledger, records: [Record]) -> i128 {
   records.sum(record => ledger.amounts[record].abs()) - 2 * ledger.score(records)
 }
 
-fn Cost.with_match(self, shortfall: i128, difference: Int) -> Cost {
-  Cost {
+fn Loss.with_match(self, shortfall: i128, difference: Int) -> Loss {
+  Loss {
     shortfall: @shortfall + shortfall,
     negated_match_count: @negated_match_count - 1,
     differences: @differences + difference.abs(),
   }
 }
 
-// The cost of the decisions so far, with the undecided records' room and balance.
-type Partial { cost: Cost, room: Room, balance: Balance }
+// The loss of the decisions so far, with the undecided records' room and balance.
+type Partial { loss: Loss, room: Room, balance: Balance }
 
 // No way of finishing does better in any field.
-fn Partial.least_cost(self, tolerance: Tolerance) -> Cost {
+fn Partial.least_loss(self, tolerance: Tolerance) -> Loss {
   more_matches = @room.most_matches()
-  Cost {
-    shortfall: @cost.shortfall + @balance.excess() - 2 * i128(tolerance) * more_matches,
-    negated_match_count: @cost.negated_match_count - more_matches,
-    differences: @cost.differences,
+  Loss {
+    shortfall: @loss.shortfall + @balance.excess() - 2 * i128(tolerance) * more_matches,
+    negated_match_count: @loss.negated_match_count - more_matches,
+    differences: @loss.differences,
   }
 }
 
 // A pass that can't keep every partial reading keeps those with the lowest rank.
 fn Partial.rank(self, tolerance: Tolerance) -> (i128, Int) {
-  (@least_cost(tolerance).shortfall, @cost.negated_match_count * shares_in_a_match - @room.shares)
+  (@least_loss(tolerance).shortfall, @loss.negated_match_count * shares_in_a_match - @room.shares)
 }
 
 fn Partial.with_leftover(self, stage: Stage) -> Partial {
   Partial {
-    cost: Cost { ..@cost, shortfall: @cost.shortfall + stage.balance.excess() },
+    loss: Loss { ..@loss, shortfall: @loss.shortfall + stage.balance.excess() },
     room: @room.without(stage.room),
     balance: @balance.without(stage.balance),
   }
@@ -269,7 +275,7 @@ fn Partial.with_leftover(self, stage: Stage) -> Partial {
 
 fn Partial.with_match(self, move: Move) -> Partial {
   Partial {
-    cost: @cost.with_match(move.shortfall, move.difference),
+    loss: @loss.with_match(move.shortfall, move.difference),
     room: @room.without(move.room),
     balance: @balance.without(move.balance),
   }
@@ -278,7 +284,7 @@ fn Partial.with_match(self, move: Move) -> Partial {
 // The best partial readings after some turn, by the bits of the later records that they've used.
 type Layer {
   nodes: Map<List<u64>, Node> = Map(),
-  to_beat: Cost,
+  to_beat: Loss,
   tolerance: Tolerance,
   bytes: Int = 0,
 }
@@ -286,7 +292,7 @@ type Layer {
 type Node { partial: Partial, ways_in: List<Way> }
 data Way { from: Size, candidate: Size? }
 
-fn Layer.is_hopeless(self, partial: Partial) -> Bool { partial.least_cost(@tolerance) > @to_beat }
+fn Layer.is_hopeless(self, partial: Partial) -> Bool { partial.least_loss(@tolerance) > @to_beat }
 
 // Keeps ties, since they're what makes a match uncertain.
 fn Layer.offer(edit self, used: BitSet, partial: Partial, way: Way, edit budget: Budget) {
@@ -298,22 +304,22 @@ fn Layer.offer(edit self, used: BitSet, partial: Partial, way: Way, edit budget:
     budget.check_room(@bytes)
   }
 
-  if partial.cost < node.partial.cost { node = Node { partial, ways_in: [] } }
-  if partial.cost == node.partial.cost { node.ways_in.push(way) }
+  if partial.loss < node.partial.loss { node = Node { partial, ways_in: [] } }
+  if partial.loss == node.partial.loss { node.ways_in.push(way) }
 }
 
 // A pass after some turns: its partial readings, and the decisions that led to them.
 type Pass {
   tolerance: Tolerance,
-  to_beat: Cost,
+  to_beat: Loss,
   kept: List<(BitSet, Partial)>,
   edges: List<List<Edge>> = [],
   is_exhaustive: Bool = true,
 }
 
-fn Pass.new(stages: [Stage], tolerance: Tolerance, to_beat: Cost) -> Pass {
+fn Pass.new(stages: [Stage], tolerance: Tolerance, to_beat: Loss) -> Pass {
   start = Partial {
-    cost: Cost {},
+    loss: Loss {},
     room: Room {
       shares: stages.sum(stage => stage.room.shares),
       left: stages.sum(stage => stage.room.left),

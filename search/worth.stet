@@ -1,4 +1,5 @@
 // What a match or a reading is worth, when both how good it is and what it costs count.
+// passes.stet ranks by the first three fields too, and says why it has its own shape for them.
 import ./budget { OutOfSteps }
 import ./candidates { Candidate }
 import ./ledger { Ledger }
