@@ -33,16 +33,17 @@ pub fn Alternatives.swap_with(
 
 // The alternatives to another of the best readings. `families` has where its twins are.
 pub fn Alternatives.beside(
-  self,
+  take self,
   chosen: [Size],
   families: Families,
   tangle: [Candidate],
   edit budget: Budget,
 ) -> Alternatives {
-  match self {
+  match take self {
     :paths(paths) => {
       budget.spend(paths.count_with_dead_ends * steps_to_rename_an_edge)
-      :paths(Paths.new(families.put_first(paths.edges)))
+      edges = families.put_first(paths.edges)
+      :paths(Paths.new(edges))
     }
     :cycles(cycles) => :cycles(Cycles.new(tangle, cycles.pairings, chosen))
   }

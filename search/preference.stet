@@ -29,7 +29,7 @@ const first_steps_for_a_candidate = 4000
 pub fn choose(
   ledger: Ledger,
   tangle: [Candidate],
-  best: Best,
+  take best: Best,
   cost_of: fn(Size) -> i128,
 ) -> Preference {
   var budget = Budget.new(ledger.options.max_steps)
@@ -60,7 +60,7 @@ pub fn choose(
   }
 
   plain =
-    plain_rivals(ledger.kinds, tangle, worths, cheapest.chosen, best.alternatives, edit budget)
+    plain_rivals(ledger.kinds, tangle, worths, cheapest.chosen, take best.alternatives, edit budget)
 
   // The rivals that cost the same come first, so a match that only a later one removes is
   // preferred.
@@ -105,7 +105,7 @@ fn plain_rivals(
   tangle: [Candidate],
   worths: [Worth],
   chosen: [Size],
-  alternatives: Alternatives,
+  take alternatives: Alternatives,
   edit budget: Budget,
 ) -> List<Swap> {
   owners = twins.owners_of(tangle, chosen)

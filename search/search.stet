@@ -56,7 +56,7 @@ fn add_tangle(
   tangle: [Candidate],
   cost: fn(Size, Size) -> Int,
 ) {
-  match choice.choose(cluster.ledger, tangle) {
+  match take choice.choose(cluster.ledger, tangle) {
     :finished(best) => add_finished(edit outcome, cluster, tangle, best, cost)
     :unfinished(chosen) => {
       outcome.unconfirmed += matches_at(cluster, tangle, chosen)
@@ -69,7 +69,7 @@ fn add_finished(
   edit outcome: Outcome,
   cluster: Cluster,
   tangle: [Candidate],
-  best: Best,
+  take best: Best,
   cost: fn(Size, Size) -> Int,
 ) {
   ledger = cluster.ledger
