@@ -60,7 +60,7 @@ pub fn reconcile<L: Any, R: Any>(
     options,
     (l, r) => cost(left[l], right[r]),
   )
-  audited(found, left, right, left_amount, right_amount, may_match, options, cost)
+  audit.checked(found, left, right, left_amount, right_amount, may_match, options, cost)
 }
 
 // Keeps the `accepted` matches whole, and reconciles the other records as if those weren't in the
@@ -113,70 +113,7 @@ pub fn reconcile_accepting<L: Any, R: Any>(
   )
 
   whole = acceptance.join(admitted, among_others, others)
-  audited(whole, left, right, left_amount, right_amount, may_match, options, cost)
-}
-
-// Fills in the leftovers, and panics if the answer breaks a rule.
-fn audited<L: Any, R: Any>(
-  take answer: Outcome,
-  left: [L],
-  right: [R],
-  left_amount: pure fn(L) -> Int,
-  right_amount: pure fn(R) -> Int,
-  may_match: pure fn(L, R) -> Bool,
-  options: Options,
-  cost: pure fn(L, R) -> Int,
-) -> Outcome {
-  claim rules.all_hold(result, left, right, left_amount, right_amount, may_match, options, cost)
-  claim result.accepted == old answer.accepted
-
-  left_amounts = left.map(left_amount)
-  right_amounts = right.map(right_amount)
-  found = audit.complete(answer, left_amounts, right_amounts, options) catch flaw {
-    panic("the search went wrong: {flaw.message}")
-  }
-
-  if not audit.check_links(found, (l, r) => may_match(left[l], right[r])) {
-    panic("the search matched records that the test keeps apart")
-  }
-
-  prove rules.all_pass(found, (l, r) => rules.pair_passes(l, r, left, right, may_match)) by {
-    unfold rules.all_fit(found, left_amounts, right_amounts, options)
-  }
-
-  if not audit.check_extra_costs(found.rivals, left, right, cost) {
-    panic("the search gave a rival the wrong cost")
-  }
-
-  if not (audit.check_preferred(found) and audit.check_settled(found)) {
-    panic("the search's preferred matches are at odds with their rivals")
-  }
-
-  if not audit.check_certain(
-    found,
-    left_amounts,
-    right_amounts,
-    (l, r) => may_match(left[l], right[r]),
-  ) {
-    panic("the search was certain of a match that a leftover fits as well")
-  }
-
-  prove rules.no_certain_has_a_stand_in(
-    found,
-    left_amounts,
-    right_amounts,
-    (l, r) => rules.pair_passes(l, r, left, right, may_match),
-  )
-
-  has_every_pair = audit.check_leftovers(
-    found.leftovers,
-    left_amounts,
-    right_amounts,
-    options.tolerance,
-    (l, r) => may_match(left[l], right[r]),
-  )
-  if not has_every_pair { panic("the search left over two records that match") }
-  found
+  audit.checked(whole, left, right, left_amount, right_amount, may_match, options, cost)
 }
 
 // The default cost, which prefers nothing.

@@ -5,66 +5,104 @@ import ./outcome { Match, Outcome, Positions, Rival }
 import ./rules
 import ./search/options { Options }
 
-// What's wrong with an answer. Only a bug in the search can cause one.
-pub table Flaw      | message: Str {
-  bad_match         | "a match is outside the tolerance or the limits on size"
+// What's wrong with an answer, for each thing that's checked. Only a bug in the search can cause
+// one.
+table Flaw          | message: Str {
   record_used_twice | "a record is used twice"
+  bad_match         | "a match is outside the tolerance or the limits on size"
   unusable_rival    | "a rival can't be booked"
   unequal_rival     | "a rival isn't equally good"
   missing_rival     | "a contested match has no rival"
   too_many_rivals   | "there are too many rivals"
   wrong_finish      | "a match is at odds with the unfinished records"
   accepted_in_doubt | "an accepted match has a rival, or a record that ran out of steps"
+  kept_apart        | "a match has records that the test keeps apart"
+  wrong_extra_cost  | "a rival has the wrong cost"
+  wrongly_preferred | "a preferred match isn't contested, or doesn't beat its rivals"
+  unsettled_cost    | "a rival is cheaper, or an undecided match has none that's as cheap"
+  wrongly_certain   | "a leftover fits a certain match as well"
+  missed_pair       | "two records that match are left over"
 }
 
-// Fills in the leftovers, and checks the rules that don't involve the caller's test.
-pub fn complete(take found: Outcome, left: [Int], right: [Int], limits: Options) -> Outcome {
+// Returns the answer with its leftovers filled in, and panics if it breaks a rule.
+pub fn checked<L: Any, R: Any>(
+  take answer: Outcome,
+  left: [L],
+  right: [R],
+  left_amount: pure fn(L) -> Int,
+  right_amount: pure fn(R) -> Int,
+  may_match: pure fn(L, R) -> Bool,
+  limits: Options,
+  cost: pure fn(L, R) -> Int,
+) -> Outcome {
+  claim rules.all_hold(result, left, right, left_amount, right_amount, may_match, limits, cost)
+  claim result.accepted == old answer.accepted
+
+  check_all(answer, left, right, left_amount, right_amount, may_match, limits, cost) catch flaw {
+    panic("the search went wrong: {flaw.message}")
+  }
+}
+
+// Makes every check, and fails with the first flaw. The first check also finds the leftovers.
+fn check_all<L: Any, R: Any>(
+  take found: Outcome,
+  left: [L],
+  right: [R],
+  left_amount: pure fn(L) -> Int,
+  right_amount: pure fn(R) -> Int,
+  may_match: pure fn(L, R) -> Bool,
+  limits: Options,
+  cost: pure fn(L, R) -> Int,
+) -> Outcome {
   claim if succeeds {
-    rules.is_partition(left.size, result.matches().flat_map(m => m.left), result.leftovers.left)
-      and rules.is_partition(
-        right.size,
-        result.matches().flat_map(m => m.right),
-        result.leftovers.right,
-      )
-      and rules.all_fit(result, left, right, limits)
-      and rules.rivals_can_be_booked(result, left, right)
-      and rules.rivals_spare_the_rest(result)
-      and rules.each_contested_has_a_rival(result)
-      and rules.rivals_are_few(result)
-      and rules.no_certain_has_a_rival(result)
-      and rules.agrees_with_unfinished(result)
-      and rules.accepted_stand_apart(result)
+    rules.all_hold(result, left, right, left_amount, right_amount, may_match, limits, cost)
   }
 
-  claim if succeeds and result.is_finished() { result.unconfirmed.is_empty() }
+  claim if succeeds { result.accepted == old found.accepted }
 
+  (left_amounts, right_amounts) = (left.map(left_amount), right.map(right_amount))
   matches = found.matches()
   found.leftovers.left =
     leftovers(left.size, matches.flat_map(m => m.left)) else fail Flaw.record_used_twice
   found.leftovers.right =
     leftovers(right.size, matches.flat_map(m => m.right)) else fail Flaw.record_used_twice
 
-  all_fit = check_matches(matches, left, right, limits)
-    and found.rivals.all(rival => check_matches(rival.matches, left, right, limits))
-  if not all_fit { fail Flaw.bad_match }
+  if not check_fits(found, matches, left_amounts, right_amounts, limits) { fail Flaw.bad_match }
   if not check_rivals(found) { fail Flaw.unusable_rival }
-  if not found.rivals.all(
-    rival => check_equally_good(rival.matches, rival.instead_of, left, right)
-  ) {
-    fail Flaw.unequal_rival
-  }
-
+  if not check_rivals_are_as_good(found, left_amounts, right_amounts) { fail Flaw.unequal_rival }
   if not check_contested(found.contested, found.rivals) { fail Flaw.missing_rival }
   if found.rivals.size > 20 * found.contested.size { fail Flaw.too_many_rivals }
   if not check_unfinished(found) { fail Flaw.wrong_finish }
   if not check_accepted(found) { fail Flaw.accepted_in_doubt }
-
-  prove if found.unconfirmed.first() is some(each) {
-    each.left.size > 0 and found.unfinished.left.has(each.left[0])
+  if not check_links(found, (l, r) => may_match(left[l], right[r])) { fail Flaw.kept_apart }
+  if not check_extra_costs(found.rivals, left, right, cost) { fail Flaw.wrong_extra_cost }
+  if not check_preferred(found) { fail Flaw.wrongly_preferred }
+  if not check_settled(found) { fail Flaw.unsettled_cost }
+  if not check_certain(found, left_amounts, right_amounts, (l, r) => may_match(left[l], right[r])) {
+    fail Flaw.wrongly_certain
   }
 
-  proof lemmas.certain_is_not_contested(found, matches, left.size)
-  proof lemmas.rivals_spare_the_rest(found, matches, left.size, right.size)
+  if not check_leftovers(
+    found.leftovers,
+    left_amounts,
+    right_amounts,
+    limits.tolerance,
+    (l, r) => may_match(left[l], right[r]),
+  ) {
+    fail Flaw.missed_pair
+  }
+
+  proof lemmas.rivals_are_sound(found, left_amounts, right_amounts, limits)
+  prove rules.all_pass(found, (l, r) => rules.pair_passes(l, r, left, right, may_match)) by {
+    unfold rules.all_fit(found, left_amounts, right_amounts, limits)
+  }
+
+  prove rules.no_certain_has_a_stand_in(
+    found,
+    left_amounts,
+    right_amounts,
+    (l, r) => rules.pair_passes(l, r, left, right, may_match),
+  )
   found
 }
 
@@ -93,6 +131,21 @@ fn leftovers(size: Size, matched: [Size]) -> List<Size>? {
   }
 
   rest
+}
+
+// Whether each match, and each that a rival offers, is within the options.
+fn check_fits(
+  found: Outcome,
+  matches: [Match],
+  left: [Int],
+  right: [Int],
+  limits: Options,
+) -> Bool {
+  proved require matches == found.accepted + found.certain + found.contested + found.unconfirmed
+  claim result == rules.all_fit(found, left, right, limits)
+
+  check_matches(matches, left, right, limits)
+    and found.rivals.all(rival => check_matches(rival.matches, left, right, limits))
 }
 
 fn check_matches(matches: [Match], left: [Int], right: [Int], limits: Options) -> Bool {
@@ -182,6 +235,14 @@ fn check_no_repeats<T: Key + Copy>(items: [T]) -> Bool {
   true
 }
 
+fn check_rivals_are_as_good(found: Outcome, left: [Int], right: [Int]) -> Bool {
+  claim result == every rival in found.rivals {
+    rules.are_equally_good(rival.matches, rival.instead_of, left, right)
+  }
+
+  found.rivals.all(rival => check_equally_good(rival.matches, rival.instead_of, left, right))
+}
+
 // The positions have to exist.
 fn check_equally_good(a: [Match], b: [Match], left: [Int], right: [Int]) -> Bool {
   claim result == rules.are_equally_good(a, b, left, right)
@@ -255,7 +316,7 @@ fn check_contested(contested: [Match], rivals: [Rival]) -> Bool {
 
 // Whether every pair passes the test, in each match and each that a rival offers. `may_match` is
 // given positions.
-pub fn check_links(found: Outcome, may_match: pure fn(Size, Size) -> Bool) -> Bool {
+fn check_links(found: Outcome, may_match: pure fn(Size, Size) -> Bool) -> Bool {
   claim result == rules.all_pass(found, may_match)
 
   found.matches().all(each => each.left.all(l => each.right.all(r => may_match(l, r))))
@@ -265,7 +326,7 @@ pub fn check_links(found: Outcome, may_match: pure fn(Size, Size) -> Bool) -> Bo
 }
 
 // The rivals have to have passed check_links, so that `cost` is only asked of pairs that may match.
-pub fn check_extra_costs<L: Any, R: Any>(
+fn check_extra_costs<L: Any, R: Any>(
   rivals: [Rival],
   left: [L],
   right: [R],
@@ -290,7 +351,7 @@ fn cost_of<L: Any, R: Any>(
   matches.sum(each => each.left.sum(l => each.right.sum(r => i128(cost(left[l], right[r])))))
 }
 
-pub fn check_preferred(found: Outcome) -> Bool {
+fn check_preferred(found: Outcome) -> Bool {
   claim result == rules.preferred_beat_their_rivals(found)
 
   if found.preferred.is_empty() { return true }
@@ -302,7 +363,7 @@ pub fn check_preferred(found: Outcome) -> Bool {
     })
 }
 
-pub fn check_settled(found: Outcome) -> Bool {
+fn check_settled(found: Outcome) -> Bool {
   claim result == rules.costs_are_settled_or_named(found)
 
   (left, right) = (Set.of(found.cost_unfinished.left), Set.of(found.cost_unfinished.right))
@@ -326,7 +387,7 @@ pub fn check_settled(found: Outcome) -> Bool {
     )
 }
 
-pub fn check_certain(
+fn check_certain(
   found: Outcome,
   left: [Int],
   right: [Int],
@@ -375,7 +436,7 @@ fn check_no_stand_ins(
   })
 }
 
-pub fn check_leftovers(
+fn check_leftovers(
   spare: Positions,
   left: [Int],
   right: [Int],

@@ -109,8 +109,19 @@ test "a leftover is a stand-in if it has the same amount and may join the match"
   expect check_no_stand_ins(matches, [2, 3], right, m => m.right, (other, _) => other != 3)
 }
 
-fn completed(found: Outcome) -> Outcome {
-  complete(found, [7, 5, 9], [7, 5, 9, 5, 6], Options { tolerance: 1 })
+// Any pair may match, at no cost, unless its bill is of `barred`.
+fn audited(found: Outcome, barred: Int = 0) -> Outcome {
+  (left, right) = ([7, 5, 9], [7, 5, 9, 5, 6])
+  check_all(
+    found,
+    left,
+    right,
+    l => l,
+    r => r,
+    (_, r) => r != barred,
+    Options { tolerance: 1 },
+    (_, _) => 0,
+  )
 }
 
 fn with_rival(other: Match) -> Outcome {
@@ -118,35 +129,62 @@ fn with_rival(other: Match) -> Outcome {
 }
 
 test "a good answer only gains its leftovers, and each kind of bad one is refused" {
-  expect completed(mixed) == Outcome { ..mixed, leftovers: Positions { right: [3, 4] } }
-  expect completed(Outcome { ..mixed, certain: [pair(1, 1)] }) fails :record_used_twice
-  expect completed(Outcome { ..mixed, certain: [pair(0, 4)] }) fails :bad_match
-  expect completed(with_rival(pair(1, 4))) fails :bad_match
-  expect completed(with_rival(pair(0, 0))) fails :unusable_rival
-  expect completed(with_rival(pair(1, 4, -1))) fails :unequal_rival
-  expect completed(Outcome { ..mixed, rivals: [] }) fails :missing_rival
-  expect completed(Outcome { ..mixed, unfinished: Positions {} }) fails :wrong_finish
+  expect audited(mixed) == Outcome { ..mixed, leftovers: Positions { right: [3, 4] } }
+  expect audited(Outcome { ..mixed, certain: [pair(1, 1)] }) fails :record_used_twice
+  expect audited(Outcome { ..mixed, certain: [pair(0, 4)] }) fails :bad_match
+  expect audited(with_rival(pair(1, 4))) fails :bad_match
+  expect audited(with_rival(pair(0, 0))) fails :unusable_rival
+  expect audited(with_rival(pair(1, 4, -1))) fails :unequal_rival
+  expect audited(Outcome { ..mixed, rivals: [] }) fails :missing_rival
+  expect audited(Outcome { ..mixed, unfinished: Positions {} }) fails :wrong_finish
+}
+
+test "an answer that's at odds with the test, the costs or the leftovers is refused" {
+  dearer = [Rival { ..mixed.rivals[0], extra_cost: 1 }]
+  expect audited(mixed, barred: 9) fails :kept_apart
+  expect audited(Outcome { ..mixed, rivals: dearer }) fails :wrong_extra_cost
+  expect audited(Outcome { ..mixed, preferred: mixed.contested }) fails :wrongly_preferred
+  expect audited(Outcome { certain: [pair(0, 0), pair(1, 1), pair(2, 2)] }) fails :wrongly_certain
+  expect audited(Outcome { ..mixed, unconfirmed: [] }) fails :missed_pair
+}
+
+test "an answer with a cheaper rival is refused" {
+  found = Outcome {
+    contested: [pair(0, 1)],
+    rivals: [Rival { instead_of: [pair(0, 1)], matches: [pair(0, 0)], extra_cost: -1 }],
+  }
+
+  expect check_all(
+    found,
+    [0],
+    [0, 1],
+    _ => 5,
+    _ => 5,
+    (_, _) => true,
+    Options {},
+    (_, r) => r,
+  ) fails :unsettled_cost
 }
 
 fn accepting(each: Match) -> Outcome { Outcome { ..mixed, accepted: [each], certain: [] } }
 
 test "an accepted match is part of the reading, and is held to the same rules" {
-  expect completed(accepting(pair(0, 0))).leftovers == Positions { right: [3, 4] }
-  expect completed(accepting(pair(1, 1))) fails :record_used_twice
-  expect completed(accepting(pair(0, 3, 2))) fails :bad_match
+  expect audited(accepting(pair(0, 0))).leftovers == Positions { right: [3, 4] }
+  expect audited(accepting(pair(1, 1))) fails :record_used_twice
+  expect audited(accepting(pair(0, 3, 2))) fails :bad_match
 }
 
 test "an accepted match has no rival, and no record that ran out of steps" {
   good = accepting(pair(0, 0))
   named = each(Positions { left: [0, 2], right: [2] }, Positions { left: [2], right: [0, 2] })
-  expect completed(Outcome { ..good, unfinished: named }) fails :accepted_in_doubt
-  expect completed(Outcome { ..good, cost_unfinished: named }) fails :accepted_in_doubt
+  expect audited(Outcome { ..good, unfinished: named }) fails :accepted_in_doubt
+  expect audited(Outcome { ..good, cost_unfinished: named }) fails :accepted_in_doubt
   expect not check_accepted(Outcome { ..good, accepted: good.contested })
 }
 
 test "twenty rivals for a contested match pass, and no more" {
-  expect completed(Outcome { ..mixed, rivals: List.filled(20, mixed.rivals[0]) }) succeeds
-  expect completed(Outcome {
+  expect audited(Outcome { ..mixed, rivals: List.filled(20, mixed.rivals[0]) }) succeeds
+  expect audited(Outcome {
     ..mixed,
     rivals: List.filled(21, mixed.rivals[0]),
   }) fails :too_many_rivals

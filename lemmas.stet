@@ -1,8 +1,38 @@
-// What follows for rivals and certain matches from no record being used twice.
+// What follows from the checks in audit.stet, once an outcome has passed them all.
 import ./outcome { Match, Outcome, Positions, Rival }
 import ./rules
+import ./search/options { Options }
 
-pub proof fn rivals_spare_the_rest(found: Outcome, all: [Match], left_size: Int, right_size: Int) {
+pub proof fn rivals_are_sound(found: Outcome, left: [Int], right: [Int], limits: Options) {
+  require rules.is_partition(left.size, found.matches().flat_map(m => m.left), found.leftovers.left)
+  require rules.is_partition(
+    right.size,
+    found.matches().flat_map(m => m.right),
+    found.leftovers.right,
+  )
+  require rules.all_fit(found, left, right, limits), rules.agrees_with_unfinished(found)
+  require every rival in found.rivals {
+    rules.replaces_contested(rival, found.contested)
+      and rules.uses_free_records(rival, found.leftovers)
+  }
+
+  require every rival in found.rivals {
+    rules.are_equally_good(rival.matches, rival.instead_of, left, right)
+  }
+
+  claim rules.rivals_can_be_booked(found, left, right)
+  claim rules.rivals_spare_the_rest(found) and rules.no_certain_has_a_rival(found)
+  claim not found.is_finished() or found.unconfirmed.is_empty()
+
+  prove if found.unconfirmed.first() is some(each) {
+    each.left.size > 0 and found.unfinished.left.has(each.left[0])
+  }
+
+  certain_is_not_contested(found, found.matches(), left.size)
+  rivals_spare_the_rest(found, found.matches(), left.size, right.size)
+}
+
+proof fn rivals_spare_the_rest(found: Outcome, all: [Match], left_size: Int, right_size: Int) {
   require rules.is_partition(left_size, all.flat_map(m => m.left), found.leftovers.left)
   require rules.is_partition(right_size, all.flat_map(m => m.right), found.leftovers.right)
   require all == found.accepted + found.certain + found.contested + found.unconfirmed
@@ -28,7 +58,7 @@ pub proof fn rivals_spare_the_rest(found: Outcome, all: [Match], left_size: Int,
   }
 }
 
-pub proof fn certain_is_not_contested(found: Outcome, all: [Match], left_size: Int) {
+proof fn certain_is_not_contested(found: Outcome, all: [Match], left_size: Int) {
   require all == found.accepted + found.certain + found.contested + found.unconfirmed
   require rules.is_partition(left_size, all.flat_map(m => m.left), found.leftovers.left)
   require every each in all { each.left.size > 0 }
