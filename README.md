@@ -203,7 +203,7 @@ The choice by cost comes after a search has finished, and only looks at the grou
 
 Accepted records are set aside first, and are only tested within their own matches. A million accepted pairs take about a second.
 
-If a search or a choice by cost doesn't finish, tighten the test, lower `max_records` or raise `max_steps`. With hundreds of thousands of records, testing every pair is the slow part, so make one call for each customer.
+If a search or a choice by cost doesn't finish, lower `max_records` or raise `max_steps`. A stricter test usually helps too, but one that tells equal amounts apart can do the opposite. Forty daily payments of 100 and then one of 200, for 44 daily bills of 100, finish with no test, and not with a window of 14 days. With hundreds of thousands of records, testing every pair is the slow part, so make one call for each customer.
 
 ## What's proved, checked and tested
 Every outcome is checked before you get it, and those checks are proved. The search itself isn't, so it's only tested that a reading is the best, and that a certain or preferred match has no tie that the search missed.

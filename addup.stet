@@ -36,7 +36,9 @@ pub type Steps = options.Steps
 // once for each. The outcome names records by their positions.
 //
 // Each left record of a match has to pass may_match with each right one, so it's called for every
-// pair. The stricter it is, the sooner the search finishes, and the fewer totals agree by chance.
+// pair. The stricter it is, the fewer totals agree by chance. That usually makes the search
+// quicker, but a test that tells equal amounts apart, such as a window of dates, can stop it from
+// finishing.
 //
 // `cost` says how unlikely a pair is, and is only asked of pairs that pass may_match. A match costs
 // the sum over each of its left records with each of its right ones. The reading is a cheapest

@@ -21,6 +21,16 @@ fn main() {
     panic("a wide chain of equal amounts should be contested too")
   }
 
+  // README.md gives this as a stricter test that makes the search harder.
+  (fees, billed) = (equal(40) + [200], equal(44))
+  if not allowed.run("a double payment", fees, billed).is_finished() {
+    panic("equal amounts with a double payment should finish if any pair may match")
+  }
+
+  if allowed.run("a double payment by date", fees, billed, reach: 14).is_finished() {
+    panic("README.md says that a window of 14 days doesn't finish")
+  }
+
   rising = List.filled_by(950, at => 1_000_000 + at)
   loose = Options { tolerance: 2000, max_records: 2 }
   crowd =
