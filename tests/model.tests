@@ -1,5 +1,5 @@
-// A slow, plain version of the package, written from SPEC.md and NOTES.md. It tries everything, and
-// calls none of the package's code.
+// A slow, plain version of the package, written from SPEC.md, README.md and NOTES.md. It tries
+// everything, and calls none of the package's code.
 import random
 
 pub data Puzzle {
